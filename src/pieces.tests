@@ -1,0 +1,50 @@
+fn one(unit: Unit, position: Position, change: Change = :as_is) -> Piece {
+  :taken(Selection { unit, first: position, last: position }, change)
+}
+
+test "a rule joins parts of the line and fixed text" {
+  rule = [
+    one(:phrase, :from_start(1), :capitalized),
+    :fixed(' '),
+    one(:number, :from_start(1)),
+    :fixed(':'),
+    one(:number, :from_start(2), :padded(6)),
+  ]
+  expect rewrite(rule, "7 old mill road 88") == "Old Mill Road 7:000088"
+  expect rewrite(rule, "7 old mill road, no access") is none
+}
+
+test "a run keeps what stands between its parts, and can't go backward" {
+  middle = Piece.taken(Selection { unit: :item, first: :from_start(2), last: :from_end(2) }, :as_is)
+  expect middle.apply("3 st.  john's road 9") == "st.  john's road"
+  expect middle.apply("3 broadway 9") == "broadway"
+  expect middle.apply("3 9") is none
+}
+
+test "an empty field is missing" {
+  expect one(:field(';'), :from_start(2)).apply("oak; ;12") is none
+  expect one(:field(';'), :from_start(3)).apply("oak; ;12") == "12"
+}
+
+test "changes of case" {
+  expect Change.upper.apply("straße 12a") == "STRASSE 12A"
+  expect Change.lower.apply("ÉMILE") == "émile"
+  expect Change.capitalized.apply("5TH st john's 'émile-zola'") == "5th St John's 'Émile-Zola'"
+  expect Change.initial.apply("émile") == "É"
+  expect Change.initial.apply("5th") is none
+}
+
+test "padding adds or drops zeros, and only handles numbers" {
+  expect Change.padded(4).apply("45") == "0045"
+  expect Change.padded(4).apply("45.5") == "0045.5"
+  expect Change.padded(4).apply("123456") == "123456"
+  expect Change.padded(1).apply("0070") == "70"
+  expect Change.padded(1).apply("000") == "0"
+  expect Change.padded(4).apply(each("12a", "1,204", "1.2.3", "4.", "-3", "")) is none
+}
+
+test "padding never changes a reading" (reading: u32, zeros: u8, extra_width: u8) {
+  width = Int(extra_width) + 1
+  padded = Change.padded(width).apply("0".repeat(zeros) + "{reading}") else panic("it's a number")
+  expect padded.to_int() == Int(reading) and padded.size == max(width, "{reading}".size)
+}
