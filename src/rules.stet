@@ -1,0 +1,68 @@
+// A set of rules, and what they say about a line.
+//
+// Ten pieces with five alternatives each make ten million rules, so they aren't listed. They're the
+// paths through a graph, from its first node to its last.
+import ./pieces { Piece }
+
+pub data Link { from: Size, piece: Piece }
+
+// Each node is the list of links that lead into it.
+pub data Rules { nodes: List<List<Link>> }
+  where nodes.size > 0,
+    every node in 1..nodes.size { nodes[node].size > 0 },
+    every node in 0..nodes.size {
+      every link in nodes[node] { link.from < node }
+    }
+
+pub type Verdict =
+  | agreed(Text)  // Every rule rewrites the line as this.
+  | unhandled     // No rule can handle the line.
+  | disputed      // They rewrite it differently, or only some can handle it.
+
+pub fn Rules.verdict(self, line: Str) -> Verdict {
+  // What the paths that end at each node say.
+  var verdicts: List<Verdict> = [:agreed("")]
+  for node in 1..@nodes.size { verdicts.push(verdict_through(@nodes[node], verdicts, line)) }
+  verdicts[@nodes.size - 1]
+}
+
+fn verdict_through(links: [Link], earlier: [Verdict], line: Str) -> Verdict {
+  verdicts = links.map(link => earlier[link.from].followed_by(link.piece.apply(line)))
+  if verdicts.all(verdict => verdict == verdicts[0]) { verdicts[0] } else { :disputed }
+}
+
+fn Verdict.followed_by(self, next: Text?) -> Verdict {
+  ending = next else return :unhandled
+  if self is :agreed(start) { :agreed(start + ending) } else { self }
+}
+
+// One of the rules, to describe to the user.
+pub fn Rules.first(self) -> List<Piece> {
+  var backward = List<Piece>(), node = @nodes.size - 1
+  while @nodes[node].first() is some(link) {
+    backward.push(link.piece)
+    node = link.from
+  }
+
+  backward.reversed()
+}
+
+// Returns the different rewrites that the rules make of a line, starting with the one that most
+// rules make. If there are more than `limit`, it drops the least popular as it goes.
+pub fn Rules.rewrites(self, line: Str, limit: Size) -> List<Text> {
+  // For each node, the texts so far, and how many paths make each. That can be too many for an Int.
+  var popular: List<List<(Text, F64)>> = [[("", 1.0)]]
+  for links in @nodes[1..] {
+    var votes = Map<Text, F64>()
+    for link in links {
+      ending = link.piece.apply(line) else continue
+      for (start, paths) in popular[link.from] { votes.get_or_insert(start + ending, 0.0) += paths }
+    }
+
+    var ranked = votes.map((text, paths) => (Text(text), paths)).sorted_by(((_, paths)) => -paths)
+    ranked.truncate(limit)
+    popular.push(ranked)
+  }
+
+  popular[@nodes.size - 1].map(((text, _)) => text)
+}
