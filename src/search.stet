@@ -1,0 +1,146 @@
+// Finds all of the simplest rules that fit some examples.
+//
+// It's a search for shortest paths. A place says how much of each example's rewritten line has been
+// made so far, and a piece leads on from there if it makes what comes next in every one of them.
+import ./parts { Unit }
+import ./pieces { Change, Piece, Position, Selection }
+import ./rules { Link, Rules }
+
+pub data Example { original: Text, rewritten: Text }
+
+// A run begins and ends within this many parts of an end of the line. It can be any length.
+const run_reach = 10
+
+// A number of bytes for each example.
+type Place = List<Int>
+
+// Pieces that the examples can't tell apart, by the text that they make for each example.
+type Takes = Map<List<Text>, List<Piece>>
+
+type Step { from: Place, piece: Piece }
+
+// The lowest cost that's known for reaching a place, and each last step that has that cost.
+type Arrival { cost: Int, steps: List<Step> }
+
+pub fn simplest_rules(examples: [Example]) -> Rules? {
+  require examples.size > 0
+
+  takes = useful_takes(examples)
+  start: Place = examples.map(_ => 0)
+  goal: Place = examples.map(example => Int(example.rewritten.size))
+  var arrivals = Map.of_pairs([(start, Arrival { cost: 0, steps: [] })])
+
+  // Steps only go forward, so with ties broken by place, every cheapest step into a place is known
+  // by the time that it leaves the queue, even a step that's free.
+  var queue = Heap<(Int, Place)>()
+  queue.push((0, start), (a, b) => a < b)
+  while queue.pop((a, b) => a < b) is some((cost, place)) {
+    if place == goal { return paths_to(goal, arrivals) }
+    if cost > arrivals[place].cost { continue }
+
+    for (piece, next) in moves_from(place, examples, takes) {
+      total = cost + piece.cost()
+      if not arrivals.has(next) or total < arrivals[next].cost {
+        arrivals[next] = Arrival { cost: total, steps: [] }
+        queue.push((total, next), (a, b) => a < b)
+      }
+
+      if total == arrivals[next].cost { arrivals[next].steps.push(Step { from: place, piece }) }
+    }
+  }
+
+  none
+}
+
+// Returns each piece that can come next, and the place that it leads to.
+fn moves_from(place: [Int], examples: [Example], takes: Takes) -> List<(Piece, Place)> {
+  rests = List.filled_by(place.size, at => examples[at].rewritten[place[at]..])
+  var moves = List<(Piece, Place)>()
+  for texts, alike in takes {
+    if every at in 0..rests.size { rests[at].starts_with(texts[at]) } {
+      next = List.filled_by(place.size, at => place[at] + texts[at].size)
+      for piece in alike { moves.push((piece, next)) }
+    }
+  }
+
+  if rests[0].decode_char(0) is some((char, size))
+      and rests.all(rest => rest.starts_with("{char}")) {
+    moves.push((:fixed(char), place.map(made => made + size)))
+  }
+
+  moves
+}
+
+// Keeps just the places that are on a cheapest path to the goal.
+fn paths_to(goal: Place, arrivals: Map<Place, Arrival>) -> Rules {
+  var on_path = Set<Place>(), pending: List<Place> = [goal]
+  while pending.pop() is some(place) {
+    if on_path.add(place) { pending.extend(arrivals[place].steps.map(step => step.from)) }
+  }
+
+  places = on_path.keys().sorted()
+  nodes = places.map(place => arrivals[place].steps.map(step => {
+    Link { from: places.partition_point(other => other < step.from), piece: step.piece }
+  }))
+
+  Rules { nodes }
+}
+
+// Returns the pieces that take something from every example that's also in its rewritten line.
+fn useful_takes(examples: [Example]) -> Takes {
+  changes = changes_to_try(examples[0].rewritten)
+  var takes: Takes = Map()
+  for unit in parts.units {
+    cuts = examples.map(example => unit.cut(example.original))
+    for selection in selections(unit, cuts[0].size) {
+      for change in changes {
+        texts = useful_texts(selection, change, examples, cuts) else continue
+        takes.get_or_insert(texts, []).push(:taken(selection, change))
+      }
+    }
+  }
+
+  takes
+}
+
+fn useful_texts(
+  selection: Selection,
+  change: Change,
+  examples: [Example],
+  cuts: [List<parts.Span>],
+) -> List<Text>? {
+  var texts = List<Text>()
+  for at, example in examples {
+    text = try change.apply(try selection.find(example.original, cuts[at]))
+    if not example.rewritten.contains(text) { return none }
+    texts.push(text)
+  }
+
+  texts
+}
+
+fn selections(unit: Unit, part_count: Size) -> List<Selection> {
+  var found = positions(part_count).map(only => Selection { unit, first: only, last: only })
+  ends = positions(min(part_count, run_reach))
+  for first in ends {
+    for last in ends {
+      if first != last { found.push(Selection { unit, first, last }) }
+    }
+  }
+
+  found
+}
+
+fn positions(count: Size) -> List<Position> {
+  var found = List<Position>()
+  for nth in 1..=count { found.extend([:from_start(nth), :from_end(nth)]) }
+  found
+}
+
+// No padding can be wider than the longest number that was typed.
+fn changes_to_try(rewritten: Str) -> List<Change> {
+  var changes: List<Change> = [:as_is, :upper, :lower, :capitalized, :initial]
+  widest = Unit.digits.cut(rewritten).map(span => span.end - span.start).max() else 0
+  for width in 1..=widest { changes.push(:padded(width)) }
+  changes
+}
