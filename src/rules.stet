@@ -19,14 +19,59 @@ pub type Verdict =
   | unhandled     // No rule can handle the line.
   | disputed      // They rewrite it differently, or only some can handle it.
 
+pub spec fn Rules.has(self, rule: [Piece]) -> Bool { is_path(@nodes, @nodes.size - 1, rule) }
+
+spec fn is_path(nodes: [List<Link>], end: Int, rule: [Piece]) -> Bool {
+  last = rule.last() else return end == 0
+  0 <= end < nodes.size and any link in nodes[end] {
+    link.piece == last and is_path(nodes, link.from, rule[..rule.size - 1])
+  }
+}
+
+// What a rule makes of a line, or none if it can't handle it.
+pub spec fn output(rule: [Piece], line: Str) -> [u8]? {
+  last = rule.last() else return some([])
+  start = try output(rule[..rule.size - 1], line)
+  ending = try last.apply(line)
+  start + ending.bytes
+}
+
+pub spec fn Verdict.is_true_of(self, rule: [Piece], line: Str) -> Bool {
+  match self {
+    :agreed(text) => output(rule, line) is some(made) and made == text.bytes
+    :unhandled => output(rule, line) is none
+    :disputed => true
+  }
+}
+
 pub fn Rules.verdict(self, line: Str) -> Verdict {
+  // No rule's dissent is ever missed.
+  claim every rule: [Piece] {
+    if @has(rule) { result.is_true_of(rule, line) }
+  }
+
   // What the paths that end at each node say.
   var verdicts: List<Verdict> = [:agreed("")]
-  for node in 1..@nodes.size { verdicts.push(verdict_through(@nodes[node], verdicts, line)) }
+  for node in 1..@nodes.size {
+    invariant verdicts.size == node
+    invariant every end in 0..node {
+      every rule: [Piece] {
+        if is_path(@nodes, end, rule) { verdicts[end].is_true_of(rule, line) }
+      }
+    }
+
+    verdicts.push(verdict_through(@nodes[node], verdicts, line))
+  }
+
   verdicts[@nodes.size - 1]
 }
 
 fn verdict_through(links: [Link], earlier: [Verdict], line: Str) -> Verdict {
+  require every link in links { link.from < earlier.size }
+  claim result is :disputed or every link in links {
+    result == earlier[link.from].followed_by(link.piece.apply(line))
+  }
+
   verdicts = links.map(link => earlier[link.from].followed_by(link.piece.apply(line)))
   if verdicts.all(verdict => verdict == verdicts[0]) { verdicts[0] } else { :disputed }
 }
