@@ -1,0 +1,13 @@
+// Meter notes for the tests. The first two are retyped as examples.
+pub const notes: List<Text> = [
+  "12 oak street 4531",
+  "7 elm road 88",
+  "140 mill lane 7",
+  "no access",
+  "12a oak street 45",
+  "9b elm road 301",
+  "3 park avenue 12",
+]
+
+pub const oak = "Oak Street 12: 004531"
+pub const elm = "Elm Road 7: 000088"

@@ -1,0 +1,153 @@
+// The lines being edited, and the rules that their examples teach.
+import ./pieces { Piece }
+import ./rules { Rules, Verdict }
+import ./search { Example }
+
+// Any one example can be made from fixed text alone, so one shows no pattern.
+pub const examples_needed = 2
+
+pub type State =
+  | open(Verdict?)  // Still unchanged. There's no verdict while no rule is offered.
+  | example(Text)   // Typed or chosen by the user, for the rules to reproduce.
+  | kept(Text)      // To be left like this, and not learned from.
+  | accepted(Text)  // A prediction that the user accepted.
+
+pub data Line { original: Text, state: State }
+
+// What a save would write for this line.
+pub fn Line.text(self) -> Str {
+  match @state {
+    :open(_) => @original
+    :example(text) | :kept(text) | :accepted(text) => text
+  }
+}
+
+pub fn Line.prediction(self) -> Str? {
+  if @state is :open(some(:agreed(text))) { text } else { none }
+}
+
+pub fn Line.is_disputed(self) -> Bool { @state is :open(some(:disputed)) }
+pub fn Line.is_unhandled(self) -> Bool { @state is :open(some(:unhandled)) }
+pub fn Line.is_example(self) -> Bool { @state is :example(_) }
+
+// The lines are frozen so that the versions that are kept for undo can share them.
+pub type Sheet { pub readonly lines: List<Frozen<Line>>, pub readonly offered: Rules? }
+  // No verdict is ever out of date.
+  claim every line in @lines {
+    if line.state is :open(verdict) { verdict == verdict_of(@offered, line.original) }
+  }
+  claim every line in @lines { is_faithful(line.value, @offered) }
+
+// Every rule that's offered reproduces the line if it's an example, and bears out its verdict if
+// it's open.
+spec fn is_faithful(line: Line, offered: Rules?) -> Bool {
+  all_rules = offered else return true
+  every rule: [Piece] {
+    if all_rules.has(rule) {
+      match line.state {
+        :example(typed) => rules.output(rule, line.original) is some(made) and made == typed.bytes
+        :open(verdict) => verdict is some(given) and given.is_true_of(rule, line.original)
+        :kept(_) | :accepted(_) => true
+      }
+    }
+  }
+}
+
+fn verdict_of(offered: Rules?, original: Str) -> Verdict? { (try offered).verdict(original) }
+
+fn is_reproduced(line: Line, offered: Rules?) -> Bool {
+  claim if result and line.is_example() { is_faithful(line, offered) }
+
+  :example(typed) = line.state else return true
+  verdict_of(offered, line.original) is some(:agreed(text)) and text == typed
+}
+
+pub fn Sheet.new(originals: [Text]) -> Sheet {
+  claim result.lines.size == originals.size
+  claim every at, line in result.lines { line.text() == originals[at] }
+
+  Sheet {
+    lines: originals.map(original => Frozen.of(Line { original, state: :open(none) })),
+    offered: none,
+  }
+}
+
+// What the user can say about one line.
+pub type Decision = teach(Text) | keep | reset
+
+pub fn Sheet.decide(edit self, at: Size, decision: Decision) {
+  require at < @lines.size
+  claim @lines.size == old @lines.size
+  claim match decision {
+    :teach(typed) => @lines[at].state == :example(typed)
+    :keep => @lines[at].text() == (old @lines)[at].text()
+    :reset => @lines[at].text() == (old @lines)[at].original
+  }
+
+  // Learning a rule rewrites nothing.
+  claim every other, line in @lines {
+    if other != at { line.text() == (old @lines)[other].text() }
+  }
+
+  before = @lines[at].value
+  state: State = match decision {
+    :teach(typed) => :example(typed)
+    :keep => :kept(before.text())
+    :reset => :open(verdict_of(@offered, before.original))
+  }
+
+  changes_examples = before.is_example() or decision is :teach(_)
+  @lines[at] = Frozen.of(Line { ..before, state })
+  if changes_examples {
+    @offered = learn(@lines)
+    @lines = @lines.map(line => with_verdict(line, @offered))
+  }
+}
+
+fn with_verdict(line: Frozen<Line>, offered: Rules?) -> Frozen<Line> {
+  claim if not line.is_example() { is_faithful(result.value, offered) }
+
+  if line.state is not :open(_) { return line }
+  Frozen.of(Line { original: line.original, state: :open(verdict_of(offered, line.original)) })
+}
+
+// The search isn't proved, so what it finds is checked before it's offered.
+fn learn(lines: [Frozen<Line>]) -> Rules? {
+  claim if result is not none {
+    every line in lines { is_reproduced(line.value, result) }
+  }
+
+  var examples = List<Example>()
+  for line in lines {
+    if line.state is :example(rewritten) {
+      examples.push(Example { original: line.original, rewritten })
+    }
+  }
+
+  if examples.size < examples_needed { return none }
+  found = search.simplest_rules(examples)
+  if found is not none and not lines.all(line => is_reproduced(line.value, found)) {
+    panic("the search found a rule that doesn't fit the examples")
+  }
+
+  found
+}
+
+// Accepts the predictions for the lines in `from..to`.
+pub fn Sheet.accept(edit self, from: Size, to: Size) {
+  require from <= to <= @lines.size
+  claim @lines.size == old @lines.size and @offered == old @offered
+  claim every at, line in old @lines {
+    if from <= at < to and line.state is :open(some(:agreed(text))) {
+      @lines[at].original == line.original and @lines[at].state == :accepted(text)
+    } else {
+      @lines[at] == line
+    }
+  }
+
+  for at in from..to {
+    if @lines[at].prediction() is some(text) {
+      @lines[at] = Frozen.of(Line { original: @lines[at].original, state: :accepted(text) })
+    }
+  }
+}

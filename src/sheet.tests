@@ -1,0 +1,55 @@
+import ./samples { elm, notes, oak }
+
+fn taught() -> Sheet {
+  var sheet = Sheet(notes)
+  sheet.decide(0, :teach(oak))
+  sheet.decide(1, :teach(elm))
+  sheet
+}
+
+fn Sheet.texts(self) -> List<Text> { @lines.map(line => Text(line.text())) }
+
+test "one example offers nothing" {
+  var sheet = Sheet(notes)
+  sheet.decide(0, :teach(oak))
+  expect sheet.offered is none and sheet.lines[2].state == :open(none)
+}
+
+test "two examples bring predictions and marks, and rewrite nothing" {
+  sheet = taught()
+  expect sheet.lines[2].prediction() == "Mill Lane 140: 000007"
+  expect sheet.lines[3].is_unhandled() and sheet.lines[4].is_disputed()
+  expect sheet.texts()[2..] == notes[2..]
+}
+
+test "accepting leaves unhandled, disputed and kept lines alone" {
+  var sheet = taught()
+  sheet.decide(6, :keep)
+  sheet.accept(0, notes.size)
+  expect sheet.texts()[..3] == [oak, elm, "Mill Lane 140: 000007"]
+  expect sheet.texts()[3..] == notes[3..]
+}
+
+test "a third example refines the rule, and resetting it takes that back" {
+  var sheet = taught()
+  sheet.decide(4, :teach("Oak Street 12A: 000045"))
+  expect sheet.lines[5].prediction() == "Elm Road 9B: 000301"
+  sheet.decide(4, :reset)
+  expect sheet == taught()
+}
+
+test "an odd example withdraws the rule, until it's kept as a one-off" {
+  var sheet = taught()
+  sheet.decide(3, :teach("CALL BACK"))
+  expect sheet.offered is none and sheet.lines[2].prediction() is none
+  sheet.decide(3, :keep)
+  expect sheet.offered == taught().offered and sheet.lines[3].text() == "CALL BACK"
+}
+
+test "a new rule doesn't change a line that was accepted" {
+  var sheet = taught()
+  sheet.accept(2, 3)
+  sheet.decide(0, :teach("12"))
+  sheet.decide(1, :teach("7"))
+  expect sheet.lines[2].text() == "Mill Lane 140: 000007" and sheet.lines[6].prediction() == "3"
+}
