@@ -1,0 +1,52 @@
+import system { FakeDisk }
+
+with Fs, Disk, FileInfo, FileControl = FakeDisk.new()
+
+fn file_with(contents: Str) -> TextFile {
+  io.save("notes", contents)
+  parse(contents).0
+}
+
+test "lines come without their endings or a byte-order mark" {
+  expect parse("\u{feff}a\r\n\nb\rc\nd").1 == ["a", "", "b\rc", "d"]
+  expect parse("").1.is_empty()
+}
+
+test "unchanged lines give back the same bytes" (chunks: List<(Text, u8)>) {
+  breaks = ["\n", "\r\n", "\r", "", byte_order_mark]
+  contents = chunks.map(((text, pick)) => text + breaks[pick % breaks.size]).join("")
+  (file, lines) = parse(contents)
+  expect file.render(lines.map(line => line[..])) == contents
+}
+
+test "a save keeps each line's ending, and can be done again" {
+  var file = file_with("\u{feff}a\r\nb\nc")
+  file.save("notes", ["A", "b", "c"])
+  file.save("notes", ["A", "b", "C"])
+  expect io.read_text("notes") == "\u{feff}A\r\nb\nC" and file.holds(["A", "b", "C"])
+}
+
+test "someone else's change is only overwritten on request" {
+  var file = file_with("a\n")
+  io.save("notes", "a\nb\n")
+  expect file.save("notes", ["A"]) fails io.Error { reason: :changed, .. }
+  expect io.read_text("notes") == "a\nb\n"
+  file.save("notes", ["A"], overwrites: true)
+  expect io.read_text("notes") == "A\n"
+}
+
+test "a full disk leaves the old file, and the lines count as unsaved" {
+  var file = file_with("a\n")
+  Fs.free_bytes = 0
+  expect file.save("notes", ["A"], each(false, true)) fails io.Error { reason: :full, .. }
+  expect io.read_text("notes") == "a\n" and not file.holds(["A"])
+}
+
+test "a power cut leaves the old file or the new one" {
+  var file = file_with("a\nb\n"), is_saved = true
+  Disk.power_loss_after = each(0..12)
+  file.save("notes", ["A", "B"], each(false, true)) catch _ { is_saved = false }
+  Disk.restart(each(0..10))
+  contents = io.read_text("notes")
+  expect contents == "A\nB\n" or (contents == "a\nb\n" and not is_saved)
+}
