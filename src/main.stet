@@ -18,10 +18,10 @@ Options is cli.Cli { file as "FILE" }
 const time_to_stop = 5s
 
 // Takes over the terminal, runs the view until it ends, and then puts the terminal back.
-fn run_on_screen(edit app: App) -> ui.Ending {
+fn run_on_screen(edit app: App, path: Path) -> ui.Ending {
   (ending, received) = terminal.full_screen(time_to_stop, screen => with ScreenIo = screen.io() {
     ui.run(edit app, (edit draft, edit provider) => with ui.View = edit provider {
-      view.show(edit draft)
+      view.show(edit draft, path)
     })
   })
 
@@ -32,9 +32,10 @@ fn run_on_screen(edit app: App) -> ui.Ending {
 
 fn main() -> u8 {
   options = cli.read<Options>("edit-two") catch e { return cli.report(e) }
-  contents = io.read_text(options.file.path()) catch e { return io.report(1, "edit-two: {e}") }
+  path = options.file.path()
+  contents = io.read_text(path) catch e { return io.report(1, "edit-two: {e}") }
   var app = App.open(contents) else return io.report(1, "edit-two: {options.file} has no lines")
-  ending = run_on_screen(edit app) catch e {
+  ending = run_on_screen(edit app, path) catch e {
     return io.report(1, "edit-two: can't use the terminal: {e}")
   }
 

@@ -55,3 +55,11 @@ test "it refuses a file that's missing, empty or not UTF-8" {
   io.save("notes.txt", [0xe9, '\n'])
   expect main() == 1 and has_logged("UTF-8")
 }
+
+test "she retypes two lines, accepts the rest and saves" {
+  run_as_written()
+  Stdin.after(1s, "\r\x15001 Oak\r\r\x15022 Elm\r")
+  Stdin.after(2s, "asq")
+  expect main() == 0
+  expect io.read_text("notes.txt") == "001 Oak\r\n022 Elm\r\n003 Ash\r\n\r\ngone"
+}

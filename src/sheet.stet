@@ -72,6 +72,8 @@ pub fn Sheet.new(originals: [Text]) -> Sheet {
   }
 }
 
+pub fn Sheet.texts(self) -> List<Str> { @lines.map(line => line.text()) }
+
 // What the user can say about one line.
 pub type Decision = teach(Text) | keep | reset
 

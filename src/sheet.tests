@@ -7,8 +7,6 @@ fn taught() -> Sheet {
   sheet
 }
 
-fn Sheet.texts(self) -> List<Text> { @lines.map(line => Text(line.text())) }
-
 test "one example offers nothing" {
   var sheet = Sheet(notes)
   sheet.decide(0, :teach(oak))
@@ -19,7 +17,7 @@ test "two examples bring predictions and marks, and rewrite nothing" {
   sheet = taught()
   expect sheet.lines[2].prediction() == "Mill Lane 140: 000007"
   expect sheet.lines[3].is_unhandled() and sheet.lines[4].is_disputed()
-  expect sheet.texts()[2..] == notes[2..]
+  expect sheet.texts()[2..].join("\n") == notes[2..].join("\n")
 }
 
 test "accepting leaves unhandled, disputed and kept lines alone" {
@@ -27,7 +25,7 @@ test "accepting leaves unhandled, disputed and kept lines alone" {
   sheet.decide(6, :keep)
   sheet.accept(0, notes.size)
   expect sheet.texts()[..3] == [oak, elm, "Mill Lane 140: 000007"]
-  expect sheet.texts()[3..] == notes[3..]
+  expect sheet.texts()[3..].join("\n") == notes[3..].join("\n")
 }
 
 test "a third example refines the rule, and resetting it takes that back" {

@@ -10,15 +10,47 @@ const doubtful = Style { color: :yellow }
 const bad = Style { color: :red }
 
 // This runs again after every key, so it changes the state only inside a handler.
-pub fn show(edit app: App) {
+pub fn show(edit app: App, path: Path) {
+  ui.intercept_keys(event => {
+    app.notice.clear()
+    if event is not :key(:char('c'), :ctrl) { return false }
+
+    // Ctrl-C asks before it drops any work, and a second one goes through.
+    asks = app.has_unsaved_changes() and app.mode is not :confirming_quit
+    if asks { app.mode = :confirming_quit }
+    asks
+  })
+
+  title_bar(app, path)
   ui.text(rule_summary(app.sheet.value), style: Style { color: :cyan })
   ui.separator()
   line_list(edit app)
   ui.separator()
   match app.mode {
-    :browsing => browse(edit app)
+    :browsing => browse(edit app, path)
     :retyping(_) => retype(edit app)
+    :confirming_overwrite => {
+      question = "Something else has changed the file. Save over those changes?"
+      if confirms(edit app, question) { app.save(path, overwrites: true) }
+    }
+    :confirming_quit => if confirms(edit app, "Quit without saving your changes?") { ui.quit() }
   }
+}
+
+fn title_bar(app: App, path: Path) {
+  lines = app.sheet.lines
+  ui.row(gap: 2, () => {
+    ui.label("{path.display()}", style: Style { bold: true }, width: :fill)
+    if app.has_unsaved_changes() { ui.label("unsaved") }
+    tally("✓", lines.count(line => line.state is not :open(_)), "done", good)
+    tally("→", lines.count(line => line.prediction() is not none), "predicted", faint)
+    tally("?", lines.count(line => line.is_disputed()), "in doubt", doubtful)
+    tally("!", lines.count(line => line.is_unhandled()), "unhandled", bad)
+  })
+}
+
+fn tally(mark: Str, count: Int, what: Str, style: Style) {
+  if count > 0 { ui.label("{mark} {count} {what}", style: style) }
 }
 
 fn rule_summary(current: Sheet) -> Text {
@@ -60,14 +92,21 @@ fn outcome_of(line: Line) -> (Text, Style) {
   }
 }
 
-fn browse(edit app: App) {
+fn browse(edit app: App, path: Path) {
   // The list may have had to cut these short.
   (outcome, style) = outcome_of(app.line())
   paragraph("  {app.line().original}")
   paragraph(outcome, style)
 
   if ui.is_pressed(:enter, help: "edit") { app.start_retyping() }
-  if ui.is_pressed(:char('q'), help: "quit") { ui.quit() }
+  if ui.is_pressed(:char(' '), help: "accept") { app.accept_selected() }
+  if ui.is_pressed(:char('a'), help: "accept all") { app.accept_all() }
+  if ui.is_pressed(:char('s'), help: "save") { app.save(path) }
+  if ui.is_pressed(:char('q'), help: "quit") {
+    if app.has_unsaved_changes() { app.mode = :confirming_quit } else { ui.quit() }
+  }
+
+  paragraph(app.notice, Style { bold: true })
   ui.key_help()
 }
 
@@ -84,6 +123,15 @@ fn retype(edit app: App) {
 
   if ui.is_pressed(:escape) { app.mode = :browsing }
   ui.label("Enter use as an example  Ctrl-U clear  Esc cancel", style: faint)
+}
+
+// Returns true when the user says yes.
+fn confirms(edit app: App, question: Str) -> Bool {
+  ui.text(question, style: Style { ..doubtful, bold: true })
+  is_confirmed = ui.is_pressed(:char('y'), help: "yes")
+  if ui.is_pressed(:char('n'), help: "no") or ui.is_pressed(:escape) { app.mode = :browsing }
+  ui.key_help()
+  is_confirmed
 }
 
 // Its height is limited so that a very long line can't push the rest off the screen.

@@ -1,6 +1,10 @@
 // A Session runs the view with no terminal.
+import io
+import system { FakeDisk }
 import extra/tui { Frame }
 import ./samples { elm, notes, oak }
+
+with Fs, Disk, FileInfo, FileControl = FakeDisk.new()
 
 const up = "\x1b[A"
 const down = "\x1b[B"
@@ -10,12 +14,13 @@ const clear = "\x15"
 type Editor { app: App, session: ui.Session }
 
 fn Editor.new(size: (Int, Int) = (80, 24)) -> Editor {
-  app = App.open(notes.join("\n")) else panic("there are lines")
+  io.save("notes.txt", notes.join("\n"))
+  app = App.open(io.read_text("notes.txt")) else panic("there are lines")
   Editor { app, session: ui.Session.new(size) }
 }
 
 fn Editor.frame(edit self) -> Frame {
-  @session.render((edit provider) => with ui.View = edit provider { show(edit @app) })
+  @session.render((edit provider) => with ui.View = edit provider { show(edit @app, "notes.txt") })
 }
 
 fn Editor.press(edit self, keys: Str) {
@@ -27,6 +32,8 @@ fn Editor.press(edit self, keys: Str) {
 fn Editor.shows(edit self, text: Str) -> Bool {
   @frame().text().lines().any(line => line.words().list().join(" ").contains(text))
 }
+
+fn saved_lines() -> List<Text> { io.read_text("notes.txt").lines().map(line => Text(line)) }
 
 fn retyped(text: Str) -> Text { "\r{clear}{text}\r" }
 
@@ -82,4 +89,44 @@ test "it says so when no rule fits, and an example can be mended" {
   expect editor.shows("No rule fits all 3 examples") and not editor.shows("→")
   editor.press("{up}\r\x7f\r")
   expect editor.shows("→ Park Avenue 3: 000012")
+}
+
+test "Space accepts one prediction, and a save leaves out the others" {
+  var editor = taught()
+  editor.press(" ")
+  expect editor.shows("notes.txt unsaved ✓ 3 done → 1 predicted ? 2 in doubt ! 1 unhandled")
+  editor.press("s")
+  expect editor.shows("Saved, with 4 lines not rewritten.") and not editor.shows("unsaved")
+  expect saved_lines()[..3] == [oak, elm, "Mill Lane 140: 000007"]
+  expect saved_lines()[3..] == notes[3..]
+}
+
+test "a failed save is reported, and can be tried again" {
+  var editor = taught()
+  Fs.free_bytes = 0
+  editor.press("s")
+  expect editor.shows("Not saved") and editor.shows("unsaved") and saved_lines() == notes
+  Fs.free_bytes = 1 << 20
+  editor.press("s")
+  expect not editor.shows("Not saved") and saved_lines()[0] == oak
+}
+
+test "it asks before saving over someone else's change" {
+  var editor = taught()
+  io.save("notes.txt", "newer")
+  editor.press("s")
+  expect editor.shows("Something else has changed the file")
+  editor.press("n")
+  expect saved_lines() == ["newer"]
+  editor.press("sy")
+  expect saved_lines()[0] == oak
+}
+
+test "it asks before quitting with unsaved changes" {
+  var editor = taught()
+  quit = each("q", "\x03")
+  editor.press("{quit}n{quit}")
+  expect editor.shows("Quit without saving") and not editor.session.has_quit()
+  editor.press(each("y", "\x03"))
+  expect editor.session.has_quit() and saved_lines() == notes
 }

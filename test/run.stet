@@ -33,9 +33,12 @@ fn main() {
   wait_for(terminal, edit screen, "ash 3")
   terminal.add("\r\x15001 Oak\r\r\x15022 Elm\r".bytes)
   wait_for(terminal, edit screen, "003 Ash")
-  terminal.add("q".bytes)
+  terminal.add("asq".bytes)
 
   // Read to the end, since it can't end while the terminal's buffer is full.
   while tasks.limit_waits(10s, () => terminal.next()) is not none {}
   if not exec.wait_for_end(child) is :exited(0) { panic("it didn't end cleanly") }
+
+  saved = io.read_text("notes.txt")
+  if saved != "001 Oak\n022 Elm\n003 Ash\ngone\n" { panic("it saved {saved}") }
 }
