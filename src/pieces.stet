@@ -33,7 +33,10 @@ pub fn Piece.cost(self) -> Int {
   match self {
     :fixed(char) => if parts.is_letter(char) or char.is_digit() { 3 } else { 0 }
     :taken(selection, change) => {
-      taking = if selection.first == selection.last { 2 } else { 3 }
+      // A phrase is a run of words. If it were cheaper than other runs, it would have no rival, and
+      // "12a oak street" would be given the street "a oak street" without a question.
+      is_run = selection.first != selection.last or selection.unit is :phrase
+      taking = if is_run { 3 } else { 2 }
       if change is :as_is { taking } else { taking + 1 }
     }
   }

@@ -29,6 +29,12 @@ test "with four items in both examples, the fourth and the last are equally simp
   expect found.rewrites("140 old mill lane 7", 9)[0] == "Old Mill Lane 140: 000007"
 }
 
+test "the right rewrite is among the choices when a letter is stuck to a number" {
+  found = learn([oak, elm])
+  expect found.rewrites("12a oak street 45", 9).has("Oak Street 12a: 000045")
+  expect found.rewrites("3 5th avenue 9", 9).has("5th Avenue 3: 000009")
+}
+
 test "a third example settles the lines that are like it" {
   found = learn([oak, elm, ("12a oak street 45", "Oak Street 12a: 000045")])
   expect found.verdict("9b elm road 1") == :agreed("Elm Road 9b: 000001")
