@@ -2,9 +2,13 @@
 import ./sheet { Decision, Line, Sheet }
 import ./text_file { TextFile }
 
+// Each has a digit key.
+const max_choices = 9
+
 pub type Mode =
   | browsing
-  | retyping(Text)  // the selected line
+  | retyping(Text)      // the selected line
+  | asking(List<Text>)  // which of these the selected line should become
   | confirming_overwrite
   | confirming_quit
 
@@ -27,6 +31,10 @@ pub fn App.open(contents: Str) -> App? {
 
 pub fn App.line(self) -> read Line { @sheet.lines[@selected].value }
 
+pub fn App.prediction_count(self) -> Int {
+  @sheet.lines.count(line => line.prediction() is not none)
+}
+
 pub fn App.select(edit self, at: Size) {
   require at < @sheet.lines.size
 
@@ -35,6 +43,10 @@ pub fn App.select(edit self, at: Size) {
 
 fn App.select_next(edit self) {
   if @selected + 1 < @sheet.lines.size { @selected += 1 }
+}
+
+pub fn App.edit_selected(edit self) {
+  if @line().is_disputed() { @ask() } else { @start_retyping() }
 }
 
 pub fn App.start_retyping(edit self) { @mode = :retyping(@line().prediction() else @line().text()) }
@@ -53,21 +65,57 @@ fn App.decide(edit self, decision: Decision) {
 }
 
 pub fn App.accept_selected(edit self) {
-  if @line().prediction() is none { return }
-  @accept(@selected, @selected + 1)
-  @select_next()
+  if @line().is_disputed() {
+    @ask()
+  } else if @line().prediction() is not none {
+    @accept(@selected, @selected + 1)
+    @select_next()
+  }
 }
 
+// Accepts every prediction, and then asks about the disputed lines.
 pub fn App.accept_all(edit self) {
-  predicted = @sheet.lines.count(line => line.prediction() is not none)
+  predicted = @prediction_count()
   if predicted > 0 { @accept(0, @sheet.lines.size) }
   @notice = "Accepted {predicted.with_noun("prediction", "predictions")}."
+  @ask_next()
 }
 
 fn App.accept(edit self, from: Size, to: Size) {
   var next = copy @sheet.value
   next.accept(from, to)
   @sheet = Frozen.of(next)
+}
+
+fn App.ask(edit self) {
+  offered = @sheet.offered else panic("only rules that are offered can dispute a line")
+  @mode = :asking(offered.rewrites(@line().original, max_choices))
+}
+
+fn App.ask_next(edit self) {
+  @selected = @find_from(@selected, line => line.is_disputed()) else return
+  @ask()
+}
+
+// Looks from `start` to the last line, and then from the first.
+fn App.find_from(self, start: Size, is_wanted: fn(Line) -> Bool) -> Size? {
+  count = @sheet.lines.size
+  for offset in 0..count {
+    at = (start + offset) % count
+    if is_wanted(@sheet.lines[at].value) { return at }
+  }
+
+  none
+}
+
+// An answer often settles other disputed lines too, which then have predictions to be accepted.
+pub fn App.answer(edit self, decision: Decision) {
+  @decide(decision)
+  if @prediction_count() > 0 {
+    @notice = "Check the new predictions, and press a to accept them."
+  }
+
+  @ask_next()
 }
 
 pub fn App.has_unsaved_changes(self) -> Bool { not @file.holds(@sheet.texts()) }

@@ -7,6 +7,7 @@ import ./sheet { Line, Sheet }
 const faint = Style { dim: true }
 const good = Style { color: :green }
 const doubtful = Style { color: :yellow }
+const question_style = Style { color: :yellow, bold: true }
 const bad = Style { color: :red }
 
 // This runs again after every key, so it changes the state only inside a handler.
@@ -29,6 +30,7 @@ pub fn show(edit app: App, path: Path) {
   match app.mode {
     :browsing => browse(edit app, path)
     :retyping(_) => retype(edit app)
+    :asking(choices) => ask(edit app, choices)
     :confirming_overwrite => {
       question = "Something else has changed the file. Save over those changes?"
       if confirms(edit app, question) { app.save(path, overwrites: true) }
@@ -43,7 +45,7 @@ fn title_bar(app: App, path: Path) {
     ui.label("{path.display()}", style: Style { bold: true }, width: :fill)
     if app.has_unsaved_changes() { ui.label("unsaved") }
     tally("✓", lines.count(line => line.state is not :open(_)), "done", good)
-    tally("→", lines.count(line => line.prediction() is not none), "predicted", faint)
+    tally("→", app.prediction_count(), "predicted", faint)
     tally("?", lines.count(line => line.is_disputed()), "in doubt", doubtful)
     tally("!", lines.count(line => line.is_unhandled()), "unhandled", bad)
   })
@@ -98,7 +100,7 @@ fn browse(edit app: App, path: Path) {
   paragraph("  {app.line().original}")
   paragraph(outcome, style)
 
-  if ui.is_pressed(:enter, help: "edit") { app.start_retyping() }
+  if ui.is_pressed(:enter, help: "edit") { app.edit_selected() }
   if ui.is_pressed(:char(' '), help: "accept") { app.accept_selected() }
   if ui.is_pressed(:char('a'), help: "accept all") { app.accept_all() }
   if ui.is_pressed(:char('s'), help: "save") { app.save(path) }
@@ -125,9 +127,34 @@ fn retype(edit app: App) {
   ui.label("Enter use as an example  Ctrl-U clear  Esc cancel", style: faint)
 }
 
+fn ask(edit app: App, choices: [Text]) {
+  ui.text(
+    "The simplest rules disagree. What should line {app.selected + 1} become?",
+    style: question_style,
+  )
+  paragraph("  {app.line().original}")
+  for at, choice in choices {
+    key = Char(u8('1') + u8(at))
+    ui.row(gap: 1, () => {
+      ui.label("{key}", style: question_style)
+      paragraph(choice)
+    })
+
+    if ui.is_pressed(:char(key)) { app.answer(:teach(choice)) }
+  }
+
+  if ui.is_pressed(:enter, help: "type it") { app.start_retyping() }
+  if ui.is_pressed(:char('k'), help: "keep as it is") { app.answer(:keep) }
+  if ui.is_pressed(:escape, help: "decide later") { app.mode = :browsing }
+  ui.row(gap: 2, () => {
+    ui.label(if choices.size == 1 { "1 choose" } else { "1-{choices.size} choose" })
+    ui.key_help()
+  })
+}
+
 // Returns true when the user says yes.
 fn confirms(edit app: App, question: Str) -> Bool {
-  ui.text(question, style: Style { ..doubtful, bold: true })
+  ui.text(question, style: question_style)
   is_confirmed = ui.is_pressed(:char('y'), help: "yes")
   if ui.is_pressed(:char('n'), help: "no") or ui.is_pressed(:escape) { app.mode = :browsing }
   ui.key_help()
@@ -136,5 +163,5 @@ fn confirms(edit app: App, question: Str) -> Bool {
 
 // Its height is limited so that a very long line can't push the rest off the screen.
 fn paragraph(text: Str, style: Style = Style {}) {
-  ui.column(height: :at_most(3), () => ui.text(text, style: style))
+  ui.column(width: :fill, height: :at_most(3), () => ui.text(text, style: style))
 }

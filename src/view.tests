@@ -130,3 +130,34 @@ test "it asks before quitting with unsaved changes" {
   editor.press(each("y", "\x03"))
   expect editor.session.has_quit() and saved_lines() == notes
 }
+
+test "accepting all asks about a disputed line, and the answer settles the ones like it" {
+  var editor = taught()
+  editor.press("a")
+  expect editor.shows("What should line 5 become?")
+  :asking(choices) = editor.app.mode else panic("it's asking")
+  wanted = choices.find("Oak Street 12a: 000045") else panic("it's among {choices}")
+  expect editor.shows("{wanted + 1} Oak Street 12a: 000045")
+  editor.press("{wanted + 1}")
+  expect editor.app.mode is :browsing and editor.shows("→ Elm Road 9b: 000301")
+  expect editor.shows("press a to accept them")
+  editor.press("as")
+  expect saved_lines()[3..6] == ["no access", "Oak Street 12a: 000045", "Elm Road 9b: 000301"]
+}
+
+test "a disputed line stays as it is until it's answered" {
+  var editor = taught()
+  editor.press(each("a", "{down}{down} ", "{down}{down}\r"))
+  expect editor.app.mode is :asking(_)
+  editor.press(escape)
+  editor.press("s")
+  expect saved_lines()[3..6] == notes[3..6]
+}
+
+test "she can keep a disputed line, or type her own answer" {
+  var editor = taught()
+  editor.press("ak")
+  expect editor.shows("= 12a oak street 45") and editor.shows("What should line 6 become?")
+  editor.press(retyped("Elm Road 9B: 000301") + "s")
+  expect saved_lines()[4..6] == ["12a oak street 45", "Elm Road 9B: 000301"]
+}
