@@ -12,11 +12,14 @@ pub type Mode =
   | confirming_overwrite
   | confirming_quit
 
+type Version { sheet: Frozen<Sheet>, selected: Size } where selected < sheet.lines.size
+
 // The view copies this for each key, so what's large is frozen.
 pub type App {
   file: Frozen<TextFile>,
   pub readonly sheet: Frozen<Sheet>,
   pub readonly selected: Size = 0,
+  past: List<Version> = [],
   pub mode: Mode = :browsing,
   pub notice: Text = "",  // what the last command has to report
 }
@@ -45,23 +48,45 @@ fn App.select_next(edit self) {
   if @selected + 1 < @sheet.lines.size { @selected += 1 }
 }
 
+pub fn App.select_next_marked(edit self) {
+  marked = @find_from(@selected + 1, line => line.is_disputed() or line.is_unhandled())
+  if marked is some(at) { @selected = at } else { @notice = "No line is marked ? or !." }
+}
+
 pub fn App.edit_selected(edit self) {
   if @line().is_disputed() { @ask() } else { @start_retyping() }
 }
 
 pub fn App.start_retyping(edit self) { @mode = :retyping(@line().prediction() else @line().text()) }
 
-// Makes the selected line an example, and moves on to the next.
+// Makes the selected line an example. It moves on to the next, unless this one needs another look.
 pub fn App.finish_retyping(edit self, typed: Str) {
   @decide(:teach(typed))
-  @select_next()
+  if not @sheet.has_conflict() { @select_next() }
 }
 
-fn App.decide(edit self, decision: Decision) {
+pub fn App.decide(edit self, decision: Decision) {
   var next = copy @sheet.value
   next.decide(@selected, decision)
-  @sheet = Frozen.of(next)
+  @change_to(next)
   @mode = :browsing
+}
+
+fn App.change_to(edit self, take next: Sheet) {
+  require next.lines.size == @sheet.lines.size
+
+  if next.lines == @sheet.lines { return }
+  @past.push(Version { sheet: @sheet, selected: @selected })
+  @sheet = Frozen.of(next)
+}
+
+pub fn App.undo(edit self) {
+  version = @past.pop() else {
+    @notice = "There's nothing to undo."
+    return
+  }
+
+  (@sheet, @selected) = (version.sheet, version.selected)
 }
 
 pub fn App.accept_selected(edit self) {
@@ -76,7 +101,7 @@ pub fn App.accept_selected(edit self) {
 // Accepts every prediction, and then asks about the disputed lines.
 pub fn App.accept_all(edit self) {
   predicted = @prediction_count()
-  if predicted > 0 { @accept(0, @sheet.lines.size) }
+  @accept(0, @sheet.lines.size)
   @notice = "Accepted {predicted.with_noun("prediction", "predictions")}."
   @ask_next()
 }
@@ -84,7 +109,7 @@ pub fn App.accept_all(edit self) {
 fn App.accept(edit self, from: Size, to: Size) {
   var next = copy @sheet.value
   next.accept(from, to)
-  @sheet = Frozen.of(next)
+  @change_to(next)
 }
 
 fn App.ask(edit self) {

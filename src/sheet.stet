@@ -4,7 +4,7 @@ import ./rules { Rules, Verdict }
 import ./search { Example }
 
 // Any one example can be made from fixed text alone, so one shows no pattern.
-pub const examples_needed = 2
+const examples_needed = 2
 
 pub type State =
   | open(Verdict?)  // Still unchanged. There's no verdict while no rule is offered.
@@ -73,6 +73,11 @@ pub fn Sheet.new(originals: [Text]) -> Sheet {
 }
 
 pub fn Sheet.texts(self) -> List<Str> { @lines.map(line => line.text()) }
+
+pub fn Sheet.example_count(self) -> Int { @lines.count(line => line.is_example()) }
+
+// There are enough examples, but no rule fits them all.
+pub fn Sheet.has_conflict(self) -> Bool { @offered is none and @example_count() >= examples_needed }
 
 // What the user can say about one line.
 pub type Decision = teach(Text) | keep | reset

@@ -56,12 +56,13 @@ fn tally(mark: Str, count: Int, what: Str, style: Style) {
 }
 
 fn rule_summary(current: Sheet) -> Text {
-  examples = current.lines.count(line => line.is_example())
+  examples = current.example_count()
   if current.offered is not none { return "A rule fits all {examples} examples." }
   match examples {
     0 => "Press Enter, and retype a line the way you want it."
     1 => "Now retype a second line."
-    else => "No rule fits all {examples} examples."
+    else =>
+      "No rule fits all {examples} examples. Mend one, undo (u), or keep one as a one-off (k)."
   }
 }
 
@@ -100,16 +101,27 @@ fn browse(edit app: App, path: Path) {
   paragraph("  {app.line().original}")
   paragraph(outcome, style)
 
-  if ui.is_pressed(:enter, help: "edit") { app.edit_selected() }
-  if ui.is_pressed(:char(' '), help: "accept") { app.accept_selected() }
-  if ui.is_pressed(:char('a'), help: "accept all") { app.accept_all() }
-  if ui.is_pressed(:char('s'), help: "save") { app.save(path) }
-  if ui.is_pressed(:char('q'), help: "quit") {
+  if ui.is_pressed(:enter) { app.edit_selected() }
+  if ui.is_pressed(:char(' ')) { app.accept_selected() }
+  if ui.is_pressed(:char('a')) { app.accept_all() }
+  if ui.is_pressed(:char('n')) { app.select_next_marked() }
+  if ui.is_pressed(:char('k')) { app.decide(:keep) }
+  if ui.is_pressed(:char('r')) { app.decide(:reset) }
+  if ui.is_pressed(:char('u')) { app.undo() }
+  if ui.is_pressed(:char('s')) { app.save(path) }
+  if ui.is_pressed(:char('q')) {
     if app.has_unsaved_changes() { app.mode = :confirming_quit } else { ui.quit() }
   }
 
   paragraph(app.notice, Style { bold: true })
-  ui.key_help()
+  help([
+    ("Enter", "retype"),
+    ("Space", "accept"),
+    ("a", "accept all"),
+    ("s", "save"),
+    ("q", "quit"),
+  ])
+  help([("n", "next marked line"), ("k", "keep as it is"), ("r", "reset line"), ("u", "undo")])
 }
 
 fn retype(edit app: App) {
@@ -124,7 +136,7 @@ fn retype(edit app: App) {
   })
 
   if ui.is_pressed(:escape) { app.mode = :browsing }
-  ui.label("Enter use as an example  Ctrl-U clear  Esc cancel", style: faint)
+  help([("Enter", "use as an example"), ("Ctrl-U", "clear"), ("Esc", "cancel")])
 }
 
 fn ask(edit app: App, choices: [Text]) {
@@ -143,22 +155,30 @@ fn ask(edit app: App, choices: [Text]) {
     if ui.is_pressed(:char(key)) { app.answer(:teach(choice)) }
   }
 
-  if ui.is_pressed(:enter, help: "type it") { app.start_retyping() }
-  if ui.is_pressed(:char('k'), help: "keep as it is") { app.answer(:keep) }
-  if ui.is_pressed(:escape, help: "decide later") { app.mode = :browsing }
-  ui.row(gap: 2, () => {
-    ui.label(if choices.size == 1 { "1 choose" } else { "1-{choices.size} choose" })
-    ui.key_help()
-  })
+  if ui.is_pressed(:enter) { app.start_retyping() }
+  if ui.is_pressed(:char('k')) { app.answer(:keep) }
+  if ui.is_pressed(:escape) { app.mode = :browsing }
+  digits = if choices.size == 1 { "1" } else { "1-{choices.size}" }
+  help([(digits, "choose"), ("Enter", "type it"), ("k", "keep as it is"), ("Esc", "decide later")])
 }
 
 // Returns true when the user says yes.
 fn confirms(edit app: App, question: Str) -> Bool {
   ui.text(question, style: question_style)
-  is_confirmed = ui.is_pressed(:char('y'), help: "yes")
-  if ui.is_pressed(:char('n'), help: "no") or ui.is_pressed(:escape) { app.mode = :browsing }
-  ui.key_help()
+  is_confirmed = ui.is_pressed(:char('y'))
+  if ui.is_pressed(:char('n')) or ui.is_pressed(:escape) { app.mode = :browsing }
+  help([("y", "yes"), ("n", "no")])
   is_confirmed
+}
+
+// `ui.key_help` has only one row, which is too short for these keys.
+fn help(keys: [(Str, Str)]) {
+  ui.row(
+    () => for (key, action) in keys {
+      ui.label(key)
+      ui.label(" {action}   ", style: faint)
+    }
+  )
 }
 
 // Its height is limited so that a very long line can't push the rest off the screen.

@@ -13,10 +13,10 @@ const clear = "\x15"
 
 type Editor { app: App, session: ui.Session }
 
-fn Editor.new(size: (Int, Int) = (80, 24)) -> Editor {
+fn Editor.new() -> Editor {
   io.save("notes.txt", notes.join("\n"))
   app = App.open(io.read_text("notes.txt")) else panic("there are lines")
-  Editor { app, session: ui.Session.new(size) }
+  Editor { app, session: ui.Session.new((80, 24)) }
 }
 
 fn Editor.frame(edit self) -> Frame {
@@ -87,7 +87,7 @@ test "it says so when no rule fits, and an example can be mended" {
   var editor = taught()
   editor.press("\r!\r")
   expect editor.shows("No rule fits all 3 examples") and not editor.shows("→")
-  editor.press("{up}\r\x7f\r")
+  editor.press("\r\x7f\r")
   expect editor.shows("→ Park Avenue 3: 000012")
 }
 
@@ -160,4 +160,73 @@ test "she can keep a disputed line, or type her own answer" {
   expect editor.shows("= 12a oak street 45") and editor.shows("What should line 6 become?")
   editor.press(retyped("Elm Road 9B: 000301") + "s")
   expect saved_lines()[4..6] == ["12a oak street 45", "Elm Road 9B: 000301"]
+}
+
+test "n goes around the marked lines" {
+  var editor = taught()
+  for expected in [3, 4, 5, 3] {
+    editor.press("n")
+    expect editor.app.selected == expected
+  }
+}
+
+test "a line that fits no rule can be kept as a one-off, and reset" {
+  var editor = taught()
+  editor.press(down + retyped("CALL BACK") + "k")
+  expect editor.shows("4 no access = CALL BACK") and editor.shows("→ Mill Lane")
+  editor.press("r")
+  expect editor.app.sheet == taught().app.sheet
+}
+
+test "u takes back one change at a time, even after a save" {
+  var editor = taught()
+  editor.press("a1su")
+  expect editor.app.line().is_disputed() and editor.shows("✓ Mill Lane") and editor.shows("unsaved")
+  editor.press("u")
+  expect editor.app.sheet == taught().app.sheet and editor.app.selected == 2
+  editor.press("uuu")
+  expect editor.shows("nothing to undo")
+}
+
+test "retyping a line keeps its tabs and control characters" {
+  line = "a\tb\x07\x1b[31m\rc "
+  var editor = Editor()
+  editor.app = App.open(line) else panic("there's a line")
+  editor.press("\r!\r")
+  expect editor.app.line().text() == "{line}!"
+}
+
+test "whatever keys are pressed, undoing them all restores the file" (choices: List<u8>) {
+  keys = [
+    up,
+    down,
+    escape,
+    clear,
+    "\r",
+    " ",
+    "a",
+    "n",
+    "k",
+    "r",
+    "u",
+    "s",
+    "1",
+    "2",
+    "\x1b[200~x\ny\x1b[201~",
+  ]
+  var editor = taught()
+  for choice in choices {
+    editor.press(keys[choice % keys.size])
+    expect io.read_text("notes.txt").count("\n") == notes.size - 1
+  }
+
+  editor.press(escape)
+  editor.press("u".repeat(choices.size + 2) + "s")
+  expect saved_lines() == notes
+}
+
+test "a screen of any size can be drawn" (columns: u8, rows: u8) {
+  var editor = taught()
+  editor.session.resize((Int(columns), Int(rows)))
+  for keys in [down, "a", "\r", escape, "q"] { editor.press(keys) }
 }
