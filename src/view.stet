@@ -3,6 +3,7 @@ import extra/term_ui as ui
 import extra/tui { Style }
 import ./app { App }
 import ./sheet { Line, Sheet }
+import ./wording
 
 const faint = Style { dim: true }
 const good = Style { color: :green }
@@ -23,7 +24,7 @@ pub fn show(edit app: App, path: Path) {
   })
 
   title_bar(app, path)
-  ui.text(rule_summary(app.sheet.value), style: Style { color: :cyan })
+  paragraph(rule_summary(app.sheet.value), Style { color: :cyan })
   ui.separator()
   line_list(edit app)
   ui.separator()
@@ -56,8 +57,8 @@ fn tally(mark: Str, count: Int, what: Str, style: Style) {
 }
 
 fn rule_summary(current: Sheet) -> Text {
+  if current.offered is some(offered) { return "Rule: {wording.describe(offered.first())}" }
   examples = current.example_count()
-  if current.offered is not none { return "A rule fits all {examples} examples." }
   match examples {
     0 => "Press Enter, and retype a line the way you want it."
     1 => "Now retype a second line."

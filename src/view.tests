@@ -61,6 +61,11 @@ test "predictions are faint, beside their lines, and the other lines are marked"
   expect editor.shows("5 12a oak street 45 ? the rules disagree")
 }
 
+test "the rule is shown in words" {
+  var editor = taught()
+  expect editor.shows("Rule: [phrase 1, capitalized] [number 1]: [last number, 6 digits]")
+}
+
 test "a correction starts from the prediction, and Esc drops it" {
   var editor = taught()
   editor.press("\r!")
