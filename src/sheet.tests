@@ -51,3 +51,31 @@ test "a new rule doesn't change a line that was accepted" {
   sheet.decide(1, :teach("7"))
   expect sheet.lines[2].text() == "Mill Lane 140: 000007" and sheet.lines[6].prediction() == "3"
 }
+
+test "hundreds of untidy notes take two examples and a few answers" {
+  streets = [
+    ("oak street", "Oak Street"),
+    ("ELM ROAD", "Elm Road"),
+    ("broadway", "Broadway"),
+    ("old mill road", "Old Mill Road"),
+    ("5th avenue", "5th Avenue"),
+    ("st. john's road", "St. John's Road"),
+  ]
+  var originals = List<Text>(), wanted = List<Text>()
+  for at in 0..300 {
+    (street, tidy_street) = streets[at % streets.size]
+    house = if at % 7 == 6 { "{at}a" } else { "{at + 1}" }
+    reading = 88 + at * 791
+    originals.push("{house} {street} {reading}")
+    wanted.push("{tidy_street} {house}: {reading.zero_pad(6)}")
+  }
+
+  var sheet = Sheet(originals)
+  for at in 0..2 { sheet.decide(at, :teach(wanted[at])) }
+  while sheet.lines.find_where(line => line.is_disputed()) is some(at) {
+    sheet.decide(at, :teach(wanted[at]))
+  }
+
+  sheet.accept(0, originals.size)
+  expect sheet.texts().join("\n") == wanted.join("\n") and sheet.example_count() <= 5
+}

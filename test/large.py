@@ -1,0 +1,53 @@
+#!/usr/bin/env python3
+"""Types into the built program with far more notes, and far longer ones, than a clerk would have."""
+import fcntl, os, pty, signal, struct, subprocess, termios, time
+
+
+def check(name, originals, wanted, example_count=2):
+    with open("notes.txt", "w") as notes:
+        notes.write("\n".join(originals))
+
+    signal.alarm(100)
+    started = time.monotonic()
+    keyboard, terminal = pty.openpty()
+    fcntl.ioctl(terminal, termios.TIOCSWINSZ, struct.pack("HHHH", 24, 80, 0, 0))
+    program = subprocess.Popen(
+        [os.environ["PROGRAM"], "notes.txt"],
+        stdin=terminal, stdout=terminal, env={**os.environ, "TERM": "xterm"},
+    )
+    os.close(terminal)
+
+    drawn = b""
+    while b"undo" not in drawn:
+        drawn += os.read(keyboard, 65536)
+
+    # Another process types, so that neither side can wait for ever on a full terminal.
+    examples = "".join(f"\r\x15\x1b[200~{line}\x1b[201~\r" for line in wanted[:example_count])
+    typist = subprocess.Popen(["printf", "%s", examples + "asq"], stdout=keyboard)
+    try:
+        while os.read(keyboard, 65536):
+            pass
+    except OSError:  # This is how Linux reports that the program has closed its terminal.
+        pass
+
+    assert program.wait() == 0 and typist.wait() == 0, name
+    os.close(keyboard)
+    with open("notes.txt") as notes:
+        assert notes.read().split("\n") == wanted, name
+    print(f"{name}: {time.monotonic() - started:.1f} s", flush=True)
+
+
+streets = ["oak street", "elm road", "mill lane"]
+meters = [(7 + n * 13 % 200, streets[n % 3], 88 + n * 7919 % 90_000) for n in range(50_000)]
+notes = [f"{house} {street} {reading}" for house, street, reading in meters]
+tidy = [f"{street.title()} {house}: {reading:06}" for house, street, reading in meters]
+check("900 notes", notes[:900], tidy[:900])
+check("900 notes, 50 of them examples", notes[:900], tidy[:900], example_count=50)
+check("50,000 notes", notes, tidy)
+
+long_notes = [", ".join(notes[start:start + 100]) for start in range(20)]
+check("notes of 400 words", long_notes, [note.upper() + "." for note in long_notes])
+
+# Nearly every part of these matches at nearly every place, so rules tie in great numbers.
+zeros = [" ".join(["0"] * count) for count in (30, 31, 30)]
+check("notes that repeat themselves", zeros, [f"{note} {note} {note}" for note in zeros])
