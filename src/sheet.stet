@@ -16,6 +16,8 @@ pub data Line { original: Text, state: State }
 
 // What a save would write for this line.
 pub fn Line.text(self) -> Str {
+  claim if @state is :open(_) { result == @original }
+
   match @state {
     :open(_) => @original
     :example(text) | :kept(text) | :accepted(text) => text
@@ -94,6 +96,12 @@ pub fn Sheet.decide(edit self, at: Size, decision: Decision) {
   // Learning a rule rewrites nothing.
   claim every other, line in @lines {
     if other != at { line.text() == (old @lines)[other].text() }
+  }
+
+  // Nor does it forget an example or an original.
+  claim every other, line in old @lines {
+    @lines[other].original == line.original
+      and (other == at or line.state is :open(_) or @lines[other] == line)
   }
 
   before = @lines[at].value
