@@ -11,6 +11,13 @@ pub data Example { original: Text, rewritten: Text }
 // A run begins and ends within this many parts of an end of the line. It can be any length.
 const run_reach = 10
 
+// Examples that match in nearly every way, such as long rows of zeros, have exponentially many
+// places. The screen is frozen during a search, so it gives up after trying this many pieces. Meter
+// notes take a few thousand.
+const max_tries = 3_000_000
+
+pub type GaveUp {}
+
 // A number of bytes for each example.
 type Place = List<Int>
 
@@ -22,7 +29,7 @@ type Step { from: Place, piece: Piece }
 // The lowest cost that's known for reaching a place, and each last step that has that cost.
 type Arrival { cost: Int, steps: List<Step> }
 
-pub fn simplest_rules(examples: [Example]) -> Rules? {
+pub fn simplest_rules(examples: [Example], limit: Int = max_tries) -> Rules? {
   require examples.size > 0
 
   takes = useful_takes(examples)
@@ -32,13 +39,17 @@ pub fn simplest_rules(examples: [Example]) -> Rules? {
 
   // Steps only go forward, so with ties broken by place, every cheapest step into a place is known
   // by the time that it leaves the queue, even a step that's free.
-  var queue = Heap<(Int, Place)>()
+  var queue = Heap<(Int, Place)>(), tries = 0
   queue.push((0, start), (a, b) => a < b)
   while queue.pop((a, b) => a < b) is some((cost, place)) {
     if place == goal { return paths_to(goal, arrivals) }
     if cost > arrivals[place].cost { continue }
 
-    for (piece, next) in moves_from(place, examples, takes) {
+    moves = moves_from(place, examples, takes)
+    tries += moves.size
+    if tries > limit { fail GaveUp {} }
+
+    for (piece, next) in moves {
       total = cost + piece.cost()
       if not arrivals.has(next) or total < arrivals[next].cost {
         arrivals[next] = Arrival { cost: total, steps: [] }

@@ -72,3 +72,8 @@ test "no rule fits examples that contradict each other" {
 test "emptied lines teach it to empty a line" {
   expect learn([("a", ""), ("b", "")]).verdict("c") == :agreed("")
 }
+
+test "meter notes are far from the limit, and a search that reaches it offers nothing" {
+  expect simplest_rules(examples_of([oak, elm]), limit: 3000) is not none
+  expect simplest_rules(examples_of([oak, elm]), limit: 30) fails GaveUp {}
+}

@@ -33,7 +33,11 @@ pub fn Line.is_unhandled(self) -> Bool { @state is :open(some(:unhandled)) }
 pub fn Line.is_example(self) -> Bool { @state is :example(_) }
 
 // The lines are frozen so that the versions that are kept for undo can share them.
-pub type Sheet { pub readonly lines: List<Frozen<Line>>, pub readonly offered: Rules? }
+pub type Sheet {
+  pub readonly lines: List<Frozen<Line>>,
+  pub readonly offered: Rules?,
+  pub readonly has_given_up: Bool = false,  // The last search couldn't tell whether a rule fits.
+}
   // No verdict is ever out of date.
   claim every line in @lines {
     if line.state is :open(verdict) { verdict == verdict_of(@offered, line.original) }
@@ -78,7 +82,7 @@ pub fn Sheet.texts(self) -> List<Str> { @lines.map(line => line.text()) }
 
 pub fn Sheet.example_count(self) -> Int { @lines.count(line => line.is_example()) }
 
-// There are enough examples, but no rule fits them all.
+// There are enough examples, but no rule was found that fits them all.
 pub fn Sheet.has_conflict(self) -> Bool { @offered is none and @example_count() >= examples_needed }
 
 // What the user can say about one line.
@@ -114,7 +118,7 @@ pub fn Sheet.decide(edit self, at: Size, decision: Decision) {
   changes_examples = before.is_example() or decision is :teach(_)
   @lines[at] = Frozen.of(Line { ..before, state })
   if changes_examples {
-    @offered = learn(@lines)
+    (@offered, @has_given_up) = (learn(@lines), false) catch search.GaveUp(_) { (none, true) }
     @lines = @lines.map(line => with_verdict(line, @offered))
   }
 }
@@ -128,7 +132,7 @@ fn with_verdict(line: Frozen<Line>, offered: Rules?) -> Frozen<Line> {
 
 // The search isn't proved, so what it finds is checked before it's offered.
 fn learn(lines: [Frozen<Line>]) -> Rules? {
-  claim if result is not none {
+  claim if succeeds and result is not none {
     every line in lines { is_reproduced(line.value, result) }
   }
 

@@ -58,6 +58,10 @@ fn tally(mark: Str, count: Int, what: Str, style: Style) {
 
 fn rule_summary(current: Sheet) -> Text {
   if current.offered is some(offered) { return "Rule: {wording.describe(offered.first())}" }
+  if current.has_given_up {
+    return "These examples match in too many ways to search. Undo (u), and try other lines."
+  }
+
   examples = current.example_count()
   match examples {
     0 => "Press Enter, and retype a line the way you want it."

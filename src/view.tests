@@ -1,5 +1,6 @@
 // A Session runs the view with no terminal.
 import io
+import random
 import system { FakeDisk }
 import extra/tui { Frame }
 import ./samples { elm, notes, oak }
@@ -234,4 +235,18 @@ test "a screen of any size can be drawn" (columns: u8, rows: u8) {
   var editor = taught()
   editor.session.resize((Int(columns), Int(rows)))
   for keys in [down, "a", "\r", escape, "q"] { editor.press(keys) }
+}
+
+test "it says so when the search gives up, and carries on" {
+  set_time_limit(120s)
+  var generator = random.new(1)
+  lines =
+    List.filled_by(2, _ => List.filled_by(30, _ => "0".repeat(generator.below(6) + 1)).join(" "))
+  var editor = Editor()
+  editor.app = App.open(lines.join("\n")) else panic("there are lines")
+  for line in lines { editor.press(retyped(line.replace(" ", ""))) }
+  expect editor.shows("too many ways") and editor.app.sheet.offered is none
+  expect editor.app.sheet.example_count() == 2
+  editor.press("u")
+  expect editor.shows("retype a second line")
 }
