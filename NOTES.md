@@ -1,7 +1,7 @@
 # Notes
 
 ## Open questions
-- **What is "simplest"?** The spec doesn't say. Here it's the lowest cost: 2 to take a part of the line, 3 to take a run of parts, 1 more to change what was taken, and 3 for each letter or digit of fixed text. Fixed spaces and punctuation are free.
+- **What is "simplest"?** The spec doesn't say. Here it's the lowest cost: 2 to take a part of the line, 3 to take a run of parts or a phrase, 1 more to change what was taken, and 3 for each letter or digit of fixed text. Fixed spaces and punctuation are free.
 - **Do rules disagree if one rewrites a line and another can't handle it?** Here they do, so she's asked.
 - **What if no rule fits all her examples?** None is offered. She can undo, or keep the odd line as a one-off that isn't an example.
 - **Where does it save?** Over the file that was opened.
@@ -10,6 +10,20 @@
 1. A rule that I'm offered reproduces every one of my examples exactly.
 2. A line that the rule can't handle stays unchanged, and is marked.
 3. If the simplest rules that fit disagree about a line, it isn't rewritten until I've answered.
-4. If a rule fits my examples, I'm offered it, and no equally simple one is overlooked.
+4. If a rule fits my examples, I'm offered it, and no equally simple one is overlooked. If the search can't finish, I'm told so and offered nothing.
 5. A prediction only gets into my file once I've accepted it, and never replaces what I typed.
 6. Saving never damages my file: lines that I didn't change stay the same to the byte, and a save that fails leaves a whole file.
+
+## Other rules
+- No rule is offered until there are two examples. An answer to a question is an example too.
+- The rule that's shown in words is one of the simplest. Predictions need all of them to agree.
+- A line that was accepted stays as it is when the rule changes later. Resetting it, or undoing, brings back a prediction.
+- Rules always read the lines as they were when the file was opened, even after a save.
+- A rule can't handle a line if a part that it takes is missing or empty, if it pads something that isn't a number, or if it takes the initial of something that doesn't begin with a letter. Whatever a rule doesn't take is left out of the prediction.
+- Padding never cuts a number that's too long, and pads only the whole part of 45.5.
+- Capitalizing leaves a letter small after a digit or an apostrophe: 5th, John's, but also O'brien.
+- A run of parts can be any length, but begins and ends within ten parts of an end of the line.
+- The search gives up after trying 3,000,000 pieces, which takes under a second. Only very repetitive examples, such as rows of zeros, have got there.
+- The file has to be UTF-8, and have at least one line.
+- `q` and Ctrl-C ask before dropping unsaved changes, and a second Ctrl-C goes through. A signal ends the program without saving.
+- The exit code is 0 after quitting, 1 if the file or the terminal can't be used, 2 for wrong arguments and 130 after Ctrl-C.
