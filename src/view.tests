@@ -168,6 +168,14 @@ test "she can keep a disputed line, or type her own answer" {
   expect saved_lines()[4..6] == ["12a oak street 45", "Elm Road 9B: 000301"]
 }
 
+test "End, Home and the page keys move through the lines" {
+  var editor = taught()
+  editor.press(each("\x1b[F", "\x1b[6~"))
+  expect editor.app.selected == notes.size - 1
+  editor.press(each("\x1b[H", "\x1b[5~"))
+  expect editor.app.selected == 0
+}
+
 test "n goes around the marked lines" {
   var editor = taught()
   for expected in [3, 4, 5, 3] {
@@ -203,6 +211,7 @@ test "retyping a line keeps its tabs and control characters" {
 }
 
 test "whatever keys are pressed, undoing them all restores the file" (choices: List<u8>) {
+  set_time_limit(120s)
   keys = [
     up,
     down,
