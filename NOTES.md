@@ -19,9 +19,9 @@
 - The rule that's shown in words is one of the simplest. Predictions need all of them to agree.
 - A line that was accepted stays as it is when the rule changes later. Resetting it, or undoing, brings back a prediction.
 - Rules always read the lines as they were when the file was opened, even after a save.
-- A rule can't handle a line if a part that it takes is missing or empty, if it pads something that isn't a number, or if it takes the initial of something that doesn't begin with a letter. Whatever a rule doesn't take is left out of the prediction.
+- A rule can't handle a line if a part that it takes is missing or empty, if it pads something that isn't a number, or if it takes the initial of something that doesn't begin with a letter. A run of fields can pass over an empty one, but can't begin or end on one. Whatever a rule doesn't take is left out of the prediction.
 - Padding never cuts a number that's too long, and pads only the whole part of 45.5.
-- Capitalizing leaves a letter small after a digit or an apostrophe: 5th, John's, but also O'brien.
+- Capitalizing leaves a letter small after a digit, or after an apostrophe inside a word: 5th, John's, but also O'brien.
 - A run of parts can be any length, but begins and ends within ten parts of an end of the line.
 - The search gives up after trying 3,000,000 pieces, which takes under a second. Only very repetitive examples, such as rows of zeros, have got there.
 - The file has to be UTF-8, and have at least one line.

@@ -31,6 +31,8 @@ pub const units: List<Unit> = [
 // A range of bytes in a line.
 pub data Span { start: Int, end: Int }
 
+pub fn Span.is_empty(self) -> Bool { @start == @end }
+
 // Returns where the line's parts are, from left to right. Only a field or a line can be empty.
 pub fn Unit.cut(self, line: Str) -> List<Span> {
   match self {

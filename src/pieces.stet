@@ -49,13 +49,13 @@ pub fn Piece.apply(self, line: Str) -> Text? {
   }
 }
 
-// `spans` is the line as this selection's unit cuts it. An empty field counts as missing.
+// `spans` is the line as this selection's unit cuts it. An empty field counts as missing, so a
+// run can't begin or end on one.
 pub fn Selection.find(self, line: Str, spans: [Span]) -> Str? {
   first = try @first.index_among(spans.size)
   last = try @last.index_among(spans.size)
-  if first > last { return none }
-  found = line[spans[first].start..spans[last].end]
-  if found.is_empty() { none } else { found }
+  if first > last or spans[first].is_empty() or spans[last].is_empty() { return none }
+  line[spans[first].start..spans[last].end]
 }
 
 fn Position.index_among(self, count: Size) -> Int? {

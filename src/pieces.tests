@@ -1,3 +1,6 @@
+import random
+import ./model
+
 fn one(unit: Unit, position: Position, change: Change = :as_is) -> Piece {
   :taken(Selection { unit, first: position, last: position }, change)
 }
@@ -26,6 +29,12 @@ test "an empty field is missing" {
   expect one(:field(';'), :from_start(3)).apply("oak; ;12") == "12"
 }
 
+test "a run can pass over an empty field, but can't begin or end on one" {
+  run = Selection { unit: :field(','), first: :from_start(1), last: :from_start(3) }
+  expect Piece.taken(run, :as_is).apply("oak,,12") == "oak,,12"
+  expect Piece.taken(run, :as_is).apply(each("oak, 12, ", ",oak,12", ",,")) is none
+}
+
 test "changes of case" {
   expect Change.upper.apply("straße 12a") == "STRASSE 12A"
   expect Change.lower.apply("ÉMILE") == "émile"
@@ -47,4 +56,25 @@ test "padding never changes a reading" (reading: u32, zeros: u8, extra_width: u8
   width = Int(extra_width) + 1
   padded = Change.padded(width).apply("0".repeat(zeros) + "{reading}") else panic("it's a number")
   expect padded.to_int() == Int(reading) and padded.size == max(width, "{reading}".size)
+}
+
+test "every piece makes what the model says, at the model's cost" (seed: u64) {
+  set_time_limit(120s)
+  alphabet = ("aaBBéÉ0017   .'’(" + model.separators).char_list()
+  var generator = random.new(seed), line = ""
+  for _ in 0..generator.below(24) { line.push_char(alphabet[generator.below(alphabet.size)]) }
+
+  for char in alphabet { expect Piece.fixed(char).cost() == model.cost(:fixed(char)) }
+  for unit in model.units() {
+    positions = model.positions(model.Cut(unit, line).size() + 1)
+    for first in positions {
+      for last in positions {
+        for change in model.changes(3) {
+          piece = Piece.taken(Selection { unit, first, last }, change)
+          expect piece.apply(line) == model.made_by(piece, line)
+          expect piece.cost() == model.cost(piece)
+        }
+      }
+    }
+  }
 }
