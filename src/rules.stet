@@ -2,6 +2,8 @@
 //
 // Ten pieces with five alternatives each make ten million rules, so they aren't listed. They're the
 // paths through a graph, from its first node to its last.
+part proofs/rules
+
 import ./pieces { Piece }
 
 pub data Link { from: Size, piece: Piece }
@@ -44,11 +46,29 @@ pub spec fn Verdict.is_true_of(self, rule: [Piece], line: Str) -> Bool {
   }
 }
 
+// Two of the rules rewrite the line differently, or only one of them can handle it.
+pub spec fn Rules.disagree_about(self, line: Str) -> Bool {
+  paths_disagree(@nodes, @nodes.size - 1, line)
+}
+
+spec fn paths_disagree(nodes: [List<Link>], end: Int, line: Str) -> Bool {
+  any one: [Piece] {
+    any other: [Piece] {
+      is_path(nodes, end, one)
+        and is_path(nodes, end, other)
+        and output(one, line) != output(other, line)
+    }
+  }
+}
+
 pub fn Rules.verdict(self, line: Str) -> Verdict {
   // No rule's dissent is ever missed.
   claim every rule: [Piece] {
     if @has(rule) { result.is_true_of(rule, line) }
   }
+
+  // She's never asked about a line that they agree on.
+  claim (result is :disputed) == @disagree_about(line)
 
   // What the paths that end at each node say.
   var verdicts: List<Verdict> = [:agreed("")]
@@ -60,7 +80,13 @@ pub fn Rules.verdict(self, line: Str) -> Verdict {
       }
     }
 
-    verdicts.push(verdict_through(@nodes[node], verdicts, line))
+    invariant every end in 0..node {
+      if verdicts[end] is :disputed { paths_disagree(@nodes, end, line) }
+    }
+
+    verdict = verdict_through(@nodes[node], verdicts, line)
+    proof if verdict is :disputed { dispute_is_real(self, node, verdicts, line) }
+    verdicts.push(verdict)
   }
 
   verdicts[@nodes.size - 1]
@@ -71,6 +97,8 @@ fn verdict_through(links: [Link], earlier: [Verdict], line: Str) -> Verdict {
   claim result is :disputed or every link in links {
     result == earlier[link.from].followed_by(link.piece.apply(line))
   }
+
+  claim if result is :disputed { has_dissent(links, earlier, line) }
 
   verdicts = links.map(link => earlier[link.from].followed_by(link.piece.apply(line)))
   if verdicts.all(verdict => verdict == verdicts[0]) { verdicts[0] } else { :disputed }
@@ -83,8 +111,13 @@ fn Verdict.followed_by(self, next: Text?) -> Verdict {
 
 // One of the rules, to describe to the user.
 pub fn Rules.first(self) -> List<Piece> {
+  claim @has(result)
+
   var backward = List<Piece>(), node = @nodes.size - 1
   while @nodes[node].first() is some(link) {
+    invariant 0 <= node < @nodes.size
+    invariant first_path(self, node) + backward.reversed() == first_path(self, @nodes.size - 1)
+
     backward.push(link.piece)
     node = link.from
   }
