@@ -28,6 +28,10 @@ pub fn Line.prediction(self) -> Str? {
   if @state is :open(some(:agreed(text))) { text } else { none }
 }
 
+fn Line.example(self) -> Example? {
+  if @state is :example(rewritten) { Example { original: @original, rewritten } } else { none }
+}
+
 pub fn Line.is_disputed(self) -> Bool { @state is :open(some(:disputed)) }
 pub fn Line.is_unhandled(self) -> Bool { @state is :open(some(:unhandled)) }
 pub fn Line.is_example(self) -> Bool { @state is :example(_) }
@@ -38,7 +42,8 @@ pub type Sheet {
   pub readonly offered: Rules?,
   pub readonly has_given_up: Bool = false,  // The last search couldn't tell whether a rule fits.
 }
-  // No verdict is ever out of date.
+  // What's offered is what today's examples teach, and no verdict is ever out of date.
+  claim (@offered, @has_given_up) == learn(examples_in(@lines))
   claim every line in @lines {
     if line.state is :open(verdict) { verdict == verdict_of(@offered, line.original) }
   }
@@ -61,16 +66,11 @@ spec fn is_faithful(line: Line, offered: Rules?) -> Bool {
 
 fn verdict_of(offered: Rules?, original: Str) -> Verdict? { (try offered).verdict(original) }
 
-fn is_reproduced(line: Line, offered: Rules?) -> Bool {
-  claim if result and line.is_example() { is_faithful(line, offered) }
-
-  :example(typed) = line.state else return true
-  verdict_of(offered, line.original) is some(:agreed(text)) and text == typed
-}
+fn examples_in(lines: [Frozen<Line>]) -> List<Example> { lines.filter_map(line => line.example()) }
 
 pub fn Sheet.new(originals: [Text]) -> Sheet {
   claim result.lines.size == originals.size
-  claim every at, line in result.lines { line.text() == originals[at] }
+  claim every at, line in result.lines { line.original == originals[at] and line.state is :open(_) }
 
   Sheet {
     lines: originals.map(original => Frozen.of(Line { original, state: :open(none) })),
@@ -93,8 +93,8 @@ pub fn Sheet.decide(edit self, at: Size, decision: Decision) {
   claim @lines.size == old @lines.size
   claim match decision {
     :teach(typed) => @lines[at].state == :example(typed)
-    :keep => @lines[at].text() == (old @lines)[at].text()
-    :reset => @lines[at].text() == (old @lines)[at].original
+    :keep => @lines[at].state is :kept(text) and text == (old @lines)[at].text()
+    :reset => @lines[at].state is :open(_)
   }
 
   // Learning a rule rewrites nothing.
@@ -118,7 +118,7 @@ pub fn Sheet.decide(edit self, at: Size, decision: Decision) {
   changes_examples = before.is_example() or decision is :teach(_)
   @lines[at] = Frozen.of(Line { ..before, state })
   if changes_examples {
-    (@offered, @has_given_up) = (learn(@lines), false) catch search.GaveUp(_) { (none, true) }
+    (@offered, @has_given_up) = learn(examples_in(@lines))
     @lines = @lines.map(line => with_verdict(line, @offered))
   }
 }
@@ -130,26 +130,25 @@ fn with_verdict(line: Frozen<Line>, offered: Rules?) -> Frozen<Line> {
   Frozen.of(Line { original: line.original, state: :open(verdict_of(offered, line.original)) })
 }
 
+// Returns the rules to offer, and whether the search gave up.
+//
 // The search isn't proved, so what it finds is checked before it's offered.
-fn learn(lines: [Frozen<Line>]) -> Rules? {
-  claim if succeeds and result is not none {
-    every line in lines { is_reproduced(line.value, result) }
+fn learn(examples: [Example]) -> (Rules?, Bool) {
+  claim if result.0 is some(found) {
+    every example in examples { is_reproduced(example, found) }
   }
 
-  var examples = List<Example>()
-  for line in lines {
-    if line.state is :example(rewritten) {
-      examples.push(Example { original: line.original, rewritten })
-    }
-  }
-
-  if examples.size < examples_needed { return none }
-  found = search.simplest_rules(examples)
-  if found is not none and not lines.all(line => is_reproduced(line.value, found)) {
+  if examples.size < examples_needed { return (none, false) }
+  found = search.simplest_rules(examples) catch search.GaveUp(_) { return (none, true) }
+  if found is some(all) and not examples.all(example => is_reproduced(example, all)) {
     panic("the search found a rule that doesn't fit the examples")
   }
 
-  found
+  (found, false)
+}
+
+fn is_reproduced(example: Example, found: Rules) -> Bool {
+  found.verdict(example.original) is :agreed(text) and text == example.rewritten
 }
 
 // Accepts the predictions for the lines in `from..to`.
