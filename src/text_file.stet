@@ -1,17 +1,50 @@
 // Reads a file as lines, and writes it back with nothing changed but their text.
+part proofs/text_file
+
 import file_changes { Snapshot }
 import io
 
 const byte_order_mark = "\u{feff}"
 
 // `contents` is what the file held when it was last read or saved. There's an ending for each line.
-pub type TextFile { contents: Text, opening: Text, endings: List<Text> }
+pub type TextFile {
+  pub readonly contents: Text,
+  pub readonly opening: Text,
+  pub readonly endings: List<Text>,
+}
+
+// The bytes of the file, if these were its lines.
+pub spec fn TextFile.with_lines(self, lines: [Str]) -> [u8] {
+  @opening.bytes + joined(lines, @endings)
+}
+
+spec fn joined(lines: [Str], endings: [Text]) -> [u8] {
+  last = lines.last() else return []
+  ending = endings.last() else return []
+  joined(lines[..lines.size - 1], endings[..endings.size - 1]) + last.bytes + ending.bytes
+}
+
+// The ending is a whole line break or nothing, and no part of one is left in the line.
+spec fn is_cut_well(line: Str, ending: Str) -> Bool {
+  not line.has('\n')
+    and (ending == "" or ending == "\r\n" or (ending == "\n" and not line.ends_with("\r")))
+}
 
 // Returns the file and its lines.
 pub fn parse(contents: Str) -> (TextFile, List<Text>) {
+  claim result.0.contents == contents and result.0.endings.size == result.1.size
+  claim result.0.with_lines(result.1) == contents.bytes
+  claim result.0.opening == if contents.starts_with(byte_order_mark) { byte_order_mark } else { "" }
+  claim every at, line in result.1 { is_cut_well(line, result.0.endings[at]) }
+
   opening = if contents.starts_with(byte_order_mark) { byte_order_mark } else { "" }
   var lines = List<Text>(), endings = List<Text>()
-  for line in contents[opening.size..].split_inclusive('\n') {
+  whole_lines = contents[opening.size..].split_inclusive('\n')
+  proof parts_make_the_whole(contents[opening.size..])
+  for at, line in whole_lines {
+    invariant lines.size == at and endings.size == at
+    invariant joined(lines, endings) == whole_lines[..at].flat_map(part => part.bytes)
+
     text = line.strip_suffix("\r\n") else line.trim_suffix("\n")
     lines.push(text)
     endings.push(line[text.size..])
@@ -22,9 +55,12 @@ pub fn parse(contents: Str) -> (TextFile, List<Text>) {
 
 fn TextFile.render(self, lines: [Str]) -> Text {
   require lines.size == @endings.size
+  claim result.bytes == @with_lines(lines)
 
   var rendered = copy @opening
   for at, line in lines {
+    invariant rendered.bytes == @opening.bytes + joined(lines[..at], @endings[..at])
+
     rendered.add(line)
     rendered.add(@endings[at])
   }
@@ -32,11 +68,32 @@ fn TextFile.render(self, lines: [Str]) -> Text {
   rendered
 }
 
-pub fn TextFile.holds(self, lines: [Str]) -> Bool { @render(lines) == @contents }
+pub fn TextFile.holds(self, lines: [Str]) -> Bool {
+  claim result == (@with_lines(lines) == @contents.bytes)
+
+  @render(lines) == @contents
+}
 
 // Unless it `overwrites`, this fails with the reason `changed` if something else has changed the
 // file.
 pub fn TextFile.save(edit self, path: Path, lines: [Str], overwrites: Bool = false) {
+  // Both of these replace the whole file at once, or leave it alone.
+  claim never uses files except [io.save, Snapshot.replace_if_unchanged]
+  claim before io.save(to, bytes, is_durable) {
+    overwrites and is_durable and to == path and bytes == (old self).with_lines(lines)
+  }
+
+  claim before Snapshot.replace_if_unchanged(expected, to, bytes, _) {
+    expected.bytes == (old @contents).bytes and to == path and bytes == (old self).with_lines(lines)
+  }
+
+  claim if succeeds {
+    (io.save returned _ or Snapshot.replace_if_unchanged returned _)
+      and @contents.bytes == (old self).with_lines(lines)
+  }
+
+  claim @opening == old @opening and @endings == old @endings
+
   rendered = @render(lines)
   if overwrites {
     io.save(path, rendered)
