@@ -17,6 +17,7 @@ type Version { sheet: Frozen<Sheet>, selected: Size } where selected < sheet.lin
 // The view copies this for each key, so what's large is frozen.
 pub type App {
   file: Frozen<TextFile>,
+  opened: ProofOnly<List<u8>>,  // what the file held at first
   pub readonly sheet: Frozen<Sheet>,
   pub readonly selected: Size = 0,
   past: List<Version> = [],
@@ -25,11 +26,25 @@ pub type App {
 }
   claim @selected < @sheet.lines.size
 
+  // With every line as it was at first, a save would write the very bytes that were opened.
+  claim @file.endings.size == @sheet.lines.size and @file.with_lines(@sheet.originals()) == @opened
+  claim every version in @past { version.sheet.originals() == @sheet.originals() }
+  claim every method {
+    @opened == old @opened and @sheet.originals() == (old @sheet).originals()
+  }
+
 // Returns none if the file has no lines.
 pub fn App.open(contents: Str) -> App? {
+  claim if result is some(app) {
+    app.opened == contents.bytes
+      and app.past.is_empty()
+      and not app.has_unsaved_changes()
+      and every line in app.sheet.lines { line.state is :open(_) }
+  }
+
   (file, lines) = text_file.parse(contents)
   if lines.is_empty() { return none }
-  App { file: Frozen.of(file), sheet: Frozen.of(Sheet(lines)) }
+  App { file: Frozen.of(file), opened: proof_only(contents.bytes), sheet: Frozen.of(Sheet(lines)) }
 }
 
 pub fn App.line(self) -> read Line { @sheet.lines[@selected].value }
@@ -74,6 +89,7 @@ pub fn App.decide(edit self, decision: Decision) {
 
 fn App.change_to(edit self, take next: Sheet) {
   require next.lines.size == @sheet.lines.size
+  proved require next.originals() == @sheet.originals()
 
   if next.lines == @sheet.lines { return }
   @past.push(Version { sheet: @sheet, selected: @selected })
@@ -143,9 +159,30 @@ pub fn App.answer(edit self, decision: Decision) {
   @ask_next()
 }
 
+// What may be saved for a line. A prediction never may, and nothing may replace what she typed.
+spec fn is_settled_as(line: Line, text: Str) -> Bool {
+  match line.state {
+    :open(_) => text == line.original
+    :example(settled) | :kept(settled) | :accepted(settled) => text == settled
+  }
+}
+
 pub fn App.has_unsaved_changes(self) -> Bool { not @file.holds(@sheet.texts()) }
 
 pub fn App.save(edit self, path: Path, overwrites: Bool = false) {
+  claim before TextFile.save(file, to, texts, is_forced) {
+    file == (old @file).value
+      and to == path
+      and is_forced == overwrites
+      and texts.size == (old @sheet).lines.size
+      and every at, line in (old @sheet).lines { is_settled_as(line.value, texts[at]) }
+  }
+
+  claim TextFile.save.calls.size == 1
+
+  // Her work counts as saved only if it was.
+  claim if TextFile.save returned _ { not @has_unsaved_changes() } else { @file == old @file }
+
   @mode = :browsing
   var saved = copy @file.value
   saved.save(path, @sheet.texts(), overwrites) catch e {

@@ -7,7 +7,12 @@ import screen_io { ScreenIo }
 import terminal
 import extra/term_ui as ui
 import ./app { App }
+import ./text_file { TextFile }
 import ./view
+
+// There's no way to change a file but App.save, whose claims say what it writes.
+claim never uses files except [files.read, TextFile.save]
+claim never uses TextFile.save except [App.save]
 
 // Retype two lines of FILE, and it offers the same rewrite for the rest.
 data Options { file: cli.File }

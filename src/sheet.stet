@@ -78,6 +78,8 @@ pub fn Sheet.new(originals: [Text]) -> Sheet {
   }
 }
 
+pub spec fn Sheet.originals(self) -> [Text] { @lines.map(line => line.original) }
+
 pub fn Sheet.texts(self) -> List<Str> { @lines.map(line => line.text()) }
 
 pub fn Sheet.example_count(self) -> Int { @lines.count(line => line.is_example()) }
