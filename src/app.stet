@@ -33,6 +33,28 @@ pub type App {
     @opened == old @opened and @sheet.originals() == (old @sheet).originals()
   }
 
+  // Only these commands change a line, and each has a claim that says how.
+  claim every method except [
+    decide,
+    finish_retyping,
+    answer,
+    accept_selected,
+    accept_all,
+    accept,
+    change_to,
+    undo,
+  ] { @sheet == old @sheet }
+  claim every method except [save] { @file == old @file }
+
+  // Each command that changes a line adds one version for undo: the one from just before it.
+  claim every method except [undo] {
+    if @sheet.lines == (old @sheet).lines {
+      @past == old @past
+    } else {
+      @past == old @past + [Version { sheet: old @sheet, selected: old @selected }]
+    }
+  }
+
 // Returns none if the file has no lines.
 pub fn App.open(contents: Str) -> App? {
   claim if result is some(app) {
@@ -76,11 +98,15 @@ pub fn App.start_retyping(edit self) { @mode = :retyping(@line().prediction() el
 
 // Makes the selected line an example. It moves on to the next, unless this one needs another look.
 pub fn App.finish_retyping(edit self, typed: Str) {
+  claim @sheet.follows_decision((old @sheet).value, old @selected, :teach(typed))
+
   @decide(:teach(typed))
   if not @sheet.has_conflict() { @select_next() }
 }
 
 pub fn App.decide(edit self, decision: Decision) {
+  claim @sheet.follows_decision((old @sheet).value, old @selected, decision)
+
   var next = copy @sheet.value
   next.decide(@selected, decision)
   @change_to(next)
@@ -97,6 +123,12 @@ fn App.change_to(edit self, take next: Sheet) {
 }
 
 pub fn App.undo(edit self) {
+  claim if (old @past).last() is some(version) {
+    @sheet == version.sheet and @selected == version.selected and @past + [version] == old @past
+  } else {
+    @sheet == old @sheet and @past.is_empty()
+  }
+
   version = @past.pop() else {
     @notice = "There's nothing to undo."
     return
@@ -106,6 +138,9 @@ pub fn App.undo(edit self) {
 }
 
 pub fn App.accept_selected(edit self) {
+  claim @sheet.follows_accepting((old @sheet).value, old @selected, old @selected + 1)
+  claim if (old self).line().is_disputed() { @mode is :asking(_) and @selected == old @selected }
+
   if @line().is_disputed() {
     @ask()
   } else if @line().prediction() is not none {
@@ -114,8 +149,17 @@ pub fn App.accept_selected(edit self) {
   }
 }
 
+// If any line is marked ?, she's being asked about one that is.
+spec fn App.asks_if_in_doubt(self) -> Bool {
+  if @sheet.lines.all(line => not line.is_disputed()) { return true }
+  @mode is :asking(_) and @sheet.lines[@selected].is_disputed()
+}
+
 // Accepts every prediction, and then asks about the disputed lines.
 pub fn App.accept_all(edit self) {
+  claim @sheet.follows_accepting((old @sheet).value, 0, @sheet.lines.size)
+  claim @asks_if_in_doubt()
+
   predicted = @prediction_count()
   @accept(0, @sheet.lines.size)
   @notice = "Accepted {predicted.with_noun("prediction", "predictions")}."
@@ -134,23 +178,26 @@ fn App.ask(edit self) {
 }
 
 fn App.ask_next(edit self) {
+  claim @asks_if_in_doubt()
+
   @selected = @find_from(@selected, line => line.is_disputed()) else return
   @ask()
 }
 
 // Looks from `start` to the last line, and then from the first.
 fn App.find_from(self, start: Size, is_wanted: fn(Line) -> Bool) -> Size? {
-  count = @sheet.lines.size
-  for offset in 0..count {
-    at = (start + offset) % count
-    if is_wanted(@sheet.lines[at].value) { return at }
-  }
+  require start <= @sheet.lines.size
 
-  none
+  later = @sheet.lines[start..].find_where(line => is_wanted(line.value))
+  if later is some(offset) { return start + offset }
+  @sheet.lines.find_where(line => is_wanted(line.value))
 }
 
 // An answer often settles other disputed lines too, which then have predictions to be accepted.
 pub fn App.answer(edit self, decision: Decision) {
+  claim @sheet.follows_decision((old @sheet).value, old @selected, decision)
+  claim @asks_if_in_doubt()
+
   @decide(decision)
   if @prediction_count() > 0 {
     @notice = "Check the new predictions, and press a to accept them."

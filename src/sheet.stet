@@ -90,25 +90,28 @@ pub fn Sheet.has_conflict(self) -> Bool { @offered is none and @example_count() 
 // What the user can say about one line.
 pub type Decision = teach(Text) | keep | reset
 
+// This is the sheet that `before` becomes by a decision about one line.
+pub spec fn Sheet.follows_decision(self, before: Sheet, at: Int, decision: Decision) -> Bool {
+  @lines.size == before.lines.size and every other, line in before.lines {
+    now = @lines[other]
+    now.original == line.original
+      and if other == at {
+        match decision {
+          :teach(typed) => now.state == :example(typed)
+          :keep => now.state is :kept(text) and text == line.text()
+          :reset => now.state is :open(_)
+        }
+      } else if line.state is :open(_) {
+        now.state is :open(_)  // Learning a rule rewrites nothing.
+      } else {
+        now == line  // Nor does it forget an example.
+      }
+  }
+}
+
 pub fn Sheet.decide(edit self, at: Size, decision: Decision) {
   require at < @lines.size
-  claim @lines.size == old @lines.size
-  claim match decision {
-    :teach(typed) => @lines[at].state == :example(typed)
-    :keep => @lines[at].state is :kept(text) and text == (old @lines)[at].text()
-    :reset => @lines[at].state is :open(_)
-  }
-
-  // Learning a rule rewrites nothing.
-  claim every other, line in @lines {
-    if other != at { line.text() == (old @lines)[other].text() }
-  }
-
-  // Nor does it forget an example or an original.
-  claim every other, line in old @lines {
-    @lines[other].original == line.original
-      and (other == at or line.state is :open(_) or @lines[other] == line)
-  }
+  claim @follows_decision(old self, at, decision)
 
   before = @lines[at].value
   state: State = match decision {
@@ -153,17 +156,23 @@ fn is_reproduced(example: Example, found: Rules) -> Bool {
   found.verdict(example.original) is :agreed(text) and text == example.rewritten
 }
 
+// This is `before`, with just the predictions in `from..to` accepted.
+pub spec fn Sheet.follows_accepting(self, before: Sheet, from: Int, to: Int) -> Bool {
+  @lines.size == before.lines.size
+    and @offered == before.offered
+    and every at, line in before.lines {
+      if from <= at < to and line.state is :open(some(:agreed(text))) {
+        @lines[at].original == line.original and @lines[at].state == :accepted(text)
+      } else {
+        @lines[at] == line
+      }
+    }
+}
+
 // Accepts the predictions for the lines in `from..to`.
 pub fn Sheet.accept(edit self, from: Size, to: Size) {
   require from <= to <= @lines.size
-  claim @lines.size == old @lines.size and @offered == old @offered
-  claim every at, line in old @lines {
-    if from <= at < to and line.state is :open(some(:agreed(text))) {
-      @lines[at].original == line.original and @lines[at].state == :accepted(text)
-    } else {
-      @lines[at] == line
-    }
-  }
+  claim @follows_accepting(old self, from, to)
 
   for at in from..to {
     if @lines[at].prediction() is some(text) {
