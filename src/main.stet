@@ -14,6 +14,11 @@ import ./view
 claim never uses files except [files.read, TextFile.save]
 claim never uses TextFile.save except [App.save]
 
+// Only the view saves or accepts, and its claims say when.
+claim never uses App.save except [view.show]
+claim never uses App.accept_selected except [view.show]
+claim never uses App.accept_all except [view.show]
+
 // Retype two lines of FILE, and it offers the same rewrite for the rest.
 data Options { file: cli.File }
 

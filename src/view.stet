@@ -13,6 +13,18 @@ const bad = Style { color: :red }
 
 // This runs again after every key, so it changes the state only inside a handler.
 pub fn show(edit app: App, path: Path) {
+  // Nothing is accepted or saved but by its own key, and overwriting takes a yes.
+  claim before App.accept_selected(_) { ui.is_pressed(:char(' '), _, _) returned true }
+  claim before App.accept_all(_) { ui.is_pressed(:char('a'), _, _) returned true }
+  claim before App.save(_, to, overwrites) {
+    to == path
+      and if overwrites {
+        (old app).mode is :confirming_overwrite and ui.is_pressed(:char('y'), _, _) returned true
+      } else {
+        ui.is_pressed(:char('s'), _, _) returned true
+      }
+  }
+
   ui.intercept_keys(event => {
     app.notice.clear()
     if event is not :key(:char('c'), :ctrl) { return false }
