@@ -4,6 +4,7 @@ import random
 import system { FakeDisk }
 import extra/tui { Frame }
 import ./samples { elm, notes, oak }
+import ./search
 
 with Fs, Disk, FileInfo, FileControl = FakeDisk.new()
 
@@ -258,4 +259,137 @@ test "it says so when the search gives up, and carries on" {
   expect editor.app.sheet.example_count() == 2
   editor.press("u")
   expect editor.shows("retype a second line")
+}
+
+type Action =
+  | retype_tidily
+  | retype_oddly
+  | choose(u8)
+  | accept
+  | accept_all
+  | keep
+  | reset
+  | undo
+  | save
+  | save_to_full_disk
+
+const tidy_notes: List<Text> = [
+  oak,
+  elm,
+  "Mill Lane 140: 000007",
+  "no access",
+  "Oak Street 12a: 000045",
+  "Elm Road 9b: 000301",
+  "Park Avenue 3: 000012",
+]
+
+// A line's mark and its text. The text of a line with no mark is its original.
+type Row = (Text, Text)
+
+// What should be beside each line. It searches afresh each time, and remembers nothing.
+fn outcomes(rows: [Row]) -> List<Row> {
+  var examples = List<search.Example>()
+  for at, (mark, rewritten) in rows {
+    if mark == "*" {
+      examples.push(search.Example { original: notes[at], rewritten })
+    }
+  }
+
+  offered = if examples.size < 2 { none } else { search.simplest_rules(examples) }
+  rows.map(((mark, text)) => match offered?.verdict(text) {
+    _ if mark != "" => (mark, text)
+    none => ("", "")
+    some(:agreed(prediction)) => ("→", prediction)
+    some(:disputed) => ("?", "the rules disagree")
+    some(:unhandled) => ("!", "the rule can't handle this")
+  })
+}
+
+fn file_of(rows: [Row]) -> Text {
+  endings = ["\r\n", "\n", "\n", "\r\n", "\r\n", "\n", ""]
+  "\u{feff}" + List.filled_by(rows.size, at => rows[at].1 + endings[at]).join("")
+}
+
+// Does the action on the selected line, and does to `rows` what README.md says that it does.
+fn Editor.act(edit self, action: Action, edit rows: List<Row>) {
+  at = @app.selected
+  before = outcomes(rows)
+  is_asked = before[at].0 == "?"
+  match action {
+    :retype_tidily | :retype_oddly => {
+      typed = if action is :retype_tidily { tidy_notes[at] } else { notes[at].upper_ascii() }
+      @press(if is_asked { "\r" + retyped(typed) } else { retyped(typed) })
+      rows[at] = ("*", typed)
+    }
+    :choose(pick) => if is_asked {
+      @press("\r")
+      :asking(choices) = @app.mode else panic("a ? line asks")
+      (key, choice) = (pick % choices.size + 1, copy choices[pick % choices.size])
+      expect @shows("{key} {choice}")
+      @press("{key}")
+      rows[at] = ("*", choice)
+    }
+    :accept | :accept_all => {
+      @press(if action is :accept { " " } else { "a" })
+      for other, (mark, text) in before {
+        if mark == "→" and (other == at or action is :accept_all) { rows[other] = ("✓", text) }
+      }
+    }
+    :keep => {
+      @press("k")
+      rows[at].0 = "="
+    }
+    :reset => {
+      @press("r")
+      rows[at] = ("", notes[at])
+    }
+    :undo => @press("u")
+    :save | :save_to_full_disk => {
+      Fs.free_bytes = if action is :save { 1 << 20 } else { 0 }
+      @press("s")
+    }
+  }
+
+  @press(escape)
+}
+
+// Teaches two lines, and then does each action on its line.
+fn expect_what_the_model_says(steps: [(u8, Action)]) {
+  var rows: List<Row> = notes.map(note => (Text(""), note)), past = List<List<Row>>()
+  var on_disk = file_of(rows), editor = Editor()
+  io.save("notes.txt", on_disk)
+  editor.app = App.open(on_disk) else panic("there are lines")
+
+  start: List<(u8, Action)> = [(0, :retype_tidily), (1, :retype_tidily)]
+  for (line, action) in start + steps {
+    editor.press("\x1b[H" + down.repeat(line % notes.size))
+    before = copy rows
+    editor.act(action, edit rows)
+    if rows != before { past.push(before) }
+    if action is :undo and past.pop() is some(earlier) { rows = earlier }
+    if action is :save { on_disk = file_of(rows) }
+
+    expect io.read_text("notes.txt") == on_disk
+    expect editor.shows("unsaved") == (file_of(rows) != on_disk)
+    screen = editor.frame().text().lines().map(row => row.words().list().join(" "))
+    for at, (mark, text) in outcomes(rows) {
+      expect screen.has("{at + 1} {notes[at]} {mark} {text}".words().list().join(" "))
+    }
+  }
+}
+
+test "after any commands, the screen and the file are what a plain model says" (
+  steps: List<(u8, Action)>,
+) {
+  set_time_limit(120s)
+  expect_what_the_model_says(steps)
+}
+
+test "each command, on each kind of line, is saved and undone as the model says" {
+  set_time_limit(120s)
+  line = u8(each(1..5))  // an example, and lines marked →, ! and ?
+  action: Action =
+    each(:retype_tidily, :retype_oddly, :choose(0), :choose(1), :accept, :accept_all, :keep, :reset)
+  later: List<Action> = [:save_to_full_disk, :save, :accept_all, :save, :undo, :undo, :save]
+  expect_what_the_model_says([(line, action)] + later.map(next => (line, next)))
 }
