@@ -7,6 +7,12 @@ import ./parts { Span, Unit }
 pub type Position = from_start(Ordinal) | from_end(Ordinal)
 pub type Ordinal = Size where it >= 1
 
+pub spec fn Position.nth(self) -> Int {
+  match self {
+    :from_start(nth) | :from_end(nth) => nth
+  }
+}
+
 // One part of a line, or a run of parts with whatever stands between them.
 pub data Selection { unit: Unit, first: Position, last: Position }
 
@@ -95,6 +101,8 @@ fn initial(text: Str) -> Text? {
 
 // Pads the whole part of a number such as 45 or 45.5. A number that's too long is never cut.
 fn pad(number: Str, width: Ordinal) -> Text? {
+  claim if result is some(padded) { are_digits(padded.bytes, 0, width) }
+
   (whole, fraction) = number.cut('.')
   if not is_digits(whole) or (fraction is some(digits) and not is_digits(digits)) { return none }
   (_, significant) = unicode.split_prefix_where(whole, char => char == '0')
@@ -103,4 +111,8 @@ fn pad(number: Str, width: Ordinal) -> Text? {
 
 fn is_digits(text: Str) -> Bool {
   not text.is_empty() and text.bytes.all(byte => byte.is_digit())
+}
+
+pub spec fn are_digits(text: [u8], from: Int, to: Int) -> Bool {
+  0 <= from <= to <= text.size and every at in from..to { '0' <= text[at] <= '9' }
 }

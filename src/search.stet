@@ -2,6 +2,8 @@
 //
 // It's a search for shortest paths. A place says how much of each example's rewritten line has been
 // made so far, and a piece leads on from there if it makes what comes next in every one of them.
+part proofs/search
+
 import ./parts { Unit }
 import ./pieces { Change, Piece, Position, Selection }
 import ./rules { Link, Rules }
@@ -28,6 +30,18 @@ type Step { from: Place, piece: Piece }
 
 // The lowest cost that's known for reaching a place, and each last step that has that cost.
 type Arrival { cost: Int, steps: List<Step> }
+
+// The pieces that README.md and NOTES.md promise. It doesn't read `run_reach` or `parts.units`, so
+// that cutting either down breaks a proof.
+pub spec fn is_allowed(piece: Piece) -> Bool {
+  :taken(Selection { unit, first, last }, _) = piece else return true
+  is_allowed_unit(unit) and (first == last or (first.nth() <= 10 and last.nth() <= 10))
+}
+
+spec fn is_allowed_unit(unit: Unit) -> Bool {
+  :field(separator) = unit else return true
+  separator is ',' | ';' | ':' | '|' | '/' | '-' | '=' | '\t'
+}
 
 pub fn simplest_rules(examples: [Example], limit: Int = max_tries) -> Rules? {
   require examples.size > 0
@@ -99,19 +113,62 @@ fn paths_to(goal: Place, arrivals: Map<Place, Arrival>) -> Rules {
 
 // Returns the pieces that take something from every example that's also in its rewritten line.
 fn useful_takes(examples: [Example]) -> Takes {
+  require examples.size > 0
+  claim are_right(result, examples)
+  claim every selection: Selection {
+    every change: Change { is_covered(:taken(selection, change), result, examples) }
+  }
+
   changes = changes_to_try(examples[0].rewritten)
   var takes: Takes = Map()
-  for unit in parts.units {
-    cuts = examples.map(example => unit.cut(example.original))
-    for selection in selections(unit, cuts[0].size) {
-      for change in changes {
-        texts = useful_texts(selection, change, examples, cuts) else continue
-        takes.get_or_insert(texts, []).push(:taken(selection, change))
+  for done, unit in parts.units {
+    invariant are_right(takes, examples)
+    invariant every selection: Selection {
+      every change: Change {
+        if parts.units[..done].has(selection.unit) {
+          is_covered(:taken(selection, change), takes, examples)
+        }
       }
     }
+
+    spec before = takes
+    add_takes(edit takes, unit, changes, examples)
+    proof covered_stays_covered(before, takes, examples)
   }
 
   takes
+}
+
+fn add_takes(edit takes: Takes, unit: Unit, changes: [Change], examples: [Example]) {
+  require examples.size > 0
+  proved require is_allowed_unit(unit) and are_right(takes, examples)
+  proved require has_every_useful(changes, examples[0].rewritten)
+  claim are_right(takes, examples) and keeps_takes(old takes, takes)
+  claim every selection: Selection {
+    every change: Change {
+      if selection.unit == unit { is_covered(:taken(selection, change), takes, examples) }
+    }
+  }
+
+  cuts = examples.map(example => unit.cut(example.original))
+  candidates = selections(unit, cuts[0].size)
+  for done, selection in candidates {
+    invariant are_right(takes, examples) and keeps_takes(old takes, takes)
+    invariant every earlier in candidates[..done] {
+      every change in changes { is_covered(:taken(earlier, change), takes, examples) }
+    }
+
+    spec before = takes
+    for tried, change in changes {
+      invariant are_right(takes, examples) and keeps_takes(before, takes)
+      invariant every earlier in changes[..tried] {
+        is_covered(:taken(selection, earlier), takes, examples)
+      }
+
+      texts = useful_texts(selection, change, examples, cuts) else continue
+      takes.get_or_insert(texts, []).push(:taken(selection, change))
+    }
+  }
 }
 
 fn useful_texts(
@@ -120,8 +177,19 @@ fn useful_texts(
   examples: [Example],
   cuts: [List<parts.Span>],
 ) -> List<Text>? {
+  proved require cuts.size == examples.size
+  proved require every at, example in examples { selection.unit.cut(example.original) == cuts[at] }
+  claim if result is some(texts) { makes(:taken(selection, change), texts, examples) }
+  claim every texts: List<Text> {
+    if makes(:taken(selection, change), texts, examples) and are_wanted(texts, examples) {
+      result == texts
+    }
+  }
+
   var texts = List<Text>()
   for at, example in examples {
+    invariant makes(:taken(selection, change), texts, examples[..at])
+
     text = try change.apply(try selection.find(example.original, cuts[at]))
     if not example.rewritten.contains(text) { return none }
     texts.push(text)
@@ -131,10 +199,37 @@ fn useful_texts(
 }
 
 fn selections(unit: Unit, part_count: Size) -> List<Selection> {
+  claim every selection in result {
+    selection.unit == unit and (not is_allowed_unit(unit) or is_allowed(:taken(selection, :as_is)))
+  }
+
+  claim every selection: Selection {
+    if selection.unit == unit
+        and is_allowed(:taken(selection, :as_is))
+        and selection.first.nth() <= part_count
+        and selection.last.nth() <= part_count {
+      result.has(selection)
+    }
+  }
+
   var found = positions(part_count).map(only => Selection { unit, first: only, last: only })
   ends = positions(min(part_count, run_reach))
-  for first in ends {
-    for last in ends {
+  for done, first in ends {
+    invariant every only: Position {
+      if only.nth() <= part_count { found.has(Selection { unit, first: only, last: only }) }
+    }
+
+    invariant every earlier in ends[..done] {
+      every last in ends { found.has(Selection { unit, first: earlier, last }) }
+    }
+
+    spec before = found
+    for paired, last in ends {
+      invariant every selection in before { found.has(selection) }
+      invariant every earlier in ends[..paired] {
+        found.has(Selection { unit, first, last: earlier })
+      }
+
       if first != last { found.push(Selection { unit, first, last }) }
     }
   }
@@ -143,6 +238,8 @@ fn selections(unit: Unit, part_count: Size) -> List<Selection> {
 }
 
 fn positions(count: Size) -> List<Position> {
+  claim every position: Position { result.has(position) == (position.nth() <= count) }
+
   var found = List<Position>()
   for nth in 1..=count { found.extend([:from_start(nth), :from_end(nth)]) }
   found
@@ -150,8 +247,33 @@ fn positions(count: Size) -> List<Position> {
 
 // No padding can be wider than the longest number that was typed.
 fn changes_to_try(rewritten: Str) -> List<Change> {
+  claim has_every_useful(result, rewritten)
+
   var changes: List<Change> = [:as_is, :upper, :lower, :capitalized, :initial]
-  widest = Unit.digits.cut(rewritten).map(span => span.end - span.start).max() else 0
-  for width in 1..=widest { changes.push(:padded(width)) }
+  widest = most_digits_in_a_row(rewritten)
+  for narrower in 0..widest {
+    invariant every change: Change {
+      changes.has(change) or (change is :padded(width) and width > narrower)
+    }
+
+    changes.push(:padded(narrower + 1))
+  }
+
+  prove has_every_useful(changes, rewritten) by { no_padding_is_wider(rewritten, widest) }
   changes
+}
+
+fn most_digits_in_a_row(text: Str) -> Size {
+  claim has_no_more_digits(text.bytes, text.size, result)
+
+  var most = 0, run = 0
+  for at, byte in text.bytes {
+    invariant 0 <= run <= most <= at and (run == at or not text.bytes[at - run - 1].is_digit())
+    invariant has_no_more_digits(text.bytes, at, most)
+
+    run = if byte.is_digit() { run + 1 } else { 0 }
+    most = max(most, run)
+  }
+
+  most
 }
