@@ -31,6 +31,11 @@ type Step { from: Place, piece: Piece }
 // The lowest cost that's known for reaching a place, and each last step that has that cost.
 type Arrival { cost: Int, steps: List<Step> }
 
+type Arrivals = Map<Place, Arrival>
+
+// The places to move on from, each with what it cost to reach.
+type Queue = Heap<(Int, Place)>
+
 // The pieces that README.md and NOTES.md promise. It doesn't read `run_reach` or `parts.units`, so
 // that cutting either down breaks a proof.
 pub spec fn is_allowed(piece: Piece) -> Bool {
@@ -46,58 +51,199 @@ spec fn is_allowed_unit(unit: Unit) -> Bool {
 pub fn simplest_rules(examples: [Example], limit: Int = max_tries) -> Rules? {
   require examples.size > 0
 
+  goal: Place = examples.map(example => Int(example.rewritten.size))
+  arrivals = explore(examples, goal, limit)
+  if arrivals.has(goal) { paths_to(goal, arrivals) } else { none }
+}
+
+// Moves on from each place in turn, cheapest first, until it's the goal's turn or none is left.
+fn explore(examples: [Example], goal: Place, limit: Int) -> Arrivals {
+  require examples.size > 0
+  proved require is_goal(goal, examples)
+  claim if succeeds {
+    are_sound(result, examples) and are_complete(result, goal, examples)
+  }
+
   takes = useful_takes(examples)
   start: Place = examples.map(_ => 0)
-  goal: Place = examples.map(example => Int(example.rewritten.size))
   var arrivals = Map.of_pairs([(start, Arrival { cost: 0, steps: [] })])
 
   // Steps only go forward, so with ties broken by place, every cheapest step into a place is known
   // by the time that it leaves the queue, even a step that's free.
-  var queue = Heap<(Int, Place)>(), tries = 0
-  queue.push((0, start), (a, b) => a < b)
-  while queue.pop((a, b) => a < b) is some((cost, place)) {
-    if place == goal { return paths_to(goal, arrivals) }
+  var queue = Queue(), tries = 0
+  queue.push((0, start), is_sooner)
+  loop {
+    invariant are_sound(arrivals, examples) and is_queue_for(queue.items(), arrivals)
+    invariant every place, arrival in arrivals {
+      queue.items().has((arrival.cost, place))
+        or (place != goal and is_explored(place, arrival.cost, arrivals, examples))
+    }
+
+    spec waiting = queue.items()
+    proof sooner_is_an_order(waiting)
+    (cost, place) = queue.pop(is_sooner) else break
+    prove every entry in waiting { not is_sooner(entry, (cost, place)) }
+    prove every entry in waiting { entry == (cost, place) or queue.items().has(entry) }
+    prove every entry in queue.items() { waiting.has(entry) }
+    prove waiting.has((cost, place))
+    if place == goal {
+      prove every other, _ in arrivals { other == goal or other < goal } by {
+        goal_comes_last(other, goal, examples)
+      }
+
+      break
+    }
+
     if cost > arrivals[place].cost { continue }
 
     moves = moves_from(place, examples, takes)
     tries += moves.size
     if tries > limit { fail GaveUp {} }
 
-    for (piece, next) in moves {
-      total = cost + piece.cost()
-      if not arrivals.has(next) or total < arrivals[next].cost {
-        arrivals[next] = Arrival { cost: total, steps: [] }
-        queue.push((total, next), (a, b) => a < b)
-      }
-
-      if total == arrivals[next].cost { arrivals[next].steps.push(Step { from: place, piece }) }
-    }
+    spec before = arrivals
+    make_moves(edit arrivals, edit queue, place, cost, moves, proof_only(examples))
+    proof explored_stays_explored(before, arrivals, examples)
+    proof moves_explore(moves, place, cost, arrivals, examples)
   }
 
-  none
+  arrivals
+}
+
+fn is_sooner(a: (Int, Place), b: (Int, Place)) -> Bool { a < b }
+
+// Records each move from a place that was reached at `cost`, unless a cheaper way is known.
+fn make_moves(
+  edit arrivals: Arrivals,
+  edit queue: Queue,
+  from: Place,
+  cost: Int,
+  moves: [(Piece, Place)],
+  examples: ProofOnly<List<Example>>,
+) {
+  proved require are_sound(arrivals, examples) and is_queue_for(queue.items(), arrivals)
+  proved require arrivals.has(from) and arrivals[from].cost <= cost
+  proved require every (piece, to) in moves {
+    is_allowed(piece) and leads(piece, from, to, examples)
+  }
+
+  claim are_sound(arrivals, examples) and is_queue_for(queue.items(), arrivals)
+  claim improves(old arrivals, arrivals, (old queue).items(), queue.items())
+  claim every (piece, to) in moves { is_recorded(from, cost, piece, to, arrivals) }
+
+  for done, (piece, next) in moves {
+    invariant are_sound(arrivals, examples) and is_queue_for(queue.items(), arrivals)
+    invariant improves(old arrivals, arrivals, (old queue).items(), queue.items())
+    invariant every (earlier, to) in moves[..done] {
+      is_recorded(from, cost, earlier, to, arrivals)
+    }
+
+    spec before = arrivals
+    arrive(edit arrivals, edit queue, next, cost + piece.cost(), from, piece)
+    proof arriving_is_sound(
+      before,
+      arrivals,
+      next,
+      cost + piece.cost(),
+      Step { from, piece },
+      examples,
+    )
+  }
+}
+
+fn arrive(
+  edit arrivals: Arrivals,
+  edit queue: Queue,
+  place: Place,
+  cost: Int,
+  from: Place,
+  piece: Piece,
+) {
+  proved require is_queue_for(queue.items(), arrivals)
+  claim is_queue_for(queue.items(), arrivals)
+  claim has_arrived(old arrivals, arrivals, place, cost, Step { from, piece })
+  claim improves(old arrivals, arrivals, (old queue).items(), queue.items())
+
+  if not arrivals.has(place) or cost < arrivals[place].cost {
+    arrivals[place] = Arrival { cost, steps: [] }
+    proof sooner_is_an_order(queue.items() + [(cost, place)])
+    queue.push((cost, place), is_sooner)
+  }
+
+  if cost == arrivals[place].cost { arrivals[place].steps.push(Step { from, piece }) }
 }
 
 // Returns each piece that can come next, and the place that it leads to.
 fn moves_from(place: [Int], examples: [Example], takes: Takes) -> List<(Piece, Place)> {
+  proved require examples.size > 0 and is_place(place, examples)
+  proved require are_right(takes, examples) and cover_all(takes, examples)
+  claim are_the_moves(result, place, examples)
+
   rests = List.filled_by(place.size, at => examples[at].rewritten[place[at]..])
   var moves = List<(Piece, Place)>()
   for texts, alike in takes {
+    invariant every (piece, next) in moves {
+      is_allowed(piece) and leads(piece, place, next, examples)
+    }
+
+    invariant every seen, listed in takes {
+      _rest.has(seen) or every piece in listed { has_move(moves, piece, place, examples) }
+    }
+
+    spec before = moves
     if every at in 0..rests.size { rests[at].starts_with(texts[at]) } {
       next = List.filled_by(place.size, at => place[at] + texts[at].size)
-      for piece in alike { moves.push((piece, next)) }
+      prove every piece in alike { leads(piece, place, next, examples) }
+      for added, piece in alike {
+        invariant moves == before + alike[..added].map(earlier => (earlier, next))
+
+        moves.push((piece, next))
+      }
+
+      prove every piece in alike { moves.has((piece, next)) }
+      prove every piece in alike { has_move(moves, piece, place, examples) }
+    } else {
+      prove every piece in alike { has_move(moves, piece, place, examples) }
     }
   }
 
-  if rests[0].decode_char(0) is some((char, size))
-      and rests.all(rest => rest.starts_with("{char}")) {
-    moves.push((:fixed(char), place.map(made => made + size)))
+  prove every selection: Selection {
+    every change: Change { has_move(moves, :taken(selection, change), place, examples) }
+  } by {
+    taken_is_listed(:taken(selection, change), place, takes, examples)
   }
+
+  if common_char(rests) is some(char) {
+    next = place.map(made => made + char.utf8_size())
+    prove leads(:fixed(char), place, next, examples)
+    moves.push((:fixed(char), next))
+  }
+
+  prove every char: Char { has_move(moves, :fixed(char), place, examples) }
 
   moves
 }
 
+// The character that all the texts begin with.
+fn common_char(texts: [Str]) -> Char? {
+  require texts.size > 0
+  claim every char: Char {
+    (result == char) == texts.all(text => text.starts_with("{char}"))
+  }
+
+  prove every char: Char {
+    if texts[0].starts_with("{char}") {
+      texts[0].decode_char(0) is some((first, _)) and first == char
+    }
+  } by {
+    first_char_decodes(texts[0], char)
+  }
+
+  (char, _) = try texts[0].decode_char(0)
+  if texts.all(text => text.starts_with("{char}")) { char } else { none }
+}
+
 // Keeps just the places that are on a cheapest path to the goal.
-fn paths_to(goal: Place, arrivals: Map<Place, Arrival>) -> Rules {
+fn paths_to(goal: Place, arrivals: Arrivals) -> Rules {
   var on_path = Set<Place>(), pending: List<Place> = [goal]
   while pending.pop() is some(place) {
     if on_path.add(place) { pending.extend(arrivals[place].steps.map(step => step.from)) }
@@ -114,10 +260,7 @@ fn paths_to(goal: Place, arrivals: Map<Place, Arrival>) -> Rules {
 // Returns the pieces that take something from every example that's also in its rewritten line.
 fn useful_takes(examples: [Example]) -> Takes {
   require examples.size > 0
-  claim are_right(result, examples)
-  claim every selection: Selection {
-    every change: Change { is_covered(:taken(selection, change), result, examples) }
-  }
+  claim are_right(result, examples) and cover_all(result, examples)
 
   changes = changes_to_try(examples[0].rewritten)
   var takes: Takes = Map()

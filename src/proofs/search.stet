@@ -83,3 +83,201 @@ proof fn no_padding_is_wider(rewritten: Str, widest: Int) {
     }
   }
 }
+
+spec fn cover_all(takes: Takes, examples: [Example]) -> Bool {
+  every selection: Selection {
+    every change: Change { is_covered(:taken(selection, change), takes, examples) }
+  }
+}
+
+spec fn is_place(place: [Int], examples: [Example]) -> Bool {
+  place.size == examples.size
+    and every at, example in examples { 0 <= place[at] <= example.rewritten.size }
+}
+
+// In every example, the piece makes just what stands between the two places.
+spec fn leads(piece: Piece, from: [Int], to: [Int], examples: [Example]) -> Bool {
+  from.size == examples.size and to.size == examples.size and every at, example in examples {
+    piece.apply(example.original) is some(text)
+      and to[at] == from[at] + text.size
+      and appears_at(example.rewritten.bytes, text.bytes, from[at])
+  }
+}
+
+spec fn has_move(moves: [(Piece, Place)], piece: Piece, from: [Int], examples: [Example]) -> Bool {
+  every to: Place {
+    if is_allowed(piece) and leads(piece, from, to, examples) { moves.has((piece, to)) }
+  }
+}
+
+spec fn are_the_moves(moves: [(Piece, Place)], from: [Int], examples: [Example]) -> Bool {
+  every (piece, to) in moves { is_allowed(piece) and leads(piece, from, to, examples) }
+    and every piece: Piece { has_move(moves, piece, from, examples) }
+}
+
+proof fn taken_is_listed(piece: Piece, from: [Int], takes: Takes, examples: [Example]) {
+  require is_covered(piece, takes, examples)
+  claim every to: Place {
+    if is_allowed(piece) and leads(piece, from, to, examples) {
+      any _, alike in takes { alike.has(piece) }
+    }
+  } by {
+    if is_allowed(piece) and leads(piece, from, to, examples) {
+      texts = examples.map(example => piece.apply(example.original) else "")
+      prove makes(piece, texts, examples)
+      prove are_wanted(texts, examples)
+      prove is_listed(piece, texts, takes)
+    }
+  }
+}
+
+proof fn first_char_decodes(text: Str, char: Char) {
+  claim if text.starts_with("{char}") { text.decode_char(0) is some((first, _)) and first == char }
+}
+
+spec fn is_goal(place: [Int], examples: [Example]) -> Bool {
+  place.size == examples.size
+    and every at, example in examples { place[at] == example.rewritten.size }
+}
+
+spec fn is_start(place: [Int]) -> Bool {
+  every made in place { made == 0 }
+}
+
+// Each step is a real move, and no place's cost is less than its steps add up to.
+spec fn are_sound(arrivals: Arrivals, examples: [Example]) -> Bool {
+  arrivals.get(examples.map(_ => 0)) is some(first)
+    and first.cost == 0
+    and every place, arrival in arrivals {
+      is_place(place, examples)
+        and arrival.cost >= 0
+        and (is_start(place) or arrival.steps.size > 0)
+        and every step in arrival.steps {
+          is_allowed(step.piece)
+            and leads(step.piece, step.from, place, examples)
+            and arrivals.get(step.from) is some(earlier)
+            and earlier.cost + step.piece.cost() <= arrival.cost
+        }
+    }
+}
+
+spec fn is_queue_for(queue: [(Int, Place)], arrivals: Arrivals) -> Bool {
+  is_heap(queue, is_sooner)
+    and every (cost, place) in queue { arrivals.get(place) is some(known) and known.cost <= cost }
+}
+
+// The move is among the cheapest steps into `to`, or a cheaper one is known.
+spec fn is_recorded(from: Place, cost: Int, piece: Piece, to: Place, arrivals: Arrivals) -> Bool {
+  arrival = arrivals.get(to) else return false
+  arrival.cost < cost + piece.cost()
+    or (arrival.cost == cost + piece.cost() and arrival.steps.has(Step { from, piece }))
+}
+
+spec fn is_explored(from: Place, cost: Int, arrivals: Arrivals, examples: [Example]) -> Bool {
+  opaque
+  every piece: Piece {
+    every to: Place {
+      if is_allowed(piece) and leads(piece, from, to, examples) {
+        is_recorded(from, cost, piece, to, arrivals)
+      }
+    }
+  }
+}
+
+// Every place has been explored, but for the goal and those that cost more than it.
+spec fn are_complete(arrivals: Arrivals, goal: Place, examples: [Example]) -> Bool {
+  every place, arrival in arrivals {
+    place == goal
+      or (arrivals.get(goal) is some(best) and best.cost < arrival.cost)
+      or is_explored(place, arrival.cost, arrivals, examples)
+  }
+}
+
+// A step is only ever dropped for a cheaper one.
+spec fn keeps_steps(before: Arrivals, now: Arrivals) -> Bool {
+  every place, was in before {
+    now.get(place) is some(arrival)
+      and (arrival.cost < was.cost
+        or (arrival.cost == was.cost and every step in was.steps { arrival.steps.has(step) }))
+  }
+}
+
+// No step or queued place has been lost, and each place whose cost is new has been queued.
+spec fn improves(
+  before: Arrivals,
+  now: Arrivals,
+  queued: [(Int, Place)],
+  queue: [(Int, Place)],
+) -> Bool {
+  keeps_steps(before, now)
+    and every entry in queued { queue.has(entry) }
+    and every place, arrival in now {
+      (before.get(place) is some(was) and was.cost == arrival.cost)
+        or queue.has((arrival.cost, place))
+    }
+}
+
+proof fn explored_stays_explored(before: Arrivals, now: Arrivals, examples: [Example]) {
+  require keeps_steps(before, now)
+  claim every place, was in before {
+    if is_explored(place, was.cost, before, examples) {
+      is_explored(place, was.cost, now, examples)
+    }
+  }
+}
+
+proof fn goal_comes_last(place: Place, goal: Place, examples: [Example]) {
+  require is_place(place, examples) and is_goal(goal, examples)
+  claim place == goal or place < goal
+}
+
+proof fn sooner_is_an_order(entries: [(Int, Place)]) {
+  claim is_strict_weak_order(entries, is_sooner)
+}
+
+spec fn has_arrived(before: Arrivals, now: Arrivals, place: Place, cost: Int, step: Step) -> Bool {
+  arrival = now.get(place) else return false
+  every other: Place { other == place or now.get(other) == before.get(other) }
+    and if before.get(place) is some(was) and was.cost <= cost {
+      arrival.cost == was.cost
+        and arrival.steps == if was.cost == cost { was.steps + [step] } else { was.steps }
+    } else {
+      arrival.cost == cost and arrival.steps == [step]
+    }
+}
+
+proof fn arriving_is_sound(
+  before: Arrivals,
+  now: Arrivals,
+  place: Place,
+  cost: Int,
+  step: Step,
+  examples: [Example],
+) {
+  require are_sound(before, examples) and has_arrived(before, now, place, cost, step)
+  require is_allowed(step.piece) and leads(step.piece, step.from, place, examples)
+  require before.get(step.from) is some(earlier) and earlier.cost + step.piece.cost() <= cost
+  claim are_sound(now, examples)
+}
+
+proof fn moves_explore(
+  moves: [(Piece, Place)],
+  from: Place,
+  cost: Int,
+  arrivals: Arrivals,
+  examples: [Example],
+) {
+  require are_the_moves(moves, from, examples)
+  require every (piece, to) in moves { is_recorded(from, cost, piece, to, arrivals) }
+  claim is_explored(from, cost, arrivals, examples)
+
+  prove every piece: Piece {
+    every to: Place {
+      if is_allowed(piece) and leads(piece, from, to, examples) {
+        is_recorded(from, cost, piece, to, arrivals)
+      }
+    }
+  } by {
+    prove has_move(moves, piece, from, examples)
+  }
+}
