@@ -23,11 +23,18 @@ pub type Verdict =
 
 pub spec fn Rules.has(self, rule: [Piece]) -> Bool { is_path(@nodes, @nodes.size - 1, rule) }
 
-spec fn is_path(nodes: [List<Link>], end: Int, rule: [Piece]) -> Bool {
+pub spec fn is_path(nodes: [List<Link>], end: Int, rule: [Piece]) -> Bool {
   last = rule.last() else return end == 0
   0 <= end < nodes.size and any link in nodes[end] {
     link.piece == last and is_path(nodes, link.from, rule[..rule.size - 1])
   }
+}
+
+// So a claim about every rule that's offered is never about nothing.
+pub proof fn has_some_rule(all: Rules) {
+  claim any rule: [Piece] { all.has(rule) }
+
+  prove all.has(first_path(all, all.nodes.size - 1))
 }
 
 // What a rule makes of a line, or none if it can't handle it.

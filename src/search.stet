@@ -48,12 +48,51 @@ spec fn is_allowed_unit(unit: Unit) -> Bool {
   separator is ',' | ';' | ':' | '|' | '/' | '-' | '=' | '\t'
 }
 
+// The rule reproduces every example exactly.
+pub spec fn fits(rule: [Piece], examples: [Example]) -> Bool {
+  every piece in rule { is_allowed(piece) } and every example in examples {
+    rules.output(rule, example.original) is some(made) and made == example.rewritten.bytes
+  }
+}
+
+pub spec fn cost_of(rule: [Piece]) -> Int {
+  claim result >= 0
+
+  last = rule.last() else return 0
+  cost_of(rule[..rule.size - 1]) + last.cost()
+}
+
+pub spec fn is_simplest(rule: [Piece], examples: [Example]) -> Bool {
+  fits(rule, examples) and every other: [Piece] {
+    if fits(other, examples) { cost_of(rule) <= cost_of(other) }
+  }
+}
+
+// These are all of the simplest rules and no others, or it's none and no rule fits.
+pub spec fn are_the_simplest(found: Rules?, examples: [Example]) -> Bool {
+  every rule: [Piece] {
+    if found is some(all) {
+      all.has(rule) == is_simplest(rule, examples)
+    } else {
+      not fits(rule, examples)
+    }
+  }
+}
+
 pub fn simplest_rules(examples: [Example], limit: Int = max_tries) -> Rules? {
   require examples.size > 0
+  claim if succeeds { are_the_simplest(result, examples) }
 
   goal: Place = examples.map(example => Int(example.rewritten.size))
   arrivals = explore(examples, goal, limit)
-  if arrivals.has(goal) { paths_to(goal, arrivals) } else { none }
+  found: Rules? = if arrivals.has(goal) {
+    paths_to(goal, arrivals, proof_only(examples))
+  } else {
+    none
+  }
+
+  proof routes_are_the_simplest(found, arrivals, goal, examples)
+  found
 }
 
 // Moves on from each place in turn, cheapest first, until it's the goal's turn or none is left.
@@ -243,18 +282,69 @@ fn common_char(texts: [Str]) -> Char? {
 }
 
 // Keeps just the places that are on a cheapest path to the goal.
-fn paths_to(goal: Place, arrivals: Arrivals) -> Rules {
+fn paths_to(goal: Place, arrivals: Arrivals, examples: ProofOnly<List<Example>>) -> Rules {
+  proved require are_sound(arrivals, examples) and is_goal(goal, examples) and arrivals.has(goal)
+  claim every rule: [Piece] { result.has(rule) == is_route(rule, goal, arrivals) }
+
+  places = places_before(goal, arrivals)
+  prove every place in places { place == goal or place < goal } by {
+    goal_comes_last(place, goal, examples)
+  }
+
+  prove places[places.size - 1] == goal
+  nodes = places.map(place => arrivals[place].steps.map(step => {
+    Link { from: index_of(step.from, places), piece: step.piece }
+  }))
+
+  found = Rules { nodes }
+  prove mirrors(found.nodes, places, arrivals)
+  prove found.nodes[0].is_empty()
+  prove is_start(places[0])
+  prove every at in 1..places.size { not is_start(places[at]) } by {
+    prove places[0] < places[at]
+    prove places[0] != places[at]
+  }
+
+  prove every rule: [Piece] { found.has(rule) == is_route(rule, goal, arrivals) } by {
+    paths_are_routes(found.nodes, places, arrivals, places.size - 1, rule)
+  }
+
+  found
+}
+
+// Returns the goal and each place that steps lead to it from, in order.
+fn places_before(goal: Place, arrivals: Arrivals) -> List<Place> {
+  claim result.has(goal) and is_ascending(result)
+  claim every place in result {
+    arrivals.has(place) and every step in arrivals[place].steps { result.has(step.from) }
+  }
+
   var on_path = Set<Place>(), pending: List<Place> = [goal]
   while pending.pop() is some(place) {
+    invariant on_path.has(goal) or pending.has(goal)
+    invariant every seen in on_path {
+      arrivals.has(seen)
+        and every step in arrivals[seen].steps { on_path.has(step.from) or pending.has(step.from) }
+    }
+
     if on_path.add(place) { pending.extend(arrivals[place].steps.map(step => step.from)) }
   }
 
-  places = on_path.keys().sorted()
-  nodes = places.map(place => arrivals[place].steps.map(step => {
-    Link { from: places.partition_point(other => other < step.from), piece: step.piece }
-  }))
+  var places = on_path.keys()
+  spec unsorted = places
+  prove unsorted.all_distinct(place => place)
+  proof places_are_ordered(unsorted)
+  places.sort()
+  proof permutation_distinct(places, unsorted, place => place)
+  prove places.all_distinct(place => place)
+  proof places_are_ordered(places)
+  places
+}
 
-  Rules { nodes }
+fn index_of(place: Place, places: [Place]) -> Size {
+  claim if is_ascending(places) and places.has(place) { places.get(result) == place }
+
+  places.partition_point(other => other < place)
 }
 
 // Returns the pieces that take something from every example that's also in its rewritten line.

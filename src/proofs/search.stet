@@ -281,3 +281,181 @@ proof fn moves_explore(
     prove has_move(moves, piece, from, examples)
   }
 }
+
+// The rule's pieces are recorded steps, which lead from the start to this place.
+spec fn is_route(rule: [Piece], to: Place, arrivals: Arrivals) -> Bool {
+  last = rule.last() else return is_start(to)
+  arrival = arrivals.get(to) else return false
+  any step in arrival.steps {
+    step.piece == last and is_route(rule[..rule.size - 1], step.from, arrivals)
+  }
+}
+
+spec fn is_ascending(places: [Place]) -> Bool {
+  every later in 0..places.size {
+    every earlier in 0..later { places[earlier] < places[later] }
+  }
+}
+
+// Each node has a link for each step into its place.
+spec fn mirrors(nodes: [List<Link>], places: [Place], arrivals: Arrivals) -> Bool {
+  nodes.size == places.size and every node, links in nodes {
+    arrivals.get(places[node]) is some(arrival)
+      and links.size == arrival.steps.size
+      and every at, link in links {
+        link.piece == arrival.steps[at].piece and places.get(link.from) == arrival.steps[at].from
+      }
+  }
+}
+
+proof fn paths_are_routes(
+  nodes: [List<Link>],
+  places: [Place],
+  arrivals: Arrivals,
+  end: Int,
+  rule: [Piece],
+) {
+  require mirrors(nodes, places, arrivals) and 0 <= end < places.size
+  require every at, place in places { is_start(place) == (at == 0) }
+  claim rules.is_path(nodes, end, rule) == is_route(rule, places[end], arrivals)
+  decreases rule.size
+
+  if rule.size > 0 {
+    start = rule[..rule.size - 1]
+    links = nodes[end]
+    steps = arrivals[places[end]].steps
+    prove every at in 0..links.size {
+      links[at].piece == steps[at].piece
+        and rules.is_path(nodes, links[at].from, start) == is_route(start, steps[at].from, arrivals)
+    } by {
+      paths_are_routes(nodes, places, arrivals, links[at].from, start)
+    }
+  }
+}
+
+// The rule makes each example's rewritten line as far as this place.
+spec fn reaches(rule: [Piece], place: [Int], examples: [Example]) -> Bool {
+  is_place(place, examples)
+    and every piece in rule { is_allowed(piece) }
+    and every at, example in examples {
+      rules.output(rule, example.original) is some(made)
+        and made == example.rewritten.bytes[..place[at]]
+    }
+}
+
+proof fn reaches_further(rule: [Piece], from: Place, to: Place, examples: [Example]) {
+  require rule.size > 0 and reaches(rule[..rule.size - 1], from, examples)
+  require is_allowed(rule[rule.size - 1]) and leads(rule[rule.size - 1], from, to, examples)
+  claim reaches(rule, to, examples)
+}
+
+proof fn route_reaches(rule: [Piece], to: Place, arrivals: Arrivals, examples: [Example]) {
+  require are_sound(arrivals, examples) and arrivals.has(to) and is_route(rule, to, arrivals)
+  claim reaches(rule, to, examples) and cost_of(rule) <= arrivals[to].cost
+  decreases rule.size
+
+  if rule.last() is some(last) {
+    start = rule[..rule.size - 1]
+    if arrivals[to].steps.first_where(step => {
+      step.piece == last and is_route(start, step.from, arrivals)
+    }) is some(step) {
+      route_reaches(start, step.from, arrivals, examples)
+      reaches_further(rule, step.from, to, examples)
+    }
+  }
+}
+
+// Where a rule was before its last piece.
+spec fn place_before(last: Piece, to: Place, examples: [Example]) -> [Int] {
+  range_list(0, min(to.size, examples.size))
+    .map(at => { to[at] - (last.apply(examples[at].original) else "").size })
+}
+
+proof fn came_from_before(rule: [Piece], from: [Int], to: Place, examples: [Example]) {
+  require rule.size > 0 and reaches(rule, to, examples)
+  require from == place_before(rule[rule.size - 1], to, examples)
+  claim reaches(rule[..rule.size - 1], from, examples)
+  claim leads(rule[rule.size - 1], from, to, examples)
+}
+
+proof fn cheap_rule_is_known(
+  rule: [Piece],
+  to: Place,
+  arrivals: Arrivals,
+  goal: Place,
+  examples: [Example],
+) {
+  require examples.size > 0 and is_goal(goal, examples)
+  require are_sound(arrivals, examples) and are_complete(arrivals, goal, examples)
+  require reaches(rule, to, examples)
+  require if arrivals.get(goal) is some(best) { cost_of(rule) <= best.cost }
+  claim arrivals.get(to) is some(known)
+    and known.cost <= cost_of(rule)
+    and (known.cost < cost_of(rule) or is_route(rule, to, arrivals))
+  decreases rule.size
+
+  if rule.last() is some(last) {
+    from = place_before(last, to, examples)
+    came_from_before(rule, from, to, examples)
+    cheap_rule_is_known(rule[..rule.size - 1], from, arrivals, goal, examples)
+    if from == goal {
+      prove to == goal
+      prove last.cost() > 0 by {
+        prove last.apply(examples[0].original) is some(text) and text.size == 0
+      }
+    } else {
+      prove is_explored(from, arrivals[from].cost, arrivals, examples)
+      prove is_recorded(from, arrivals[from].cost, last, to, arrivals)
+    }
+  } else {
+    prove to == examples.map(_ => 0)
+  }
+}
+
+proof fn routes_are_the_simplest(
+  found: Rules?,
+  arrivals: Arrivals,
+  goal: Place,
+  examples: [Example],
+) {
+  require examples.size > 0 and is_goal(goal, examples)
+  require are_sound(arrivals, examples) and are_complete(arrivals, goal, examples)
+  require (found is not none) == arrivals.has(goal)
+  require if found is some(all) {
+    every rule: [Piece] { all.has(rule) == is_route(rule, goal, arrivals) }
+  }
+
+  claim are_the_simplest(found, examples)
+
+  prove every rule: [Piece] { fits(rule, examples) == reaches(rule, goal, examples) }
+
+  if found is some(all) {
+    best = arrivals[goal].cost
+    prove every rule: [Piece] {
+      if all.has(rule) { fits(rule, examples) and cost_of(rule) <= best }
+    } by {
+      if all.has(rule) { route_reaches(rule, goal, arrivals, examples) }
+    }
+
+    prove every rule: [Piece] {
+      if fits(rule, examples) and cost_of(rule) <= best { cost_of(rule) == best and all.has(rule) }
+    } by {
+      if fits(rule, examples) and cost_of(rule) <= best {
+        cheap_rule_is_known(rule, goal, arrivals, goal, examples)
+      }
+    }
+
+    rules.has_some_rule(all)
+  } else {
+    prove every rule: [Piece] { not fits(rule, examples) } by {
+      if fits(rule, examples) { cheap_rule_is_known(rule, goal, arrivals, goal, examples) }
+    }
+  }
+}
+
+proof fn places_are_ordered(places: [Place]) {
+  claim is_strict_weak_order(places, (a, b) => a < b)
+  claim every a in places {
+    every b in places { a < b or b < a or a == b }
+  }
+}
