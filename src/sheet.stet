@@ -44,10 +44,17 @@ pub type Sheet {
 }
   // What's offered is what today's examples teach, and no verdict is ever out of date.
   claim (@offered, @has_given_up) == learn(examples_in(@lines))
+  claim is_right_offer(@offered, @has_given_up, examples_in(@lines))
   claim every line in @lines {
     if line.state is :open(verdict) { verdict == verdict_of(@offered, line.original) }
   }
   claim every line in @lines { is_faithful(line.value, @offered) }
+
+// From two examples on, she's offered just the simplest rules that fit, unless the search gave up.
+spec fn is_right_offer(offered: Rules?, has_given_up: Bool, examples: [Example]) -> Bool {
+  if examples.size < 2 { return offered is none and not has_given_up }
+  if has_given_up { offered is none } else { search.are_the_simplest(offered, examples) }
+}
 
 // Every rule that's offered reproduces the line if it's an example, and bears out its verdict if
 // it's open.
@@ -136,24 +143,11 @@ fn with_verdict(line: Frozen<Line>, offered: Rules?) -> Frozen<Line> {
 }
 
 // Returns the rules to offer, and whether the search gave up.
-//
-// The search isn't proved, so what it finds is checked before it's offered.
 fn learn(examples: [Example]) -> (Rules?, Bool) {
-  claim if result.0 is some(found) {
-    every example in examples { is_reproduced(example, found) }
-  }
+  claim is_right_offer(result.0, result.1, examples)
 
   if examples.size < examples_needed { return (none, false) }
-  found = search.simplest_rules(examples) catch search.GaveUp(_) { return (none, true) }
-  if found is some(all) and not examples.all(example => is_reproduced(example, all)) {
-    panic("the search found a rule that doesn't fit the examples")
-  }
-
-  (found, false)
-}
-
-fn is_reproduced(example: Example, found: Rules) -> Bool {
-  found.verdict(example.original) is :agreed(text) and text == example.rewritten
+  (search.simplest_rules(examples), false) catch search.GaveUp(_) { (none, true) }
 }
 
 // This is `before`, with just the predictions in `from..to` accepted.
