@@ -80,13 +80,13 @@ pub fn Rules.verdict(self, line: Str) -> Verdict {
   // What the paths that end at each node say.
   var verdicts: List<Verdict> = [:agreed("")]
   for node in 1..@nodes.size {
-    invariant verdicts.size == node
     invariant every end in 0..node {
       every rule: [Piece] {
         if is_path(@nodes, end, rule) { verdicts[end].is_true_of(rule, line) }
       }
     }
 
+    // Each dispute so far is borne out by two paths.
     invariant every end in 0..node {
       if verdicts[end] is :disputed { paths_disagree(@nodes, end, line) }
     }
@@ -122,7 +122,6 @@ pub fn Rules.first(self) -> List<Piece> {
 
   var backward = List<Piece>(), node = @nodes.size - 1
   while @nodes[node].first() is some(link) {
-    invariant 0 <= node < @nodes.size
     invariant first_path(self, node) + backward.reversed() == first_path(self, @nodes.size - 1)
 
     backward.push(link.piece)

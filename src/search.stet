@@ -170,7 +170,6 @@ fn make_moves(
   claim every (piece, to) in moves { is_recorded(from, cost, piece, to, arrivals) }
 
   for done, (piece, next) in moves {
-    invariant are_sound(arrivals, examples) and is_queue_for(queue.items(), arrivals)
     invariant improves(old arrivals, arrivals, (old queue).items(), queue.items())
     invariant every (earlier, to) in moves[..done] {
       is_recorded(from, cost, earlier, to, arrivals)
@@ -237,11 +236,6 @@ fn moves_from(place: [Int], examples: [Example], takes: Takes) -> List<(Piece, P
 
         moves.push((piece, next))
       }
-
-      prove every piece in alike { moves.has((piece, next)) }
-      prove every piece in alike { has_move(moves, piece, place, examples) }
-    } else {
-      prove every piece in alike { has_move(moves, piece, place, examples) }
     }
   }
 
@@ -273,8 +267,6 @@ fn common_char(texts: [Str]) -> Char? {
     if texts[0].starts_with("{char}") {
       texts[0].decode_char(0) is some((first, _)) and first == char
     }
-  } by {
-    first_char_decodes(texts[0], char)
   }
 
   (char, _) = try texts[0].decode_char(0)
@@ -287,23 +279,15 @@ fn paths_to(goal: Place, arrivals: Arrivals, examples: ProofOnly<List<Example>>)
   claim every rule: [Piece] { result.has(rule) == is_route(rule, goal, arrivals) }
 
   places = places_before(goal, arrivals)
-  prove every place in places { place == goal or place < goal } by {
-    goal_comes_last(place, goal, examples)
-  }
+  prove every place in places { place == goal or place < goal }
 
-  prove places[places.size - 1] == goal
   nodes = places.map(place => arrivals[place].steps.map(step => {
     Link { from: index_of(step.from, places), piece: step.piece }
   }))
 
   found = Rules { nodes }
   prove mirrors(found.nodes, places, arrivals)
-  prove found.nodes[0].is_empty()
-  prove is_start(places[0])
-  prove every at in 1..places.size { not is_start(places[at]) } by {
-    prove places[0] < places[at]
-    prove places[0] != places[at]
-  }
+  prove found.nodes[0].is_empty()  // so the first place is the start
 
   prove every rule: [Piece] { found.has(rule) == is_route(rule, goal, arrivals) } by {
     paths_are_routes(found.nodes, places, arrivals, places.size - 1, rule)
@@ -355,7 +339,6 @@ fn useful_takes(examples: [Example]) -> Takes {
   changes = changes_to_try(examples[0].rewritten)
   var takes: Takes = Map()
   for done, unit in parts.units {
-    invariant are_right(takes, examples)
     invariant every selection: Selection {
       every change: Change {
         if parts.units[..done].has(selection.unit) {
@@ -364,9 +347,7 @@ fn useful_takes(examples: [Example]) -> Takes {
       }
     }
 
-    spec before = takes
     add_takes(edit takes, unit, changes, examples)
-    proof covered_stays_covered(before, takes, examples)
   }
 
   takes
@@ -386,7 +367,6 @@ fn add_takes(edit takes: Takes, unit: Unit, changes: [Change], examples: [Exampl
   cuts = examples.map(example => unit.cut(example.original))
   candidates = selections(unit, cuts[0].size)
   for done, selection in candidates {
-    invariant are_right(takes, examples) and keeps_takes(old takes, takes)
     invariant every earlier in candidates[..done] {
       every change in changes { is_covered(:taken(earlier, change), takes, examples) }
     }
@@ -421,8 +401,6 @@ fn useful_texts(
 
   var texts = List<Text>()
   for at, example in examples {
-    invariant makes(:taken(selection, change), texts, examples[..at])
-
     text = try change.apply(try selection.find(example.original, cuts[at]))
     if not example.rewritten.contains(text) { return none }
     texts.push(text)
@@ -457,11 +435,8 @@ fn selections(unit: Unit, part_count: Size) -> List<Selection> {
     }
 
     spec before = found
-    for paired, last in ends {
+    for last in ends {
       invariant every selection in before { found.has(selection) }
-      invariant every earlier in ends[..paired] {
-        found.has(Selection { unit, first, last: earlier })
-      }
 
       if first != last { found.push(Selection { unit, first, last }) }
     }
@@ -502,7 +477,6 @@ fn most_digits_in_a_row(text: Str) -> Size {
   var most = 0, run = 0
   for at, byte in text.bytes {
     invariant 0 <= run <= most <= at and (run == at or not text.bytes[at - run - 1].is_digit())
-    invariant has_no_more_digits(text.bytes, at, most)
 
     run = if byte.is_digit() { run + 1 } else { 0 }
     most = max(most, run)

@@ -42,7 +42,6 @@ pub fn parse(contents: Str) -> (TextFile, List<Text>) {
   whole_lines = contents[opening.size..].split_inclusive('\n')
   proof parts_make_the_whole(contents[opening.size..])
   for at, line in whole_lines {
-    invariant lines.size == at and endings.size == at
     invariant joined(lines, endings) == whole_lines[..at].flat_map(part => part.bytes)
 
     text = line.strip_suffix("\r\n") else line.trim_suffix("\n")
@@ -59,8 +58,6 @@ fn TextFile.render(self, lines: [Str]) -> Text {
 
   var rendered = copy @opening
   for at, line in lines {
-    invariant rendered.bytes == @opening.bytes + joined(lines[..at], @endings[..at])
-
     rendered.add(line)
     rendered.add(@endings[at])
   }

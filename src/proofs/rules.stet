@@ -56,15 +56,6 @@ proof fn one_more_link(all: Rules, node: Int, link: Link, rule: [Piece], line: S
   path_is_short(all, link.from, rule)
 }
 
-proof fn these_disagree(all: Rules, end: Int, one: [Piece], other: [Piece], line: Str) {
-  require is_path(all.nodes, end, one) and is_path(all.nodes, end, other)
-  require output(one, line) != output(other, line)
-  claim paths_disagree(all.nodes, end, line)
-
-  path_is_short(all, end, one)
-  path_is_short(all, end, other)
-}
-
 proof fn split_stays_split(all: Rules, node: Int, link: Link, line: Str) {
   require 0 < node < all.nodes.size and all.nodes[node].has(link)
   require paths_disagree(all.nodes, link.from, line) and link.piece.apply(line) is not none
@@ -81,7 +72,6 @@ proof fn split_stays_split(all: Rules, node: Int, link: Link, line: Str) {
   } by {
     one_more_link(all, node, link, one, line)
     one_more_link(all, node, link, other, line)
-    these_disagree(all, node, one + [link.piece], other + [link.piece], line)
   }
 }
 
@@ -110,8 +100,6 @@ proof fn dispute_is_real(all: Rules, node: Int, earlier: [Verdict], line: Str) {
     other = first_path(all, links[0].from)
     one_more_link(all, node, link, one, line)
     one_more_link(all, node, links[0], other, line)
-    prove earlier[link.from].is_true_of(one, line)
     prove earlier[links[0].from].is_true_of(other, line)
-    these_disagree(all, node, one + [link.piece], other + [links[0].piece], line)
   }
 }

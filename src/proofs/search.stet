@@ -38,13 +38,6 @@ spec fn keeps_takes(before: Takes, now: Takes) -> Bool {
   }
 }
 
-proof fn covered_stays_covered(before: Takes, now: Takes, examples: [Example]) {
-  require keeps_takes(before, now)
-  claim every piece: Piece {
-    if is_covered(piece, before, examples) { is_covered(piece, now, examples) }
-  }
-}
-
 // No change is left out that could make a part of `rewritten`.
 spec fn has_every_useful(changes: [Change], rewritten: Str) -> Bool {
   every change: Change {
@@ -75,10 +68,7 @@ proof fn no_padding_is_wider(rewritten: Str, widest: Int) {
     }
   } by {
     if change is :padded(width) and change.apply(text) is some(made) {
-      prove pieces.are_digits(made.bytes, 0, width)
       at = rewritten.bytes.find_bytes(made.bytes) else 0
-      prove appears_at(rewritten.bytes, made.bytes, at)
-      prove every k in at..at + width { rewritten.bytes[k] == made.bytes[k - at] }
       prove pieces.are_digits(rewritten.bytes, at, at + width)
     }
   }
@@ -129,10 +119,6 @@ proof fn taken_is_listed(piece: Piece, from: [Int], takes: Takes, examples: [Exa
       prove is_listed(piece, texts, takes)
     }
   }
-}
-
-proof fn first_char_decodes(text: Str, char: Char) {
-  claim if text.starts_with("{char}") { text.decode_char(0) is some((first, _)) and first == char }
 }
 
 spec fn is_goal(place: [Int], examples: [Example]) -> Bool {
@@ -270,16 +256,6 @@ proof fn moves_explore(
   require are_the_moves(moves, from, examples)
   require every (piece, to) in moves { is_recorded(from, cost, piece, to, arrivals) }
   claim is_explored(from, cost, arrivals, examples)
-
-  prove every piece: Piece {
-    every to: Place {
-      if is_allowed(piece) and leads(piece, from, to, examples) {
-        is_recorded(from, cost, piece, to, arrivals)
-      }
-    }
-  } by {
-    prove has_move(moves, piece, from, examples)
-  }
 }
 
 // The rule's pieces are recorded steps, which lead from the start to this place.
@@ -378,6 +354,8 @@ proof fn came_from_before(rule: [Piece], from: [Int], to: Place, examples: [Exam
   claim leads(rule[rule.size - 1], from, to, examples)
 }
 
+// The heart of the proof. A rule that's no dearer than the goal only passes through places that
+// have been explored, so each of its steps was recorded, unless a cheaper way was known.
 proof fn cheap_rule_is_known(
   rule: [Piece],
   to: Place,
@@ -399,7 +377,6 @@ proof fn cheap_rule_is_known(
     came_from_before(rule, from, to, examples)
     cheap_rule_is_known(rule[..rule.size - 1], from, arrivals, goal, examples)
     if from == goal {
-      prove to == goal
       prove last.cost() > 0 by {
         prove last.apply(examples[0].original) is some(text) and text.size == 0
       }
@@ -407,8 +384,6 @@ proof fn cheap_rule_is_known(
       prove is_explored(from, arrivals[from].cost, arrivals, examples)
       prove is_recorded(from, arrivals[from].cost, last, to, arrivals)
     }
-  } else {
-    prove to == examples.map(_ => 0)
   }
 }
 
@@ -437,6 +412,7 @@ proof fn routes_are_the_simplest(
       if all.has(rule) { route_reaches(rule, goal, arrivals, examples) }
     }
 
+    // No rule that fits is cheaper, and none that's as cheap is left out.
     prove every rule: [Piece] {
       if fits(rule, examples) and cost_of(rule) <= best { cost_of(rule) == best and all.has(rule) }
     } by {

@@ -8,7 +8,5 @@ proof fn parts_make_the_whole(text: Str) {
   if text.find('\n') is some(at) {
     parts_make_the_whole(text[at + 1..])
     prove text.split_inclusive('\n') == [text[..at + 1]] + text[at + 1..].split_inclusive('\n')
-  } else if text.size > 0 {
-    prove text.split_inclusive('\n') == [text]
   }
 }
