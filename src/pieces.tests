@@ -58,6 +58,12 @@ test "padding never changes a reading" (reading: u32, zeros: u8, extra_width: u8
   expect padded.to_int() == Int(reading) and padded.size == max(width, "{reading}".size)
 }
 
+test "any text can be changed, and only an initial or a padding refuses one" (text: Text) {
+  for change in model.changes(3) {
+    expect change.apply(text) is not none or change is :initial | :padded(_)
+  }
+}
+
 test "every piece makes what the model says, at the model's cost" (seed: u64) {
   set_time_limit(120s)
   alphabet = ("aaBBéÉ0017   .'’(" + model.separators).char_list()

@@ -77,3 +77,20 @@ test "meter notes are far from the limit, and a search that reaches it offers no
   expect simplest_rules(examples_of([oak, elm]), limit: 3000) is not none
   expect simplest_rules(examples_of([oak, elm]), limit: 30) fails GaveUp {}
 }
+
+test "it doesn't give up on examples that take hundreds of thousands of tries" {
+  set_time_limit(120s)
+  notes = [40, 41].map(count => List.filled(count, Text("0")).join(" "))
+  examples = notes.map(note => Example { original: note, rewritten: "{note} {note} {note}" })
+  expect simplest_rules(examples, limit: 250_000) fails GaveUp {}
+  expect simplest_rules(examples) is not none
+}
+
+// The proofs say nothing about a call that panics.
+test "it learns to swap two fields, whatever text is in them" (a: Text, b: Text, other: Text) {
+  set_time_limit(120s)
+  (first, second) = ("x{a}x".replace(";", ""), "y{b}y".replace(";", ""))
+  found = learn([("{first};{second}", "{second} {first}"), ("7;oak", "oak 7")])
+  expect found.verdict("{first};{second}") == :agreed("{second} {first}")
+  expect found.rewrites(other, 9).is_empty() == (found.verdict(other) is :unhandled)
+}
