@@ -31,14 +31,26 @@ Then `a` accepts line 3 and asks about line 5, `1` answers, `s` saves over the f
 A rule joins fixed text and parts of the line. A part is a word, a phrase, a number, whatever stands between spaces or between separators (`, ; : | / - =` or tabs), or the whole line. Parts are counted from either end, and a rule can take a run of them. It can put a part in upper or lower case, capitalize it, take its initial, or add or drop leading zeros.
 
 ## What's proved
-- Every rule that's offered reproduces every example exactly. This holds because the search's answer is checked on every call.
-- A line gets a prediction only if all the rules that were found rewrite it the same way. If one differs or can't handle it, the line is marked, and `!` means that none can handle it. Predictions and marks are never out of date.
-- Accepting changes only lines that have a prediction, each to just that text. So it never changes a marked line, or one that you typed or kept.
-- Retyping, keeping or resetting a line changes no other line's text, and forgets no other example.
+- **The offer.** From two examples on, the rules that are offered are all of the simplest ones that reproduce today's examples exactly, and no others. If none is offered, then no rule fits, or the search gave up. The rule that's put into words is one of them.
+- **Predictions and marks.** A line has a prediction only if all those rules rewrite it as just that. It's marked `!` if none of them can handle it, and `?` only if two of them differ. None of this is ever out of date.
+- **Accepting** takes Space or `a`. It changes just the lines that have a prediction, each to just that text. So it never changes a marked line, or one that you typed, kept or accepted before. After `a` or an answer, you're asked about a `?` line if there is one.
+- **Retyping, answering, keeping or resetting** a line changes no other line's text, and forgets no other example. No other command changes a line, except undo.
+- **Undo** brings back the lines, the rules and the selection exactly as they were before the last command that changed a line.
+- **Saving** is the only way that the program writes a file, and it takes `s`, or `y` to the question about overwriting. For each line it writes the original, or what you typed, kept or accepted, and never a prediction that's still open. Lines that you didn't change, all line endings and a byte-order mark stay the same to the byte. Your work counts as saved only if the save succeeded.
+
+## Where the proofs stop
+- They take what a piece makes of a line, and what it costs, from the code. "Simplest" is by those costs, among rules whose runs end within ten parts of an end of the line (see NOTES.md).
+- They don't say when the search gives up, only that it then offers nothing.
+- They don't cover what's drawn, the choices in a question, or that the text which a key hands to a command is what you typed or chose.
+- They show that a save is made by Stet's calls that replace a whole file at once, and that it checks for someone else's change unless you said `y`. They don't look inside those calls.
+- They say nothing about a command that panics or never ends.
 
 ## What's only tested
-- That the search finds all of the simplest rules and no others, and that `?` appears only where they do disagree. Both are compared with trying every rule in turn, on small generated notes.
-- What each operation makes of a line.
-- That the screen shows those predictions and marks, and that each key does what's listed above.
-- Saving: unchanged lines stay the same to the byte, a full disk or a power cut leaves a whole file, and it asks before saving over someone else's change.
-- Speed: 50,000 notes are predicted, accepted and saved in under a second.
+- What each operation makes of a line, and what it costs. Both are compared with a separate model, which knows only the letters a to z and é.
+- That the search finishes, and gives up only on very repetitive examples. On generated notes of up to four examples, its rules are also compared with that model's.
+- That a question lists the rewrites that the rules make, and that a rule is described rightly.
+- That the screen shows those predictions and marks, and that each key does what's listed above. After generated commands, the screen and the file are compared with a plain model.
+- That a full disk or a power cut leaves a whole file, and that it asks before saving over someone else's change or quitting with unsaved work.
+- That 50,000 notes are predicted, accepted and saved. It has been measured at under a second, but the test only fails at 100 seconds.
+
+No rule depends on a check at run time.

@@ -1,5 +1,6 @@
 // Compares the search and its verdicts with trying every rule in turn. The model shares only the
-// operations and their costs with the code.
+// operations and their costs with the code. search_steps.tests has longer notes, and shares
+// neither.
 import ./parts
 import ./pieces { Change, Piece, Position, Selection }
 import ./rules { Rules, Verdict }
