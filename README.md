@@ -43,7 +43,7 @@ A rule joins fixed text and parts of the line. A part is a word, a phrase, a num
 - They don't say when the search gives up, only that it then offers nothing.
 - They don't cover what's drawn, the choices in a question, or that the text which a key hands to a command is what you typed or chose.
 - They show that a save is made by Stet's calls that replace a whole file at once, and that it checks for someone else's change unless you said `y`. They don't look inside those calls.
-- They say nothing about a command that panics or never ends.
+- They say nothing about a command that panics or never ends. One check at run time feeds them: each search checks that the steps of the rules it found lead forward, and would panic if they didn't.
 
 ## What's only tested
 - What each operation makes of a line, and what it costs. Both are compared with a separate model, which knows only the letters a to z and é.
@@ -52,5 +52,3 @@ A rule joins fixed text and parts of the line. A part is a word, a phrase, a num
 - That the screen shows those predictions and marks, and that each key does what's listed above. After generated commands, the screen and the file are compared with a plain model.
 - That a full disk or a power cut leaves a whole file, and that it asks before saving over someone else's change or quitting with unsaved work.
 - That 50,000 notes are predicted, accepted and saved. It has been measured at under a second, but the test only fails at 100 seconds.
-
-No rule depends on a check at run time.

@@ -33,7 +33,7 @@ pub type App {
     @opened == old @opened and @sheet.originals() == (old @sheet).originals()
   }
 
-  // Only these commands change a line, and each has a claim that says how.
+  // Only these commands and their two helpers change a line. Each command's claim says how.
   claim every method except [
     decide,
     finish_retyping,
@@ -151,8 +151,8 @@ pub fn App.accept_selected(edit self) {
 
 // If any line is marked ?, she's being asked about one that is.
 spec fn App.asks_if_in_doubt(self) -> Bool {
-  if @sheet.lines.all(line => not line.is_disputed()) { return true }
-  @mode is :asking(_) and @sheet.lines[@selected].is_disputed()
+  if @sheet.lines.all(line => line.state is not :open(some(:disputed))) { return true }
+  @mode is :asking(_) and @sheet.lines[@selected].state is :open(some(:disputed))
 }
 
 // Accepts every prediction, and then asks about the disputed lines.
