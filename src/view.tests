@@ -211,6 +211,13 @@ test "retyping a line keeps its tabs and control characters" {
   expect editor.app.line().text() == "{line}!"
 }
 
+test "she can retype notes whose fields are separated by tabs" {
+  var editor = Editor()
+  editor.app = App.open("12\toak\t45\n7\telm\t88\n9\tash\t1") else panic("there are lines")
+  editor.press(retyped("oak\t12\t45") + retyped("elm\t7\t88"))
+  expect editor.app.line().prediction() == "ash\t9\t1"
+}
+
 test "whatever keys are pressed, undoing them all restores the file" (choices: List<u8>) {
   set_time_limit(120s)
   keys = [
