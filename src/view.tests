@@ -10,6 +10,7 @@ with Fs, Disk, FileInfo, FileControl = FakeDisk.new()
 
 const up = "\x1b[A"
 const down = "\x1b[B"
+const left = "\x1b[D"
 const escape = "\x1b"
 const clear = "\x15"
 
@@ -38,6 +39,8 @@ fn Editor.shows(edit self, text: Str) -> Bool {
 fn saved_lines() -> List<Text> { io.read_text("notes.txt").lines().map(line => Text(line)) }
 
 fn retyped(text: Str) -> Text { "\r{clear}{text}\r" }
+
+fn pasted(text: Str) -> Text { "\x1b[200~{text}\x1b[201~" }
 
 // The first two lines have been retyped, and the third is selected.
 fn taught() -> Editor {
@@ -218,6 +221,23 @@ test "she can retype notes whose fields are separated by tabs" {
   expect editor.app.line().prediction() == "ash\t9\t1"
 }
 
+test "each character that she types or pastes goes in at the cursor" {
+  ascii = List.filled_by(95, at => Char(u8(32 + at)))
+  for char in ascii + "\té’³水\u{a0}".char_list() {
+    var editor = Editor()
+    editor.press(retyped("{char}ab{left}{char}{pasted("{char}")}c"))
+    expect editor.app.sheet.lines[0].text() == "{char}a{char}{char}cb"
+  }
+}
+
+test "neither a key nor a paste puts a line break in a line" {
+  var editor = Editor()
+  ending = each("\n", "\r", "\r\n")
+  editor.press("\r{clear}" + pasted("a{ending}b{ending}") + each("", "\n", "\x1b\r"))
+  if editor.app.mode is :retyping(_) { editor.press("\r") }
+  expect editor.app.sheet.lines[0].text() == "a b"
+}
+
 test "whatever keys are pressed, undoing them all restores the file" (choices: List<u8>) {
   set_time_limit(120s)
   keys = [
@@ -235,7 +255,7 @@ test "whatever keys are pressed, undoing them all restores the file" (choices: L
     "s",
     "1",
     "2",
-    "\x1b[200~x\ny\x1b[201~",
+    pasted("x\ny"),
   ]
   var editor = taught()
   for choice in choices {
