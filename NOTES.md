@@ -24,6 +24,7 @@
 - Capitalizing leaves a letter small after a digit, or after an apostrophe inside a word: 5th, John's, but also O'brien.
 - A run of parts can be any length, but begins and ends within ten parts of an end of the line.
 - The search gives up after trying 3,000,000 pieces, which takes under a second. Listing the pieces beforehand isn't counted, and takes longer the longer the examples are. Only very repetitive examples, such as rows of zeros, have got there.
+- While she retypes a line, Tab types a tab. The lines of a paste are joined by spaces.
 - The file has to be UTF-8, and have at least one line.
 - `q` and Ctrl-C ask before dropping unsaved changes, and a second Ctrl-C goes through. A signal ends the program without saving.
 - The exit code is 0 after quitting, 1 if the file or the terminal can't be used, 2 for wrong arguments and 130 after Ctrl-C.

@@ -1,4 +1,5 @@
 // The editor's state, and what each command does to it. This module draws nothing.
+import extra/tui
 import ./sheet { Decision, Line, Sheet }
 import ./text_file { TextFile }
 
@@ -7,8 +8,8 @@ const max_choices = 9
 
 pub type Mode =
   | browsing
-  | retyping(Text)      // the selected line
-  | asking(List<Text>)  // which of these the selected line should become
+  | retyping(tui.Editor)  // the selected line
+  | asking(List<Text>)    // which of these the selected line should become
   | confirming_overwrite
   | confirming_quit
 
@@ -94,7 +95,9 @@ pub fn App.edit_selected(edit self) {
   if @line().is_disputed() { @ask() } else { @start_retyping() }
 }
 
-pub fn App.start_retyping(edit self) { @mode = :retyping(@line().prediction() else @line().text()) }
+pub fn App.start_retyping(edit self) {
+  @mode = :retyping(tui.Editor.with_text(@line().prediction() else @line().text(), []))
+}
 
 // Makes the selected line an example. It moves on to the next, unless this one needs another look.
 pub fn App.finish_retyping(edit self, typed: Str) {

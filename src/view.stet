@@ -11,6 +11,9 @@ const doubtful = Style { color: :yellow }
 const question_style = Style { color: :yellow, bold: true }
 const bad = Style { color: :red }
 
+const paragraph_rows = 3
+const line_breaks = ascii_set("\r\n")
+
 // This runs again after every key, so it changes the state only inside a handler.
 pub fn show(edit app: App, path: Path) {
   // Nothing is accepted or saved but by its own key, and overwriting takes a yes.
@@ -145,15 +148,38 @@ fn retype(edit app: App) {
   paragraph("  {app.line().original}")
   ui.row(gap: 1, () => {
     ui.label(">")
-    ui.autofocus("line")
-    if edit app.mode is :retyping(draft) and ui.text_input("line", edit draft) {
-      typed = copy draft
+    if edit app.mode is :retyping(draft) and line_input(edit draft) {
+      typed = draft.text()
       app.finish_retyping(typed)
     }
   })
 
   if ui.is_pressed(:escape) { app.mode = :browsing }
   help([("Enter", "use as an example"), ("Ctrl-U", "clear"), ("Esc", "cancel")])
+}
+
+// Returns true at Enter. It isn't a `ui.text_input`, since that has no way to type a tab.
+fn line_input(edit draft: tui.Editor) -> Bool {
+  ui.intercept_keys(event => {
+    match event {
+      :key(:tab, :plain) => _ = draft.handle_event(:paste("\t"))
+      :paste(text) => _ = draft.handle_event(:paste(as_one_line(text)))
+
+      // These would start a second line, or search a history that there isn't.
+      :key(:enter, mods) if mods is not :plain => {}
+      :key(:char('j' | 'r' | 's'), :ctrl) => {}
+      else => return false
+    }
+
+    true
+  })
+
+  ui.autofocus("line")
+  ui.command_input("line", edit draft, max_rows: paragraph_rows)
+}
+
+fn as_one_line(text: Str) -> Text {
+  text.split_in(line_breaks).filter(line => not line.is_empty()).join(" ")
 }
 
 fn ask(edit app: App, choices: [Text]) {
@@ -200,5 +226,5 @@ fn help(keys: [(Str, Str)]) {
 
 // Its height is limited so that a very long line can't push the rest off the screen.
 fn paragraph(text: Str, style: Style = Style {}) {
-  ui.column(width: :fill, height: :at_most(3), () => ui.text(text, style: style))
+  ui.column(width: :fill, height: :at_most(paragraph_rows), () => ui.text(text, style: style))
 }

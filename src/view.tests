@@ -90,7 +90,7 @@ test "correcting a prediction refines the rule" {
 test "what's typed stays with its line, and isn't taken for commands" {
   var editor = Editor()
   editor.press("\r{clear}q{down}\ta\r")
-  expect editor.shows("1 12 oak street 4531 * qa") and not editor.session.has_quit()
+  expect editor.shows("1 12 oak street 4531 * q a") and not editor.session.has_quit()
 }
 
 test "it says so when no rule fits, and an example can be mended" {
@@ -236,6 +236,16 @@ test "neither a key nor a paste puts a line break in a line" {
   editor.press("\r{clear}" + pasted("a{ending}b{ending}") + each("", "\n", "\x1b\r"))
   if editor.app.mode is :retyping(_) { editor.press("\r") }
   expect editor.app.sheet.lines[0].text() == "a b"
+}
+
+test "no control key keeps her from typing on" {
+  key = Char(u8(each(1..32)))
+  if key is '\r' | '\x03' | '\x1a' | '\x1b' { return }  // Enter, Ctrl-C, Ctrl-Z and Esc
+  var editor = Editor()
+  editor.press("\r{clear}{key}")
+  editor.press("ab\r")
+  line = editor.app.sheet.lines[0]
+  expect line.is_example() and line.text().contains("ab") and not line.text().has('\n')
 }
 
 test "whatever keys are pressed, undoing them all restores the file" (choices: List<u8>) {
