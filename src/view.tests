@@ -141,6 +141,14 @@ test "it asks before quitting with unsaved changes" {
   expect editor.session.has_quit() and saved_lines() == notes
 }
 
+test "Ctrl-C asks before it drops the line that's being typed, and no goes back to it" {
+  var editor = Editor()
+  editor.press("\r{clear}Oak Str\x03")
+  expect not editor.session.has_quit() and editor.shows("Quit without saving")
+  editor.press("n")
+  expect editor.shows("> Oak Str")
+}
+
 test "accepting all asks about a disputed line, and the answer settles the ones like it" {
   var editor = taught()
   editor.press("a")
