@@ -149,6 +149,22 @@ test "Ctrl-C asks before it drops the line that's being typed, and no goes back 
   expect editor.shows("> Oak Str")
 }
 
+test "whatever she's doing, she carries on after Ctrl-C and no as if she hadn't pressed them" {
+  var editor = taught(), undisturbed = taught()
+  io.save("notes.txt", "newer")
+  for _ in 0..3 {
+    key = each("\r", "a", "s", left, escape)
+    editor.press(key)
+    undisturbed.press(key)
+  }
+
+  editor.press("\x03{down}")
+  editor.press(each("n", escape))
+  editor.press("x")
+  undisturbed.press("x")
+  expect editor.frame().text() == undisturbed.frame().text()
+}
+
 test "accepting all asks about a disputed line, and the answer settles the ones like it" {
   var editor = taught()
   editor.press("a")
