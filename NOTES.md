@@ -26,5 +26,5 @@
 - The search gives up after trying 3,000,000 pieces, which takes under a second. Listing the pieces beforehand isn't counted, and takes longer the longer the examples are. Only very repetitive examples, such as rows of zeros, have got there.
 - While she retypes a line, Tab types a tab. The lines of a paste are joined by spaces.
 - The file has to be UTF-8, and have at least one line.
-- `q` and Ctrl-C ask before dropping unsaved changes, and a second Ctrl-C goes through. A signal ends the program without saving.
+- `q` and Ctrl-C ask before dropping unsaved changes or a line that's being typed, and a second Ctrl-C goes through. Saying no goes back to whatever she was doing. A signal ends the program without saving.
 - The exit code is 0 after quitting, 1 if the file or the terminal can't be used, 2 for wrong arguments and 130 after Ctrl-C.

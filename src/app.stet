@@ -11,7 +11,6 @@ pub type Mode =
   | retyping(tui.Editor)  // the selected line
   | asking(List<Text>)    // which of these the selected line should become
   | confirming_overwrite
-  | confirming_quit
 
 type Version { sheet: Frozen<Sheet>, selected: Size } where selected < sheet.lines.size
 
@@ -23,7 +22,8 @@ pub type App {
   pub readonly selected: Size = 0,
   past: List<Version> = [],
   pub mode: Mode = :browsing,
-  pub notice: Text = "",  // what the last command has to report
+  pub is_confirming_quit: Bool = false,  // The mode waits behind this question.
+  pub notice: Text = "",                 // what the last command has to report
 }
   claim @selected < @sheet.lines.size
 
@@ -218,6 +218,8 @@ spec fn is_settled_as(line: Line, text: Str) -> Bool {
 }
 
 pub fn App.has_unsaved_changes(self) -> Bool { not @file.holds(@sheet.texts()) }
+
+pub fn App.has_work_to_lose(self) -> Bool { @has_unsaved_changes() or @mode is :retyping(_) }
 
 pub fn App.save(edit self, path: Path, overwrites: Bool = false) {
   claim before TextFile.save(file, to, texts, is_forced) {

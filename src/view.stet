@@ -33,8 +33,8 @@ pub fn show(edit app: App, path: Path) {
     if event is not :key(:char('c'), :ctrl) { return false }
 
     // Ctrl-C asks before it drops any work, and a second one goes through.
-    asks = app.has_unsaved_changes() and app.mode is not :confirming_quit
-    if asks { app.mode = :confirming_quit }
+    asks = app.has_work_to_lose() and not app.is_confirming_quit
+    if asks { app.is_confirming_quit = true }
     asks
   })
 
@@ -44,14 +44,11 @@ pub fn show(edit app: App, path: Path) {
   line_list(edit app)
   ui.separator()
   match app.mode {
+    _ if app.is_confirming_quit => confirm_quit(edit app)
     :browsing => browse(edit app, path)
     :retyping(_) => retype(edit app)
     :asking(choices) => ask(edit app, choices)
-    :confirming_overwrite => {
-      question = "Something else has changed the file. Save over those changes?"
-      if confirms(edit app, question) { app.save(path, overwrites: true) }
-    }
-    :confirming_quit => if confirms(edit app, "Quit without saving your changes?") { ui.quit() }
+    :confirming_overwrite => confirm_overwrite(edit app, path)
   }
 }
 
@@ -99,7 +96,7 @@ fn line_list(edit app: App) {
   })
 
   // What's being typed belongs to the selected line, so the selection has to stay there.
-  if app.mode is :browsing { app.select(selected) }
+  if app.mode is :browsing and not app.is_confirming_quit { app.select(selected) }
 }
 
 // What's shown beside a line. Each state has its own mark, so that it doesn't depend on color.
@@ -130,7 +127,7 @@ fn browse(edit app: App, path: Path) {
   if ui.is_pressed(:char('u')) { app.undo() }
   if ui.is_pressed(:char('s')) { app.save(path) }
   if ui.is_pressed(:char('q')) {
-    if app.has_unsaved_changes() { app.mode = :confirming_quit } else { ui.quit() }
+    if app.has_work_to_lose() { app.is_confirming_quit = true } else { ui.quit() }
   }
 
   paragraph(app.notice, Style { bold: true })
@@ -205,13 +202,22 @@ fn ask(edit app: App, choices: [Text]) {
   help([(digits, "choose"), ("Enter", "type it"), ("k", "keep as it is"), ("Esc", "decide later")])
 }
 
-// Returns true when the user says yes.
-fn confirms(edit app: App, question: Str) -> Bool {
+fn confirm_overwrite(edit app: App, path: Path) {
+  is_yes = yes_or_no("Something else has changed the file. Save over those changes?") else return
+  if is_yes { app.save(path, overwrites: true) } else { app.mode = :browsing }
+}
+
+fn confirm_quit(edit app: App) {
+  is_yes = yes_or_no("Quit without saving your changes?") else return
+  if is_yes { ui.quit() } else { app.is_confirming_quit = false }
+}
+
+// Returns none until the user answers.
+fn yes_or_no(question: Str) -> Bool? {
   ui.text(question, style: question_style)
-  is_confirmed = ui.is_pressed(:char('y'))
-  if ui.is_pressed(:char('n')) or ui.is_pressed(:escape) { app.mode = :browsing }
   help([("y", "yes"), ("n", "no")])
-  is_confirmed
+  if ui.is_pressed(:char('y')) { return true }
+  if ui.is_pressed(:char('n')) or ui.is_pressed(:escape) { false } else { none }
 }
 
 // `ui.key_help` has only one row, which is too short for these keys.
