@@ -121,6 +121,15 @@ test "a failed save is reported, and can be tried again" {
   expect not editor.shows("Not saved") and saved_lines()[0] == oak
 }
 
+test "lines that she undid count as unsaved, if a failed save has put them in the file" {
+  var editor = taught()
+  Fs.syncs_before_failure = 1  // The new file is synced and renamed, but its folder isn't synced.
+  editor.press("s")
+  expect editor.shows("Not saved") and saved_lines()[0] == oak
+  editor.press("uuq")
+  expect not editor.session.has_quit() and editor.shows("unsaved")
+}
+
 test "it asks before saving over someone else's change" {
   var editor = taught()
   io.save("notes.txt", "newer")
