@@ -217,7 +217,11 @@ spec fn is_settled_as(line: Line, text: Str) -> Bool {
   }
 }
 
-pub fn App.has_unsaved_changes(self) -> Bool { not @file.holds(@sheet.texts()) }
+pub fn App.has_unsaved_changes(self) -> Bool {
+  claim result or @file.with_lines(@sheet.texts()) == @file.contents.bytes
+
+  not @file.holds(@sheet.texts())
+}
 
 pub fn App.has_work_to_lose(self) -> Bool { @has_unsaved_changes() or @mode is :retyping(_) }
 

@@ -130,6 +130,32 @@ test "lines that she undid count as unsaved, if a failed save has put them in th
   expect not editor.session.has_quit() and editor.shows("unsaved")
 }
 
+test "wherever a save fails, the lines count as saved only if the file holds them" {
+  set_time_limit(120s)
+  var editor = taught()
+  overwrites = each(false, true)
+  if overwrites {
+    io.save("notes.txt", "newer")
+    editor.press("s")
+  }
+
+  // One call fails, or the next one does too.
+  Fs.failing_calls = [each(0..40)]
+  if each(false, true) { Fs.failing_calls.push(0) }
+  editor.press(if overwrites { "y" } else { "s" })
+  Fs.failing_calls = []
+  if editor.shows("Not saved") { expect editor.shows("unsaved") }
+
+  for key in ["", "u", "u"] {
+    editor.press(key)
+    holds_them = io.read_text("notes.txt") == editor.app.sheet.texts().join("\n")
+    expect holds_them or editor.shows("unsaved")
+  }
+
+  editor.press("sy")
+  expect saved_lines() == notes and not editor.shows("unsaved")
+}
+
 test "it asks before saving over someone else's change" {
   var editor = taught()
   io.save("notes.txt", "newer")
