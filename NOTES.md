@@ -27,4 +27,5 @@
 - While she retypes a line, Tab types a tab. The lines of a paste are joined by spaces.
 - The file has to be UTF-8, and have at least one line.
 - `q` and Ctrl-C ask before dropping unsaved changes or a line that's being typed, and a second Ctrl-C goes through. Saying no goes back to whatever she was doing. A signal ends the program without saving.
+- If a save fails and the file isn't found as it was, her work counts as unsaved until a save succeeds, even if she undoes it all.
 - The exit code is 0 after quitting, 1 if the file or the terminal can't be used, 2 for wrong arguments and 130 after Ctrl-C.

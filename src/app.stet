@@ -218,7 +218,7 @@ spec fn is_settled_as(line: Line, text: Str) -> Bool {
 }
 
 pub fn App.has_unsaved_changes(self) -> Bool {
-  claim result or @file.with_lines(@sheet.texts()) == @file.contents.bytes
+  claim result == (@file.is_in_doubt or @file.with_lines(@sheet.texts()) != @file.contents.bytes)
 
   not @file.holds(@sheet.texts())
 }
@@ -237,11 +237,16 @@ pub fn App.save(edit self, path: Path, overwrites: Bool = false) {
   claim TextFile.save.calls.size == 1
 
   // Her work counts as saved only if it was.
-  claim if TextFile.save returned _ { not @has_unsaved_changes() } else { @file == old @file }
+  claim if TextFile.save returned _ {
+    not @has_unsaved_changes()
+  } else {
+    @file == old @file or @file.is_in_doubt
+  }
 
   @mode = :browsing
   var saved = copy @file.value
   saved.save(path, @sheet.texts(), overwrites) catch e {
+    @file = Frozen.of(saved)  // It may be in doubt now.
     if e.reason is :changed { @mode = :confirming_overwrite } else { @notice = "Not saved: {e}" }
     return
   }

@@ -11,6 +11,7 @@ pub type TextFile {
   pub readonly contents: Text,
   pub readonly opening: Text,
   pub readonly endings: List<Text>,
+  pub readonly is_in_doubt: Bool = false,  // A save that failed may have changed the file.
 }
 
 // The bytes of the file, if these were its lines.
@@ -66,16 +67,16 @@ fn TextFile.render(self, lines: [Str]) -> Text {
 }
 
 pub fn TextFile.holds(self, lines: [Str]) -> Bool {
-  claim result == (@with_lines(lines) == @contents.bytes)
+  claim result == (not @is_in_doubt and @with_lines(lines) == @contents.bytes)
 
-  @render(lines) == @contents
+  not @is_in_doubt and @render(lines) == @contents
 }
 
 // Unless it `overwrites`, this fails with the reason `changed` if something else has changed the
 // file.
 pub fn TextFile.save(edit self, path: Path, lines: [Str], overwrites: Bool = false) {
-  // Both of these replace the whole file at once, or leave it alone.
-  claim never uses files except [io.save, Snapshot.replace_if_unchanged]
+  // Both of these writes replace the whole file at once, or leave it alone.
+  claim never uses files except [files.read, io.save, Snapshot.replace_if_unchanged]
   claim before io.save(to, bytes, is_durable) {
     overwrites and is_durable and to == path and bytes == (old self).with_lines(lines)
   }
@@ -89,14 +90,32 @@ pub fn TextFile.save(edit self, path: Path, lines: [Str], overwrites: Bool = fal
       and @contents.bytes == (old self).with_lines(lines)
   }
 
+  claim if fails {
+    self == old self
+      or (@is_in_doubt and (@contents == old @contents or @contents.bytes == @with_lines(lines)))
+  }
+
   claim @opening == old @opening and @endings == old @endings
 
   rendered = @render(lines)
-  if overwrites {
-    io.save(path, rendered)
-  } else {
-    Snapshot { bytes: copy @contents.bytes }.replace_if_unchanged(path, rendered)
+  {
+    if overwrites {
+      io.save(path, rendered)
+    } else {
+      Snapshot { bytes: copy @contents.bytes }.replace_if_unchanged(path, rendered)
+    }
+  } catch e {
+    // A save can fail after it has replaced the file, and then a power cut may yet take that back.
+    if e.reason is not :changed {
+      found: Text? = io.read_text(path) catch _ { none }
+      if found != @contents {
+        @is_in_doubt = true
+        if found == rendered { @contents = rendered }
+      }
+    }
+
+    fail e
   }
 
-  @contents = rendered
+  (@contents, @is_in_doubt) = (rendered, false)
 }

@@ -130,6 +130,15 @@ test "lines that she undid count as unsaved, if a failed save has put them in th
   expect not editor.session.has_quit() and editor.shows("unsaved")
 }
 
+test "her own failed save isn't taken for someone else's change" {
+  var editor = taught()
+  Fs.syncs_before_failure = 1
+  editor.press("s")
+  Fs.syncs_before_failure = none
+  editor.press("s")
+  expect editor.shows("Saved") and not editor.shows("unsaved")
+}
+
 test "wherever a save fails, the lines count as saved only if the file holds them" {
   set_time_limit(120s)
   var editor = taught()
