@@ -36,6 +36,18 @@ fn Editor.shows(edit self, text: Str) -> Bool {
   @frame().text().lines().any(line => line.words().list().join(" ").contains(text))
 }
 
+// The words that come into view as she holds Down.
+fn Editor.words_by_scrolling(edit self) -> Set<Text> {
+  var seen = Set<Text>(), screen = ""
+  while @frame().text() != screen {
+    screen = @frame().text()
+    for word in screen.replace("┃", " ").words() { seen.add(word) }  // That's the scroll bar.
+    @press(down)
+  }
+
+  seen
+}
+
 fn saved_lines() -> List<Text> { io.read_text("notes.txt").lines().map(line => Text(line)) }
 
 fn retyped(text: Str) -> Text { "\r{clear}{text}\r" }
@@ -238,6 +250,16 @@ test "she can keep a disputed line, or type her own answer" {
   expect editor.shows("= 12a oak street 45") and editor.shows("What should line 6 become?")
   editor.press(retyped("Elm Road 9B: 000301") + "s")
   expect saved_lines()[4..6] == ["12a oak street 45", "Elm Road 9B: 000301"]
+}
+
+test "she can see how the choices for a long note differ, even at its end" {
+  remark = "ring first, ".repeat(25) + "dog"
+  lines = "12 oak street; ok\n7 elm road; all fine\n31 old mill quay; {remark}"
+  var editor = Editor()
+  editor.app = App.open(lines) else panic("there are lines")
+  editor.press(retyped("ok; Oak Street 12") + retyped("all fine; Elm Road 7") + "a")
+  expect editor.app.mode is :asking(choices) and choices.has("{remark}; Old Mill Quay 31")
+  expect editor.words_by_scrolling().has("Quay")
 }
 
 test "End, Home and the page keys move through the lines" {
