@@ -262,6 +262,22 @@ test "she can see how the choices for a long note differ, even at its end" {
   expect editor.words_by_scrolling().has("Quay")
 }
 
+test "all of a question's line and choices can be read, however many and long they are" {
+  set_time_limit(120s)
+  (choice_count, word_count) = (each(1, 2, 9), each(1, 15, 70))
+  texts = List.filled_by(choice_count + 1, text => {
+    List.filled_by(word_count, word => "w{text}.{word}").join(" ")
+  })
+
+  var editor = Editor()
+  editor.session.resize(each((40, 12), (80, 24), (200, 50)))
+  editor.app = App.open(texts[0]) else panic("there's a line")
+  editor.app.mode = :asking(texts[1..])
+  expect editor.shows("become?")
+  seen = editor.words_by_scrolling()
+  for word in texts.join(" ").words() { expect seen.has(word) }
+}
+
 test "End, Home and the page keys move through the lines" {
   var editor = taught()
   editor.press(each("\x1b[F", "\x1b[6~"))
