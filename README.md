@@ -19,7 +19,7 @@ Then `a` accepts line 3 and asks about line 5, `1` answers, `s` saves over the f
 
 | Key | What it does |
 |-|-|
-| Up, Down, Page Up, Page Down, Home, End | Move. |
+| Up, Down, Page Up, Page Down, Home, End | Move, or scroll a long question. |
 | Enter | Retype the line, or correct its prediction. It becomes an example (`*`). On a `?` line, it asks which rewrite you want. |
 | Space | Accept this line's prediction (`✓`). |
 | `a` | Accept every prediction, and then ask about the `?` lines. One answer usually settles many, and `a` again accepts those. |

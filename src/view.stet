@@ -180,19 +180,25 @@ fn as_one_line(text: Str) -> Text {
 }
 
 fn ask(edit app: App, choices: [Text]) {
-  ui.text(
-    "The simplest rules disagree. What should line {app.selected + 1} become?",
-    style: question_style,
-  )
-  paragraph("  {app.line().original}")
-  for at, choice in choices {
-    key = Char(u8('1') + u8(at))
-    ui.row(gap: 1, () => {
-      ui.label("{key}", style: question_style)
-      paragraph(choice)
-    })
+  // Nothing here is cut short, since two choices may differ only at their ends.
+  name = "question {app.selected}"  // So each line's question starts at its top.
+  ui.autofocus(name)
+  ui.scroll(name, height: :fit, () => {
+    ui.text(
+      "The simplest rules disagree. What should line {app.selected + 1} become?",
+      style: question_style,
+    )
+    ui.text("  {app.line().original}")
+    for at, choice in choices {
+      ui.row(gap: 1, () => {
+        ui.label("{at + 1}", style: question_style)
+        ui.text(choice, width: :fill)
+      })
+    }
+  })
 
-    if ui.is_pressed(:char(key)) { app.answer(:teach(choice)) }
+  for at, choice in choices {
+    if ui.is_pressed(:char(Char(u8('1') + u8(at)))) { app.answer(:teach(choice)) }
   }
 
   if ui.is_pressed(:enter) { app.start_retyping() }
