@@ -252,6 +252,14 @@ test "she can keep a disputed line, or type her own answer" {
   expect saved_lines()[4..6] == ["12a oak street 45", "Elm Road 9B: 000301"]
 }
 
+test "after an answer that she types, she's asked about the next disputed line" {
+  lines = notes[..2].join("\n") + "\n31 old mill road 20417\n12a oak street 45"
+  var editor = Editor()
+  editor.app = App.open(lines) else panic("there are lines")
+  editor.press(retyped(oak) + retyped(elm) + "a" + retyped("Old Mill Road 31: 020417"))
+  expect editor.shows("What should line 4 become?")
+}
+
 test "she can see how the choices for a long note differ, even at its end" {
   remark = "ring first, ".repeat(25) + "dog"
   lines = "12 oak street; ok\n7 elm road; all fine\n31 old mill quay; {remark}"
