@@ -102,6 +102,7 @@ pub fn App.start_retyping(edit self) {
 // Makes the selected line an example. It moves on to the next, unless this one needs another look.
 pub fn App.finish_retyping(edit self, typed: Str) {
   claim @sheet.follows_decision((old @sheet).value, old @selected, :teach(typed))
+  claim if (old self).line().is_disputed() { @asks_if_in_doubt() }
 
   @decide(:teach(typed))
   if not @sheet.has_conflict() { @select_next() }
