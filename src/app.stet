@@ -99,13 +99,18 @@ pub fn App.start_retyping(edit self) {
   @mode = :retyping(tui.Editor.with_text(@line().prediction() else @line().text(), []))
 }
 
-// Makes the selected line an example. It moves on to the next, unless this one needs another look.
+// Makes the selected line an example. It moves on to the next question if this was an answer, and
+// otherwise to the next line, unless this one needs another look.
 pub fn App.finish_retyping(edit self, typed: Str) {
   claim @sheet.follows_decision((old @sheet).value, old @selected, :teach(typed))
   claim if (old self).line().is_disputed() { @asks_if_in_doubt() }
 
-  @decide(:teach(typed))
-  if not @sheet.has_conflict() { @select_next() }
+  if @line().is_disputed() {
+    @answer(:teach(typed))
+  } else {
+    @decide(:teach(typed))
+    if not @sheet.has_conflict() { @select_next() }
+  }
 }
 
 pub fn App.decide(edit self, decision: Decision) {
