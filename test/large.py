@@ -3,7 +3,7 @@
 import fcntl, os, pty, signal, struct, subprocess, termios, time
 
 
-def check(name, originals, wanted, example_count=2):
+def check(name, originals, wanted, example_count=2, answer=None):
     with open("notes.txt", "w") as notes:
         notes.write("\n".join(originals))
 
@@ -23,6 +23,8 @@ def check(name, originals, wanted, example_count=2):
 
     # Another process types, so that neither side can wait for ever on a full terminal.
     examples = "".join(f"\r\x15\x1b[200~{line}\x1b[201~\r" for line in wanted[:example_count])
+    if answer is not None:
+        examples += f"\r\r\x15{answer}\r"
     typist = subprocess.Popen(["printf", "%s", examples + "asq"], stdout=keyboard)
     try:
         while os.read(keyboard, 65536):
@@ -51,3 +53,10 @@ check("notes of 400 words", long_notes, [note.upper() + "." for note in long_not
 # Nearly every part of these matches at nearly every place, so rules tie in great numbers.
 zeros = [" ".join(["0"] * count) for count in (30, 31, 30)]
 check("notes that repeat themselves", zeros, [f"{note} {note} {note}" for note in zeros])
+
+# A day of quarter-hourly readings. The first two meters stood idle, so until she answers, any
+# field could be the one that was meant.
+days = [[0] * 96] * 2 + [[(n + at * 7) % 997 + 1 for at in range(96)] for n in range(6000)]
+readings = [",".join(map(str, day)) for day in days]
+wanted = [day.replace(",", ";") for day in readings]
+check("two idle meters first", readings, wanted, answer=wanted[2])
