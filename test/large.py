@@ -54,9 +54,27 @@ check("notes of 400 words", long_notes, [note.upper() + "." for note in long_not
 zeros = [" ".join(["0"] * count) for count in (30, 31, 30)]
 check("notes that repeat themselves", zeros, [f"{note} {note} {note}" for note in zeros])
 
-# A day of quarter-hourly readings. The first two meters stood idle, so until she answers, any
-# field could be the one that was meant.
-days = [[0] * 96] * 2 + [[(n + at * 7) % 997 + 1 for at in range(96)] for n in range(6000)]
-readings = [",".join(map(str, day)) for day in days]
-wanted = [day.replace(",", ";") for day in readings]
-check("two idle meters first", readings, wanted, answer=wanted[2])
+
+def check_readings(name, first_two, separator=",", count=900):
+    """Rewrites a table of quarter-hourly readings, and returns the processor time that it took."""
+    days = first_two + [day_of(meter) for meter in range(count)]
+    originals = [separator.join(map(str, day)) for day in days]
+    wanted = [day.replace(separator, ";") for day in originals]
+    has_ties = any(0 in day for day in first_two)
+    before = os.times().children_user
+    check(name, originals, wanted, answer=wanted[2] if has_ties else None)
+    return os.times().children_user - before
+
+
+def day_of(meter, idle=0):
+    return [0] * idle + [(meter + at * 7) % 997 + 1 for at in range(idle, 96)]
+
+
+# Where both examples have a zero, any of those fields could be the one that's meant. However many
+# rules tie like that, marking the other lines mustn't take much longer than predicting them does.
+check_readings("two idle meters first", [day_of(0, idle=96)] * 2, count=6000)
+for separator in ", ":
+    plain = check_readings("no ties", [day_of(1), day_of(2)], separator)
+    for idle in (24, 72, 95):
+        tied = check_readings(f"{idle} tied fields", [day_of(1, idle), day_of(2, idle)], separator)
+        assert tied < 5 * plain, f"{idle} tied fields took {tied / plain:.0f} times as long as none"
