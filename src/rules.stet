@@ -107,8 +107,14 @@ fn verdict_through(links: [Link], earlier: [Verdict], line: Str) -> Verdict {
 
   claim if result is :disputed { has_dissent(links, earlier, line) }
 
-  verdicts = links.map(link => earlier[link.from].followed_by(link.piece.apply(line)))
-  if verdicts.all(verdict => verdict == verdicts[0]) { verdicts[0] } else { :disputed }
+  // Hundreds of links can tie, so it stops at the first sign of a dispute.
+  first = links[0].verdict(earlier, line)
+  if first is :disputed { return :disputed }
+  if links[1..].all(link => link.verdict(earlier, line) == first) { first } else { :disputed }
+}
+
+fn Link.verdict(self, earlier: [Verdict], line: Str) -> Verdict {
+  earlier[@from].followed_by(@piece.apply(line))
 }
 
 fn Verdict.followed_by(self, next: Text?) -> Verdict {
