@@ -4,7 +4,12 @@
 - **What is "simplest"?** The spec doesn't say. Here it's the lowest cost: 2 to take a part of the line, 3 to take a run of parts or a phrase, 1 more to change what was taken, and 3 for each letter or digit of fixed text. Fixed spaces and punctuation are free.
 - **Do rules disagree if one rewrites a line and another can't handle it?** Here they do, so she's asked.
 - **What if no rule fits all her examples?** None is offered. She can undo, or keep the odd line as a one-off that isn't an example.
-- **Where does it save?** Over the file that was opened.
+- **Where does it save?** Over the file that was opened, with no backup. Another hard link to it keeps the old notes.
+- **Should it warn when a rule drops text that no example had?** It doesn't. After README's two examples, `9 ash lane 17 LEAK call back` is marked `?`, but if one example ended in a remark that she left out, it's predicted without its remark. It could mark such lines.
+- **Is nine choices enough?** A question shows at most nine, and doesn't say if there are more. She can always type her answer.
+- **Should a signal, such as closing the window, lose unsaved work?** It does. It could leave a recovery file.
+- **Should a lone CR end a line?** It doesn't, so a file from an old Mac opens as one line.
+- **Are the operations enough?** Names come out as O'brien and Mcdonald, and correcting one leaves no rule until it's kept as a one-off. No rule takes "everything from the twelfth word on".
 
 ## Rules that must always hold
 1. A rule that I'm offered reproduces every one of my examples exactly.
@@ -24,6 +29,8 @@
 - Capitalizing leaves a letter small after a digit, or after an apostrophe inside a word: 5th, John's, but also O'brien.
 - A run of parts can be any length, but begins and ends within ten parts of an end of the line.
 - The search gives up after trying 3,000,000 pieces, which takes under a second. Listing the pieces beforehand isn't counted, and takes longer the longer the examples are. Only very repetitive examples, such as rows of zeros, have got there.
+- Predicting isn't limited either. It's slow only if the examples and many other lines are all very repetitive: 900 rows of 96 zeros take about 17 seconds.
+- Outside a question, a line and its prediction each show at most three rows. Enter opens the whole prediction.
 - While she retypes a line, Tab types a tab. The lines of a paste are joined by spaces.
 - The file has to be UTF-8, and have at least one line.
 - `q` and Ctrl-C ask before dropping unsaved changes or a line that's being typed, and a second Ctrl-C goes through. Saying no goes back to whatever she was doing. A signal ends the program without saving.

@@ -33,10 +33,10 @@ A rule joins fixed text and parts of the line. A part is a word, a phrase, a num
 ## What's proved
 - **The offer.** From two examples on, the rules that are offered are all of the simplest ones that reproduce today's examples exactly, and no others. If none is offered, then no rule fits, or the search gave up. The rule that's put into words is one of them.
 - **Predictions and marks.** A line has a prediction only if all those rules rewrite it as just that. It's marked `!` if none of them can handle it, and `?` only if two of them differ. None of this is ever out of date.
-- **Accepting** takes Space or `a`. It changes just the lines that have a prediction, each to just that text. So it never changes a marked line, or one that you typed, kept or accepted before. After `a` or an answer, you're asked about a `?` line if there is one.
+- **Accepting** takes Space or `a`. It changes just the lines that have a prediction, each to just that text. So it never changes a marked line, or one that you typed, kept or accepted before. After `a`, or an answer that you chose or typed, you're asked about a `?` line if there is one.
 - **Retyping, answering, keeping or resetting** a line changes no other line's text, and forgets no other example. No other command changes a line, except undo.
 - **Undo** brings back the lines, the rules and the selection exactly as they were before the last command that changed a line.
-- **Saving** is the only way that the program writes a file, and it takes `s`, or `y` to the question about overwriting. For each line it writes the original, or what you typed, kept or accepted, and never a prediction that's still open. Lines that you didn't change, all line endings and a byte-order mark stay the same to the byte. Your work counts as saved only if the save succeeded.
+- **Saving** is the only way that the program writes a file, and it takes `s`, or `y` to the question about overwriting. For each line it writes the original, or what you typed, kept or accepted, and never a prediction that's still open. Lines that you didn't change, all line endings and a byte-order mark stay the same to the byte. The lines count as saved only while they're just what was last read or saved, and a save that fails never makes them count.
 
 ## Where the proofs stop
 - They take what a piece makes of a line, and what it costs, from the code. "Simplest" is by those costs, among rules whose runs end within ten parts of an end of the line (see NOTES.md).
@@ -48,7 +48,7 @@ A rule joins fixed text and parts of the line. A part is a word, a phrase, a num
 ## What's only tested
 - What each operation makes of a line, and what it costs. Both are compared with a separate model, which knows only the letters a to z and é.
 - That the search finishes, and gives up only on very repetitive examples. On generated notes of up to four examples, its rules are also compared with that model's.
-- That a question lists the rewrites that the rules make, and that a rule is described rightly.
+- That a question lists the rewrites that the rules make, up to nine of them, that each can be read in full, and that a rule is described rightly.
 - That the screen shows those predictions and marks, and that each key does what's listed above. After generated commands, the screen and the file are compared with a plain model.
-- That a full disk or a power cut leaves a whole file, and that it asks before saving over someone else's change or quitting with unsaved work.
+- That a full disk or a power cut leaves a whole file, that it notices when a failed save has changed the file, and that it asks before saving over someone else's change or quitting with unsaved work.
 - That 50,000 notes are predicted, accepted and saved. It has been measured at under a second, but the test only fails at 100 seconds.
