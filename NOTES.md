@@ -1,15 +1,7 @@
 # Notes
 
 ## Open questions
-- **What is "simplest"?** The spec doesn't say. Here it's the lowest cost: 2 to take a part of the line, 3 to take a run of parts or a phrase, 1 more to change what was taken, and 3 for each letter or digit of fixed text. Fixed spaces and punctuation are free.
-- **Do rules disagree if one rewrites a line and another can't handle it?** Here they do, so she's asked.
-- **What if no rule fits all her examples?** None is offered. She can undo, or keep the odd line as a one-off that isn't an example.
-- **Where does it save?** Over the file that was opened, with no backup. Another hard link to it keeps the old notes.
-- **Should it warn when a rule drops text that no example had?** It doesn't. After README's two examples, `9 ash lane 17 LEAK call back` is marked `?`, but if one example ended in a remark that she left out, it's predicted without its remark. It could mark such lines.
-- **Is nine choices enough?** A question shows at most nine, and doesn't say if there are more. She can always type her answer.
-- **Should a signal, such as closing the window, lose unsaved work?** It does. It could leave a recovery file.
-- **Should a lone CR end a line?** It doesn't, so a file from an old Mac opens as one line.
-- **Are the operations enough?** Names come out as O'brien and Mcdonald, and correcting one leaves no rule until it's kept as a one-off. No rule takes "everything from the twelfth word on".
+None.
 
 ## Rules that must always hold
 1. A rule that I'm offered reproduces every one of my examples exactly.
@@ -20,6 +12,10 @@
 6. Saving never damages my file: lines that I didn't change stay the same to the byte, and a save that fails leaves a whole file.
 
 ## Other rules
+- The simplest rule is the one that costs least: 2 to take a part of the line, 3 to take a run of parts or a phrase, 1 more to change what was taken, and 3 for each letter or digit of fixed text. Fixed spaces and punctuation are free.
+- A line that only some of the rules can handle is marked `?`.
+- No rule is offered if none fits all the examples. She can undo, or keep the odd line as a one-off that isn't an example.
+- A save replaces the file that was opened. Another hard link to it keeps the old notes.
 - No rule is offered until there are two examples. An answer to a question is an example too.
 - The rule that's shown in words is one of the simplest. Predictions need all of them to agree.
 - A line that was accepted stays as it is when the rule changes later. Resetting it, or undoing, brings back a prediction.
@@ -33,6 +29,6 @@
 - Outside a question, a line and its prediction each show at most three rows. Enter opens the whole prediction.
 - While she retypes a line, Tab types a tab. The lines of a paste are joined by spaces.
 - The file has to be UTF-8, and have at least one line.
-- `q` and Ctrl-C ask before dropping unsaved changes or a line that's being typed, and a second Ctrl-C goes through. Saying no goes back to whatever she was doing. A signal ends the program without saving.
+- `q` and Ctrl-C ask before dropping unsaved changes or a line that's being typed, and a second Ctrl-C goes through. Saying no goes back to whatever she was doing.
 - If a save fails and the file isn't found as it was, her work counts as unsaved until a save succeeds, even if she undoes it all.
 - The exit code is 0 after quitting, 1 if the file or the terminal can't be used, 2 for wrong arguments and 130 after Ctrl-C.

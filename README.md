@@ -30,6 +30,11 @@ Then `a` accepts line 3 and asks about line 5, `1` answers, `s` saves over the f
 
 A rule joins fixed text and parts of the line. A part is a word, a phrase, a number, whatever stands between spaces or between separators (`, ; : | / - =` or tabs), or the whole line. Parts are counted from either end, and a rule can take a run of them. It can put a part in upper or lower case, capitalize it, take its initial, or add or drop leading zeros.
 
+## Limits
+- A signal, such as closing the window, loses unsaved work.
+- A lone CR doesn't end a line, so a file from an old Mac opens as one line.
+- There are only the operations above. Names come out as O'brien and Mcdonald, and correcting one leaves no rule until it's kept as a one-off. A run of parts begins and ends within ten parts of an end of the line, so no rule takes "everything from the twelfth word on".
+
 ## What's proved
 - **The offer.** From two examples on, the rules that are offered are all of the simplest ones that reproduce today's examples exactly, and no others. If none is offered, then no rule fits, or the search gave up. The rule that's put into words is one of them.
 - **Predictions and marks.** A line has a prediction only if all those rules rewrite it as just that. It's marked `!` if none of them can handle it, and `?` only if two of them differ. None of this is ever out of date.
