@@ -11,3 +11,13 @@ pub const notes: List<Text> = [
 
 pub const oak = "Oak Street 12: 004531"
 pub const elm = "Elm Road 7: 000088"
+
+// The first two of these are retyped in the same way, which leaves out "est".
+pub const remarks: List<Text> = [
+  "12 oak street 4531 est",
+  "7 elm road 88",
+  "9 ash lane 17 LEAK call back",
+  "3 mill lane 5 EST",
+  "140 mill lane 0007",
+  "4 elm road 60 leak",
+]

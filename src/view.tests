@@ -3,7 +3,7 @@ import io
 import random
 import system { FakeDisk }
 import extra/tui { Frame }
-import ./samples { elm, notes, oak }
+import ./samples { elm, notes, oak, remarks }
 import ./search
 
 with Fs, Disk, FileInfo, FileControl = FakeDisk.new()
@@ -16,8 +16,8 @@ const clear = "\x15"
 
 type Editor { app: App, session: ui.Session }
 
-fn Editor.new() -> Editor {
-  io.save("notes.txt", notes.join("\n"))
+fn Editor.new(lines: [Text] = notes) -> Editor {
+  io.save("notes.txt", lines.join("\n"))
   app = App.open(io.read_text("notes.txt")) else panic("there are lines")
   Editor { app, session: ui.Session.new((80, 24)) }
 }
@@ -55,8 +55,8 @@ fn retyped(text: Str) -> Text { "\r{clear}{text}\r" }
 fn pasted(text: Str) -> Text { "\x1b[200~{text}\x1b[201~" }
 
 // The first two lines have been retyped, and the third is selected.
-fn taught() -> Editor {
-  var editor = Editor()
+fn taught(lines: [Text] = notes) -> Editor {
+  var editor = Editor(lines)
   editor.press(retyped(oak) + retyped(elm))
   editor
 }
@@ -121,6 +121,12 @@ test "Space accepts one prediction, and a save leaves out the others" {
   expect editor.shows("Saved, with 4 lines not rewritten.") and not editor.shows("unsaved")
   expect saved_lines()[..3] == [oak, elm, "Mill Lane 140: 000007"]
   expect saved_lines()[3..] == notes[3..]
+}
+
+test "accepting all doesn't drop a remark that no example dropped" {
+  var editor = taught(remarks)
+  editor.press("as")
+  expect saved_lines()[2] == "9 ash lane 17 LEAK call back"
 }
 
 test "a failed save is reported, and can be tried again" {
