@@ -1,9 +1,11 @@
-// The operations and their costs, written again from README.md and NOTES.md for tests to compare
-// with. It shares only the types with the code. Keep it that way, or one slip would change both.
+// The operations, their costs and the rule about left-out words, written again from README.md and
+// NOTES.md for tests to compare with. It shares only the types with the code. Keep it that way, or
+// one slip would change both.
 //
 // It knows just the letters a to z and é.
 import ./parts { Unit }
 import ./pieces { Change, Piece, Position, Selection }
+import ./search { Example }
 
 pub const separators = ",;:|/-=\t"
 
@@ -141,4 +143,40 @@ pub fn positions(count: Size) -> List<Position> {
 pub fn changes(widest: Size) -> List<Change> {
   plain: List<Change> = [:as_is, :upper, :lower, :capitalized, :initial]
   plain + List.filled_by(widest, at => Change.padded(at + 1))
+}
+
+fn words_of(text: Str) -> List<Text> {
+  var spaced = "", before = ' '
+  for char in text.chars {
+    if is_digit(char) != is_digit(before) { spaced.push(' ') }
+    spaced.push_char(if is_letter(char) or is_digit(char) { char } else { ' ' })
+    before = char
+  }
+
+  spaced.words().map(word => Text(word))
+}
+
+// Zeros are put in front of both words, to make them equally long.
+fn is_same_word(one: Str, other: Str) -> Bool {
+  width = one.size + other.size
+  changed(one.pad_start(width, '0'), :lower) == changed(other.pad_start(width, '0'), :lower)
+}
+
+fn has_word(words: [Text], word: Str) -> Bool { words.any(other => is_same_word(word, other)) }
+
+fn left_out(line: Str, rewrite: Str) -> List<Text> {
+  var found = List<Text>()
+  for word in words_of(line) {
+    if not has_word(words_of(rewrite) + found, word) { found.push(word) }
+  }
+
+  found
+}
+
+// The words that she's told of if this prediction is marked ~, and no words if it isn't.
+pub fn words_to_warn_of(examples: [Example], line: Str, prediction: Str) -> List<Text> {
+  by_example = examples.map(example => left_out(example.original, example.rewritten))
+  words = left_out(line, prediction)
+  if by_example.all(theirs => words.size <= theirs.size) { return [] }
+  words.filter(word => not by_example.any(theirs => has_word(theirs, word)))
 }

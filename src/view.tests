@@ -3,6 +3,7 @@ import io
 import random
 import system { FakeDisk }
 import extra/tui { Frame }
+import ./model
 import ./samples { elm, notes, oak, remarks }
 import ./search
 
@@ -127,6 +128,37 @@ test "accepting all doesn't drop a remark that no example dropped" {
   var editor = taught(remarks)
   editor.press("as")
   expect saved_lines()[2] == "9 ash lane 17 LEAK call back"
+}
+
+type Remark = List<u8> where it.size <= 4
+
+// There are few words, spelled in several ways, so that lines often share them.
+fn remark_text(remark: Remark) -> Text {
+  tokens = [" est", " EST", " leak", "-Leak", " café", " CAFÉ", " ash", " dog's", "5", " 005", " 0"]
+  remark.map(pick => tokens[pick % tokens.size]).join("")
+}
+
+test "whatever the remarks, a accepts a prediction unless the model warns of what it leaves out" (
+  first: Remark,
+  second: Remark,
+  others: [Remark; 5],
+) {
+  set_time_limit(120s)
+  examples = [
+    search.Example { original: "12 oak street;{remark_text(first)}; 4531", rewritten: oak },
+    search.Example { original: "7 elm road;{remark_text(second)}; 88", rewritten: elm },
+  ]
+  lines = others.map(remark => "9 ash lane;{remark_text(remark)}; 17")
+  var editor = taught(examples.map(example => example.original) + lines)
+  offered = search.simplest_rules(examples) else panic("a rule fits")
+  editor.press("a")
+  editor.press(escape)
+  editor.press("s")
+  for at, line in lines {
+    :agreed(prediction) = offered.verdict(line) else continue
+    words = model.words_to_warn_of(examples, line, prediction)
+    expect saved_lines()[at + 2] == if words.is_empty() { prediction } else { line }
+  }
 }
 
 test "a failed save is reported, and can be tried again" {
