@@ -51,7 +51,7 @@ pub fn is_letter(char: Char) -> Bool {
   unicode.is_letter(char) or unicode.category(char) is :nonspacing_mark | :spacing_mark
 }
 
-fn runs_of(line: Str, belongs: fn(Char) -> Bool) -> List<Span> {
+pub fn runs_of(line: Str, belongs: fn(Char) -> Bool) -> List<Span> {
   var runs = List<Span>()
   for (start, char) in unicode.char_indices(line) {
     if not belongs(char) { continue }
