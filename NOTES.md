@@ -10,6 +10,7 @@ None.
 4. If a rule fits my examples, I'm offered it, and no equally simple one is overlooked. If the search can't finish, I'm told so and offered nothing.
 5. A prediction only gets into my file once I've accepted it, and never replaces what I typed.
 6. Saving never damages my file: lines that I didn't change stay the same to the byte, and a save that fails leaves a whole file.
+7. A line marked `~` is never rewritten by `a`.
 
 ## Other rules
 - The simplest rule is the one that costs least: 2 to take a part of the line, 3 to take a run of parts or a phrase, 1 more to change what was taken, and 3 for each letter or digit of fixed text. Fixed spaces and punctuation are free.

@@ -22,7 +22,8 @@ Then `a` accepts line 3 and asks about line 5, `1` answers, `s` saves over the f
 | Up, Down, Page Up, Page Down, Home, End | Move, or scroll a long question. |
 | Enter | Retype the line, or correct its prediction. It becomes an example (`*`). On a `?` line, it asks which rewrite you want. |
 | Space | Accept this line's prediction (`✓`). |
-| `a` | Accept every prediction, and then ask about the `?` lines. One answer usually settles many, and `a` again accepts those. |
+| `a` | Accept every prediction marked `→`, and then ask about the `?` lines. One answer usually settles many, and `a` again accepts those. |
+| `A` | Do the same, and accept the predictions marked `~` too. |
 | `n` | Go to the next line marked `?` or `!`. |
 | `k` | Keep the line as it is (`=`), and don't learn from it. Use it for a heading, or a one-off that you've retyped. |
 | `r`, `u` | Reset the line to its original, or undo the last change. |
@@ -30,7 +31,18 @@ Then `a` accepts line 3 and asks about line 5, `1` answers, `s` saves over the f
 
 A rule joins fixed text and parts of the line. A part is a word, a phrase, a number, whatever stands between spaces or between separators (`, ; : | / - =` or tabs), or the whole line. Parts are counted from either end, and a rule can take a run of them. It can put a part in upper or lower case, capitalize it, take its initial, or add or drop leading zeros.
 
+## Words that are left out
+A prediction is marked `~`, in place of `→`, if it may be dropping a remark. `a` leaves such a line open. Space or `A` accepts it.
+
+A rewrite leaves out each distinct word of its line that isn't one of its own words. Here a word is a run of letters or a run of digits, compared without case or leading zeros. A prediction is marked `~` if it leaves out more words than the example that leaves out fewest, and at least one of them is a word that no example leaves out. So if you make one such prediction an example, other lines can lose the same words with no mark.
+
 ## Limits
+- The editor can't know which words matter, so `→` doesn't mean that nothing is lost. There's no `~` for:
+  - a line that loses no more words than the example that loses fewest. If each example drops a name, a line with only LEAK in that place loses it.
+  - words that some example leaves out, whatever they mean here. After an example that drops "no leak", a line can lose "leak".
+  - a word that's also somewhere else in the prediction, such as a second 9 at house 9.
+  - punctuation and symbols, such as `?`, `!!` or a minus sign.
+- A `~` can be harmless. A word that's cut to its initial, or joined to another, counts as left out.
 - A signal, such as closing the window, loses unsaved work.
 - A lone CR doesn't end a line, so a file from an old Mac opens as one line.
 - There are only the operations above. Names come out as O'brien and Mcdonald, and correcting one leaves no rule until it's kept as a one-off. A run of parts begins and ends within ten parts of an end of the line, so no rule takes "everything from the twelfth word on".

@@ -72,10 +72,6 @@ pub fn App.open(contents: Str) -> App? {
 
 pub fn App.line(self) -> read Line { @sheet.lines[@selected].value }
 
-pub fn App.prediction_count(self) -> Int {
-  @sheet.lines.count(line => line.prediction() is not none)
-}
-
 pub fn App.select(edit self, at: Size) {
   require at < @sheet.lines.size
 
@@ -147,13 +143,13 @@ pub fn App.undo(edit self) {
 }
 
 pub fn App.accept_selected(edit self) {
-  claim @sheet.follows_accepting((old @sheet).value, old @selected, old @selected + 1)
+  claim @sheet.follows_accepting((old @sheet).value, old @selected, old @selected + 1, true)
   claim if (old self).line().is_disputed() { @mode is :asking(_) and @selected == old @selected }
 
   if @line().is_disputed() {
     @ask()
   } else if @line().prediction() is not none {
-    @accept(@selected, @selected + 1)
+    @accept(@selected, @selected + 1, includes_partial: true)
     @select_next()
   }
 }
@@ -164,20 +160,20 @@ spec fn App.asks_if_in_doubt(self) -> Bool {
   @mode is :asking(_) and @sheet.lines[@selected].state is :open(some(:disputed))
 }
 
-// Accepts every prediction, and then asks about the disputed lines.
-pub fn App.accept_all(edit self) {
-  claim @sheet.follows_accepting((old @sheet).value, 0, @sheet.lines.size)
+// Accepts the predictions, and then asks about the disputed lines.
+pub fn App.accept_all(edit self, includes_partial: Bool = false) {
+  claim @sheet.follows_accepting((old @sheet).value, 0, @sheet.lines.size, includes_partial)
   claim @asks_if_in_doubt()
 
-  predicted = @prediction_count()
-  @accept(0, @sheet.lines.size)
-  @notice = "Accepted {predicted.with_noun("prediction", "predictions")}."
+  accepted = @sheet.predicted_count() + if includes_partial { @sheet.partial_count() } else { 0 }
+  @accept(0, @sheet.lines.size, includes_partial)
+  @notice = "Accepted {accepted.with_noun("prediction", "predictions")}."
   @ask_next()
 }
 
-fn App.accept(edit self, from: Size, to: Size) {
+fn App.accept(edit self, from: Size, to: Size, includes_partial: Bool = false) {
   var next = copy @sheet.value
-  next.accept(from, to)
+  next.accept(from, to, includes_partial)
   @change_to(next)
 }
 
@@ -208,7 +204,7 @@ pub fn App.answer(edit self, decision: Decision) {
   claim @asks_if_in_doubt()
 
   @decide(decision)
-  if @prediction_count() > 0 {
+  if @sheet.predicted_count() > 0 {
     @notice = "Check the new predictions, and press a to accept them."
   }
 

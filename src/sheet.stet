@@ -1,4 +1,5 @@
 // The lines being edited, and the rules that their examples teach.
+import ./omissions { Omissions }
 import ./pieces { Piece }
 import ./rules { Rules, Verdict }
 import ./search { Example }
@@ -6,8 +7,23 @@ import ./search { Example }
 // Any one example can be made from fixed text alone, so one shows no pattern.
 const examples_needed = 2
 
+// What the examples suggest for a line.
+pub type Outlook =
+  | predicted(Text)
+  | partial(Text, List<Text>)  // A prediction, and the words to warn her that it leaves out.
+  | unhandled
+  | disputed
+
+spec fn Outlook.verdict(self) -> Verdict {
+  match self {
+    :predicted(text) | :partial(text, _) => :agreed(text)
+    :unhandled => :unhandled
+    :disputed => :disputed
+  }
+}
+
 pub type State =
-  | open(Verdict?)  // Still unchanged. There's no verdict while no rule is offered.
+  | open(Outlook?)  // Still unchanged. There's no outlook while no rule is offered.
   | example(Text)   // Typed or chosen by the user, for the rules to reproduce.
   | kept(Text)      // To be left like this, and not learned from.
   | accepted(Text)  // A prediction that the user accepted.
@@ -25,13 +41,15 @@ pub fn Line.text(self) -> Str {
 }
 
 pub fn Line.prediction(self) -> Str? {
-  if @state is :open(some(:agreed(text))) { text } else { none }
+  if @state is :open(some(:predicted(text) | :partial(text, _))) { text } else { none }
 }
 
 fn Line.example(self) -> Example? {
   if @state is :example(rewritten) { Example { original: @original, rewritten } } else { none }
 }
 
+pub fn Line.is_predicted(self) -> Bool { @state is :open(some(:predicted(_))) }
+pub fn Line.is_partial(self) -> Bool { @state is :open(some(:partial(_, _))) }
 pub fn Line.is_disputed(self) -> Bool { @state is :open(some(:disputed)) }
 pub fn Line.is_unhandled(self) -> Bool { @state is :open(some(:unhandled)) }
 pub fn Line.is_example(self) -> Bool { @state is :example(_) }
@@ -41,12 +59,14 @@ pub type Sheet {
   pub readonly lines: List<Frozen<Line>>,
   pub readonly offered: Rules?,
   pub readonly has_given_up: Bool = false,  // The last search couldn't tell whether a rule fits.
+  usual: Omissions,
 }
-  // What's offered is what today's examples teach, and no verdict is ever out of date.
+  // What's offered is what today's examples teach, and no outlook is ever out of date.
   claim (@offered, @has_given_up) == learn(examples_in(@lines))
   claim is_right_offer(@offered, @has_given_up, examples_in(@lines))
+  claim identical(@usual, Omissions(examples_in(@lines)))
   claim every line in @lines {
-    if line.state is :open(verdict) { verdict == verdict_of(@offered, line.original) }
+    if line.state is :open(outlook) { outlook == outlook_of(@offered, @usual, line.original) }
   }
   claim every line in @lines { is_faithful(line.value, @offered) }
 
@@ -56,7 +76,7 @@ spec fn is_right_offer(offered: Rules?, has_given_up: Bool, examples: [Example])
   if has_given_up { offered is none } else { search.are_the_simplest(offered, examples) }
 }
 
-// Every rule that's offered reproduces the line if it's an example, and bears out its verdict if
+// Every rule that's offered reproduces the line if it's an example, and bears out its outlook if
 // it's open.
 spec fn is_faithful(line: Line, offered: Rules?) -> Bool {
   all_rules = offered else return true
@@ -64,14 +84,23 @@ spec fn is_faithful(line: Line, offered: Rules?) -> Bool {
     if all_rules.has(rule) {
       match line.state {
         :example(typed) => rules.output(rule, line.original) is some(made) and made == typed.bytes
-        :open(verdict) => verdict is some(given) and given.is_true_of(rule, line.original)
+        :open(outlook) => outlook is some(given) and given.verdict().is_true_of(rule, line.original)
         :kept(_) | :accepted(_) => true
       }
     }
   }
 }
 
-fn verdict_of(offered: Rules?, original: Str) -> Verdict? { (try offered).verdict(original) }
+fn outlook_of(offered: Rules?, usual: Omissions, original: Str) -> Outlook? {
+  match (try offered).verdict(original) {
+    :agreed(text) => {
+      words = usual.words_to_warn_of(original, text)
+      if words.is_empty() { :predicted(text) } else { :partial(text, words) }
+    }
+    :unhandled => :unhandled
+    :disputed => :disputed
+  }
+}
 
 fn examples_in(lines: [Frozen<Line>]) -> List<Example> { lines.filter_map(line => line.example()) }
 
@@ -82,6 +111,7 @@ pub fn Sheet.new(originals: [Text]) -> Sheet {
   Sheet {
     lines: originals.map(original => Frozen.of(Line { original, state: :open(none) })),
     offered: none,
+    usual: Omissions([]),
   }
 }
 
@@ -90,6 +120,8 @@ pub spec fn Sheet.originals(self) -> [Text] { @lines.map(line => line.original) 
 pub fn Sheet.texts(self) -> List<Str> { @lines.map(line => line.text()) }
 
 pub fn Sheet.example_count(self) -> Int { @lines.count(line => line.is_example()) }
+pub fn Sheet.predicted_count(self) -> Int { @lines.count(line => line.is_predicted()) }
+pub fn Sheet.partial_count(self) -> Int { @lines.count(line => line.is_partial()) }
 
 // There are enough examples, but no rule was found that fits them all.
 pub fn Sheet.has_conflict(self) -> Bool { @offered is none and @example_count() >= examples_needed }
@@ -124,22 +156,27 @@ pub fn Sheet.decide(edit self, at: Size, decision: Decision) {
   state: State = match decision {
     :teach(typed) => :example(typed)
     :keep => :kept(before.text())
-    :reset => :open(verdict_of(@offered, before.original))
+    :reset => :open(outlook_of(@offered, @usual, before.original))
   }
 
   changes_examples = before.is_example() or decision is :teach(_)
   @lines[at] = Frozen.of(Line { ..before, state })
   if changes_examples {
-    (@offered, @has_given_up) = learn(examples_in(@lines))
-    @lines = @lines.map(line => with_verdict(line, @offered))
+    examples = examples_in(@lines)
+    (@offered, @has_given_up) = learn(examples)
+    @usual = Omissions(examples)
+    @lines = @lines.map(line => with_outlook(line, @offered, @usual))
   }
 }
 
-fn with_verdict(line: Frozen<Line>, offered: Rules?) -> Frozen<Line> {
+fn with_outlook(line: Frozen<Line>, offered: Rules?, usual: Omissions) -> Frozen<Line> {
   claim if not line.is_example() { is_faithful(result.value, offered) }
 
   if line.state is not :open(_) { return line }
-  Frozen.of(Line { original: line.original, state: :open(verdict_of(offered, line.original)) })
+  Frozen.of(Line {
+    original: line.original,
+    state: :open(outlook_of(offered, usual, line.original)),
+  })
 }
 
 // Returns the rules to offer, and whether the search gave up.
@@ -151,24 +188,33 @@ fn learn(examples: [Example]) -> (Rules?, Bool) {
 }
 
 // This is `before`, with just the predictions in `from..to` accepted.
-pub spec fn Sheet.follows_accepting(self, before: Sheet, from: Int, to: Int) -> Bool {
+pub spec fn Sheet.follows_accepting(
+  self,
+  before: Sheet,
+  from: Int,
+  to: Int,
+  includes_partial: Bool,
+) -> Bool {
   @lines.size == before.lines.size
     and @offered == before.offered
     and every at, line in before.lines {
-      if from <= at < to and line.state is :open(some(:agreed(text))) {
-        @lines[at].original == line.original and @lines[at].state == :accepted(text)
-      } else {
-        @lines[at] == line
+      now = @lines[at]
+      now.original == line.original and match line.state {
+        :open(some(:predicted(text))) if from <= at < to => now.state == :accepted(text)
+        :open(some(:partial(text, _))) if from <= at < to and includes_partial =>
+          now.state == :accepted(text)
+        else => now == line
       }
     }
 }
 
 // Accepts the predictions for the lines in `from..to`.
-pub fn Sheet.accept(edit self, from: Size, to: Size) {
+pub fn Sheet.accept(edit self, from: Size, to: Size, includes_partial: Bool = false) {
   require from <= to <= @lines.size
-  claim @follows_accepting(old self, from, to)
+  claim @follows_accepting(old self, from, to, includes_partial)
 
   for at in from..to {
+    if @lines[at].is_partial() and not includes_partial { continue }
     if @lines[at].prediction() is some(text) {
       @lines[at] = Frozen.of(Line { original: @lines[at].original, state: :accepted(text) })
     }

@@ -18,7 +18,14 @@ const line_breaks = ascii_set("\r\n")
 pub fn show(edit app: App, path: Path) {
   // Nothing is accepted or saved but by its own key, and overwriting takes a yes.
   claim before App.accept_selected(_) { ui.is_pressed(:char(' '), _, _) returned true }
-  claim before App.accept_all(_) { ui.is_pressed(:char('a'), _, _) returned true }
+  claim before App.accept_all(_, includes_partial) {
+    if includes_partial {
+      ui.is_pressed(:char('A'), _, _) returned true
+    } else {
+      ui.is_pressed(:char('a'), _, _) returned true
+    }
+  }
+
   claim before App.save(_, to, overwrites) {
     to == path
       and if overwrites {
@@ -58,7 +65,8 @@ fn title_bar(app: App, path: Path) {
     ui.label("{path.display()}", style: Style { bold: true }, width: :fill)
     if app.has_unsaved_changes() { ui.label("unsaved") }
     tally("✓", lines.count(line => line.state is not :open(_)), "done", good)
-    tally("→", app.prediction_count(), "predicted", faint)
+    tally("→", app.sheet.predicted_count(), "predicted", faint)
+    tally("~", app.sheet.partial_count(), "partial", doubtful)
     tally("?", lines.count(line => line.is_disputed()), "in doubt", doubtful)
     tally("!", lines.count(line => line.is_unhandled()), "unhandled", bad)
   })
@@ -103,7 +111,8 @@ fn line_list(edit app: App) {
 fn outcome_of(line: Line) -> (Text, Style) {
   match line.state {
     :open(none) => ("", faint)
-    :open(some(:agreed(text))) => ("→ {text}", faint)
+    :open(some(:predicted(text))) => ("→ {text}", faint)
+    :open(some(:partial(text, _))) => ("~ {text}", Style { ..doubtful, dim: true })
     :open(some(:disputed)) => ("? the rules disagree", doubtful)
     :open(some(:unhandled)) => ("! the rule can't handle this", bad)
     :example(text) => ("* {text}", Style { ..good, bold: true })
@@ -121,6 +130,7 @@ fn browse(edit app: App, path: Path) {
   if ui.is_pressed(:enter) { app.edit_selected() }
   if ui.is_pressed(:char(' ')) { app.accept_selected() }
   if ui.is_pressed(:char('a')) { app.accept_all() }
+  if ui.is_pressed(:char('A')) { app.accept_all(includes_partial: true) }
   if ui.is_pressed(:char('n')) { app.select_next_marked() }
   if ui.is_pressed(:char('k')) { app.decide(:keep) }
   if ui.is_pressed(:char('r')) { app.decide(:reset) }
@@ -135,6 +145,7 @@ fn browse(edit app: App, path: Path) {
     ("Enter", "retype"),
     ("Space", "accept"),
     ("a", "accept all"),
+    ("A", "with ~ too"),
     ("s", "save"),
     ("q", "quit"),
   ])

@@ -49,6 +49,18 @@ fn Editor.words_by_scrolling(edit self) -> Set<Text> {
   seen
 }
 
+// The mark beside each line on the screen.
+fn Editor.marks(edit self) -> Text {
+  var marks = ""
+  for at, line in copy @app.sheet.lines {
+    for mark in "*✓=→~?!".chars {
+      if @shows("{at + 1} {line.original} {mark}") { marks.push_char(mark) }
+    }
+  }
+
+  marks
+}
+
 fn saved_lines() -> List<Text> { io.read_text("notes.txt").lines().map(line => Text(line)) }
 
 fn retyped(text: Str) -> Text { "\r{clear}{text}\r" }
@@ -128,6 +140,48 @@ test "accepting all doesn't drop a remark that no example dropped" {
   var editor = taught(remarks)
   editor.press("as")
   expect saved_lines()[2] == "9 ash lane 17 LEAK call back"
+  expect saved_lines()[3..]
+    == ["Mill Lane 3: 000005", "Mill Lane 140: 000007", "4 elm road 60 leak"]
+}
+
+test "a prediction that leaves out unusual words is marked ~, and counted separately" {
+  var editor = taught(remarks)
+  expect editor.shows("3 9 ash lane 17 LEAK call back ~ Ash Lane 9: 000017")
+  expect editor.shows("4 3 mill lane 5 EST → Mill Lane 3: 000005")
+  expect editor.shows("5 140 mill lane 0007 → Mill Lane 140: 000007")
+  expect editor.shows("6 4 elm road 60 leak ~ Elm Road 4: 000060")
+  expect editor.shows("✓ 2 done → 2 predicted ~ 2 partial")
+  expect editor.shows("a accept all A with ~ too s save q quit")
+}
+
+test "Space accepts one ~ line, A accepts the rest, and one u takes that back" {
+  var editor = taught(remarks)
+  editor.press(" ")
+  expect editor.marks() == "**✓→→~"
+  editor.press("A")
+  expect editor.marks() == "**✓✓✓✓" and editor.shows("Accepted 3 predictions.")
+  expect editor.shows("✓ Ash Lane 9: 000017") and editor.shows("✓ Elm Road 4: 000060")
+  editor.press("u")
+  expect editor.marks() == "**✓→→~"
+}
+
+test "the ~ marks follow today's examples" {
+  var editor = taught(remarks)
+  editor.press("\r\r")
+  expect editor.marks() == "***→→→" and editor.shows("* Ash Lane 9: 000017")
+  (keys, marks) = each(("u", "**~→→~"), ("{up}r", "**~→→~"), ("{up}k", "**=→→~"), ("ukr", "**~→→~"))
+  editor.press(keys)
+  expect editor.marks() == marks
+}
+
+test "a field that every example leaves out brings no ~, unless it has more words" {
+  var editor = taught([
+    "ann;12;oak street;4531",
+    "bob;7;elm road;88",
+    "cy;9;ash lane;17",
+    "ann LEAK;3;mill lane;5",
+  ])
+  expect editor.shows("→ Ash Lane 9: 000017") and editor.shows("~ Mill Lane 3: 000005")
 }
 
 type Remark = List<u8> where it.size <= 4
@@ -456,11 +510,14 @@ type Action =
   | choose(u8)
   | accept
   | accept_all
+  | accept_even_partial
   | keep
   | reset
   | undo
   | save
   | save_to_full_disk
+
+const untidy_notes: List<Text> = [remarks[0]] + notes[1..] + [remarks[2], remarks[5]]
 
 const tidy_notes: List<Text> = [
   oak,
@@ -470,7 +527,14 @@ const tidy_notes: List<Text> = [
   "Oak Street 12a: 000045",
   "Elm Road 9b: 000301",
   "Park Avenue 3: 000012",
+  "Ash Lane 9: 000017",
+  "Elm Road 4: 000060",
 ]
+
+test "the notes for the model have every kind of open line" {
+  var editor = taught(untidy_notes)
+  expect editor.marks() == "**→!??→~~"
+}
 
 // A line's mark and its text. The text of a line with no mark is its original.
 type Row = (Text, Text)
@@ -480,7 +544,7 @@ fn outcomes(rows: [Row]) -> List<Row> {
   var examples = List<search.Example>()
   for at, (mark, rewritten) in rows {
     if mark == "*" {
-      examples.push(search.Example { original: notes[at], rewritten })
+      examples.push(search.Example { original: untidy_notes[at], rewritten })
     }
   }
 
@@ -488,14 +552,17 @@ fn outcomes(rows: [Row]) -> List<Row> {
   rows.map(((mark, text)) => match offered?.verdict(text) {
     _ if mark != "" => (mark, text)
     none => ("", "")
-    some(:agreed(prediction)) => ("→", prediction)
+    some(:agreed(prediction)) => (
+      if model.words_to_warn_of(examples, text, prediction).is_empty() { "→" } else { "~" },
+      prediction,
+    )
     some(:disputed) => ("?", "the rules disagree")
     some(:unhandled) => ("!", "the rule can't handle this")
   })
 }
 
 fn file_of(rows: [Row]) -> Text {
-  endings = ["\r\n", "\n", "\n", "\r\n", "\r\n", "\n", ""]
+  endings = ["\r\n", "\n", "\n", "\r\n", "\r\n", "\n", "\n", "\r\n", ""]
   "\u{feff}" + List.filled_by(rows.size, at => rows[at].1 + endings[at]).join("")
 }
 
@@ -506,7 +573,7 @@ fn Editor.act(edit self, action: Action, edit rows: List<Row>) {
   is_asked = before[at].0 == "?"
   match action {
     :retype_tidily | :retype_oddly => {
-      typed = if action is :retype_tidily { tidy_notes[at] } else { notes[at].upper_ascii() }
+      typed = if action is :retype_tidily { tidy_notes[at] } else { untidy_notes[at].upper_ascii() }
       @press(if is_asked { "\r" + retyped(typed) } else { retyped(typed) })
       rows[at] = ("*", typed)
     }
@@ -518,10 +585,16 @@ fn Editor.act(edit self, action: Action, edit rows: List<Row>) {
       @press("{key}")
       rows[at] = ("*", choice)
     }
-    :accept | :accept_all => {
-      @press(if action is :accept { " " } else { "a" })
+    :accept => {
+      @press(" ")
+      if before[at].0 is "→" | "~" { rows[at] = ("✓", before[at].1) }
+    }
+    :accept_all | :accept_even_partial => {
+      @press(if action is :accept_all { "a" } else { "A" })
       for other, (mark, text) in before {
-        if mark == "→" and (other == at or action is :accept_all) { rows[other] = ("✓", text) }
+        if mark == "→" or (mark == "~" and action is :accept_even_partial) {
+          rows[other] = ("✓", text)
+        }
       }
     }
     :keep => {
@@ -530,7 +603,7 @@ fn Editor.act(edit self, action: Action, edit rows: List<Row>) {
     }
     :reset => {
       @press("r")
-      rows[at] = ("", notes[at])
+      rows[at] = ("", untidy_notes[at])
     }
     :undo => @press("u")
     :save | :save_to_full_disk => {
@@ -544,14 +617,14 @@ fn Editor.act(edit self, action: Action, edit rows: List<Row>) {
 
 // Teaches two lines, and then does each action on its line.
 fn expect_what_the_model_says(steps: [(u8, Action)]) {
-  var rows: List<Row> = notes.map(note => (Text(""), note)), past = List<List<Row>>()
+  var rows: List<Row> = untidy_notes.map(note => (Text(""), note)), past = List<List<Row>>()
   var on_disk = file_of(rows), editor = Editor()
   io.save("notes.txt", on_disk)
   editor.app = App.open(on_disk) else panic("there are lines")
 
   start: List<(u8, Action)> = [(0, :retype_tidily), (1, :retype_tidily)]
   for (line, action) in start + steps {
-    editor.press("\x1b[H" + down.repeat(line % notes.size))
+    editor.press("\x1b[H" + down.repeat(line % untidy_notes.size))
     before = copy rows
     editor.act(action, edit rows)
     if rows != before { past.push(before) }
@@ -562,7 +635,7 @@ fn expect_what_the_model_says(steps: [(u8, Action)]) {
     expect editor.shows("unsaved") == (file_of(rows) != on_disk)
     screen = editor.frame().text().lines().map(row => row.words().list().join(" "))
     for at, (mark, text) in outcomes(rows) {
-      expect screen.has("{at + 1} {notes[at]} {mark} {text}".words().list().join(" "))
+      expect screen.has("{at + 1} {untidy_notes[at]} {mark} {text}".words().list().join(" "))
     }
   }
 }
@@ -576,9 +649,18 @@ test "after any commands, the screen and the file are what a plain model says" (
 
 test "each command, on each kind of line, is saved and undone as the model says" {
   set_time_limit(120s)
-  line = u8(each(1..5))  // an example, and lines marked →, ! and ?
-  action: Action =
-    each(:retype_tidily, :retype_oddly, :choose(0), :choose(1), :accept, :accept_all, :keep, :reset)
+  line = u8(each(1, 2, 3, 4, 7))  // an example, and lines marked →, !, ? and ~
+  action: Action = each(
+    :retype_tidily,
+    :retype_oddly,
+    :choose(0),
+    :choose(1),
+    :accept,
+    :accept_all,
+    :accept_even_partial,
+    :keep,
+    :reset,
+  )
   later: List<Action> = [:save_to_full_disk, :save, :accept_all, :save, :undo, :undo, :save]
   expect_what_the_model_says([(line, action)] + later.map(next => (line, next)))
 }
