@@ -24,7 +24,7 @@ Then `a` accepts line 3 and asks about line 5, `1` answers, `s` saves over the f
 | Space | Accept this line's prediction (`✓`). |
 | `a` | Accept every prediction marked `→`, and then ask about the `?` lines. One answer usually settles many, and `a` again accepts those. |
 | `A` | Do the same, and accept the predictions marked `~` too. |
-| `n` | Go to the next line marked `?` or `!`. |
+| `n` | Go to the next line marked `?`, `!` or `~`. |
 | `k` | Keep the line as it is (`=`), and don't learn from it. Use it for a heading, or a one-off that you've retyped. |
 | `r`, `u` | Reset the line to its original, or undo the last change. |
 | `s`, `q` | Save, or quit. |
@@ -32,7 +32,7 @@ Then `a` accepts line 3 and asks about line 5, `1` answers, `s` saves over the f
 A rule joins fixed text and parts of the line. A part is a word, a phrase, a number, whatever stands between spaces or between separators (`, ; : | / - =` or tabs), or the whole line. Parts are counted from either end, and a rule can take a run of them. It can put a part in upper or lower case, capitalize it, take its initial, or add or drop leading zeros.
 
 ## Words that are left out
-A prediction is marked `~`, in place of `→`, if it may be dropping a remark. `a` leaves such a line open. Space or `A` accepts it.
+A prediction is marked `~`, in place of `→`, if it may be dropping a remark. Select the line to see which of its left-out words no example leaves out. `a` leaves such a line open, and says how many it left. Space or `A` accepts it.
 
 A rewrite leaves out each distinct word of its line that isn't one of its own words. Here a word is a run of letters or a run of digits, compared without case or leading zeros. A prediction is marked `~` if it leaves out more words than the example that leaves out fewest, and at least one of them is a word that no example leaves out. So if you make one such prediction an example, other lines can lose the same words with no mark.
 

@@ -83,8 +83,11 @@ fn App.select_next(edit self) {
 }
 
 pub fn App.select_next_marked(edit self) {
-  marked = @find_from(@selected + 1, line => line.is_disputed() or line.is_unhandled())
-  if marked is some(at) { @selected = at } else { @notice = "No line is marked ? or !." }
+  marked = @find_from(
+    @selected + 1,
+    line => line.is_disputed() or line.is_unhandled() or line.is_partial(),
+  )
+  if marked is some(at) { @selected = at } else { @notice = "No line is marked ?, ! or ~." }
 }
 
 pub fn App.edit_selected(edit self) {
@@ -168,6 +171,11 @@ pub fn App.accept_all(edit self, includes_partial: Bool = false) {
   accepted = @sheet.predicted_count() + if includes_partial { @sheet.partial_count() } else { 0 }
   @accept(0, @sheet.lines.size, includes_partial)
   @notice = "Accepted {accepted.with_noun("prediction", "predictions")}."
+  left = @sheet.partial_count()
+  if left > 0 {
+    @notice.add(" Left {left.with_noun("line", "lines")} marked ~.")
+  }
+
   @ask_next()
 }
 
@@ -204,11 +212,10 @@ pub fn App.answer(edit self, decision: Decision) {
   claim @asks_if_in_doubt()
 
   @decide(decision)
-  if @sheet.predicted_count() > 0 {
+  @ask_next()
+  if @mode is :browsing and @sheet.predicted_count() > 0 {
     @notice = "Check the new predictions, and press a to accept them."
   }
-
-  @ask_next()
 }
 
 // What may be saved for a line. A prediction never may, and nothing may replace what she typed.

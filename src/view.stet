@@ -126,6 +126,7 @@ fn browse(edit app: App, path: Path) {
   (outcome, style) = outcome_of(app.line())
   paragraph("  {app.line().original}")
   paragraph(outcome, style)
+  if app.line().state is :open(some(:partial(_, words))) { left_out_words(words) }
 
   if ui.is_pressed(:enter) { app.edit_selected() }
   if ui.is_pressed(:char(' ')) { app.accept_selected() }
@@ -150,6 +151,16 @@ fn browse(edit app: App, path: Path) {
     ("q", "quit"),
   ])
   help([("n", "next marked line"), ("k", "keep as it is"), ("r", "reset line"), ("u", "undo")])
+}
+
+// A long remark takes its rows from the list of lines, but never from the keys below it.
+fn left_out_words(words: [Text]) {
+  ui.scroll("left out", takes_focus: false, height: :fit, () => {
+    ui.text(
+      "Leaves out {words.size.with_noun("word", "words")} that no example does: {words.join(", ")}",
+      style: doubtful,
+    )
+  })
 }
 
 fn retype(edit app: App) {
@@ -191,6 +202,8 @@ fn as_one_line(text: Str) -> Text {
 }
 
 fn ask(edit app: App, choices: [Text]) {
+  if not app.notice.is_empty() { paragraph(app.notice, Style { bold: true }) }
+
   // Nothing here is cut short, since two choices may differ only at their ends.
   name = "question {app.selected}"  // So each line's question starts at its top.
   ui.autofocus(name)

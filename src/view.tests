@@ -154,6 +154,30 @@ test "a prediction that leaves out unusual words is marked ~, and counted separa
   expect editor.shows("a accept all A with ~ too s save q quit")
 }
 
+test "selecting a ~ line names the words that no example leaves out, and n goes to the next" {
+  var editor = taught(remarks)
+  expect editor.shows("Leaves out 3 words that no example does: LEAK, call, back")
+  editor.press("n")
+  expect editor.app.selected == 5 and editor.shows("Leaves out 1 word that no example does: leak")
+  editor.press(up)
+  expect not editor.shows("Leaves out")
+}
+
+test "a says how many ~ lines it left, even if it goes on to a question" {
+  var editor = taught(each(remarks, remarks + ["12a oak street 45"]))
+  editor.press("a")
+  expect editor.shows("Accepted 2 predictions. Left 2 lines marked ~.")
+}
+
+test "all the words of a long remark are named, and she can still move on" {
+  words = List.filled_by(150, at => "x{Char(u8(97 + at % 26))}{Char(u8(97 + at / 26))}")
+  var editor = taught(remarks[..2] + ["9 ash lane 17 {words.join(" ")} dog"] + remarks[3..])
+  for word in words { expect editor.shows("{word},") }
+  expect editor.shows("dog") and editor.shows("u undo")
+  editor.press(down)
+  expect editor.app.selected == 3
+}
+
 test "Space accepts one ~ line, A accepts the rest, and one u takes that back" {
   var editor = taught(remarks)
   editor.press(" ")
@@ -182,6 +206,8 @@ test "a field that every example leaves out brings no ~, unless it has more word
     "ann LEAK;3;mill lane;5",
   ])
   expect editor.shows("→ Ash Lane 9: 000017") and editor.shows("~ Mill Lane 3: 000005")
+  editor.press("n")
+  expect editor.shows("Leaves out 1 word that no example does: LEAK")
 }
 
 type Remark = List<u8> where it.size <= 4
@@ -325,6 +351,12 @@ test "accepting all asks about a disputed line, and the answer settles the ones 
   expect editor.shows("press a to accept them")
   editor.press("as")
   expect saved_lines()[3..6] == ["no access", "Oak Street 12a: 000045", "Elm Road 9b: 000301"]
+}
+
+test "she isn't told to press a while there's another question" {
+  var editor = taught()
+  editor.press("{down}{down}\rk")
+  expect editor.shows("What should line 6 become?") and not editor.shows("press a")
 }
 
 test "a disputed line stays as it is until it's answered" {
