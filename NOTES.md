@@ -29,6 +29,7 @@ None.
 - Predicting isn't limited either. It's slow only if the examples and many other lines are all very repetitive: 900 rows of 96 zeros take about 17 seconds.
 - Outside a question, a line and its prediction each show at most three rows. Enter opens the whole prediction.
 - The words of a `~` line are named once each, as the line first spells them, after a count of them. They get all the rows that the screen can spare, which is about 180 short words at 80 by 24.
+- If the title bar's counts don't fit with their words, it shows just the marks and the numbers.
 - While she retypes a line, Tab types a tab. The lines of a paste are joined by spaces.
 - The file has to be UTF-8, and have at least one line.
 - `q` and Ctrl-C ask before dropping unsaved changes or a line that's being typed, and a second Ctrl-C goes through. Saying no goes back to whatever she was doing.

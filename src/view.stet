@@ -12,6 +12,7 @@ const question_style = Style { color: :yellow, bold: true }
 const bad = Style { color: :red }
 
 const paragraph_rows = 3
+const title_gap = 2
 const line_breaks = ascii_set("\r\n")
 
 // This runs again after every key, so it changes the state only inside a handler.
@@ -59,21 +60,33 @@ pub fn show(edit app: App, path: Path) {
   }
 }
 
+// The title bar uses the brief forms if the full ones don't fit, so that no count is cut off.
+data Label { full: Text, brief: Text, style: Style = Style {} }
+
 fn title_bar(app: App, path: Path) {
   lines = app.sheet.lines
-  ui.row(gap: 2, () => {
-    ui.label("{path.display()}", style: Style { bold: true }, width: :fill)
-    if app.has_unsaved_changes() { ui.label("unsaved") }
-    tally("✓", lines.count(line => line.state is not :open(_)), "done", good)
-    tally("→", app.sheet.predicted_count(), "predicted", faint)
-    tally("~", app.sheet.partial_count(), "partial", doubtful)
-    tally("?", lines.count(line => line.is_disputed()), "in doubt", doubtful)
-    tally("!", lines.count(line => line.is_unhandled()), "unhandled", bad)
-  })
-}
+  tallies = [
+    ("✓", lines.count(line => line.state is not :open(_)), "done", good),
+    ("→", app.sheet.predicted_count(), "predicted", faint),
+    ("~", app.sheet.partial_count(), "partial", doubtful),
+    ("?", lines.count(line => line.is_disputed()), "in doubt", doubtful),
+    ("!", lines.count(line => line.is_unhandled()), "unhandled", bad),
+  ]
+  var labels = List<Label>()
+  if app.has_unsaved_changes() { labels.push(Label { full: "unsaved", brief: "unsaved" }) }
+  for (mark, count, what, style) in tallies {
+    if count > 0 {
+      labels.push(Label { full: "{mark} {count} {what}", brief: "{mark} {count}", style })
+    }
+  }
 
-fn tally(mark: Str, count: Int, what: Str, style: Style) {
-  if count > 0 { ui.label("{mark} {count} {what}", style: style) }
+  ui.with_size(height: :fixed(1), (columns, _) => ui.row(gap: title_gap, () => {
+    ui.label("{path.display()}", style: Style { bold: true }, width: :fill)
+    has_room = labels.sum(label => title_gap + label.full.char_count()) <= columns
+    for label in labels {
+      ui.label(if has_room { label.full } else { label.brief }, style: label.style)
+    }
+  }))
 }
 
 fn rule_summary(current: Sheet) -> Text {

@@ -154,6 +154,11 @@ test "a prediction that leaves out unusual words is marked ~, and counted separa
   expect editor.shows("a accept all A with ~ too s save q quit")
 }
 
+test "the title bar drops its words to fit all five counts" {
+  var editor = taught(untidy_notes[..2] + List.filled_by(700, at => untidy_notes[2 + at % 7]))
+  expect editor.shows("notes.txt unsaved ✓ 2 → 200 ~ 200 ? 200 ! 100")
+}
+
 test "selecting a ~ line names the words that no example leaves out, and n goes to the next" {
   var editor = taught(remarks)
   expect editor.shows("Leaves out 3 words that no example does: LEAK, call, back")
