@@ -389,6 +389,33 @@ test "after an answer that she types, she's asked about the next disputed line" 
   expect editor.shows("What should line 4 become?")
 }
 
+const more_rewrites = "There are more rewrites than these 9."
+const some_cannot = "Some of the rules can't handle this line."
+
+// After README's two examples, she presses Enter on this line.
+fn asked_about(line: Str) -> Editor {
+  var editor = taught(notes[..2] + [Text(line)])
+  editor.press("\r")
+  editor
+}
+
+test "a question says that there are more rewrites than its nine" {
+  var editor = asked_about("5 oak street 8 9")
+  expect editor.shows("1-9 choose") and editor.shows(more_rewrites)
+}
+
+test "a question with a single choice says that some of the rules can't handle the line" {
+  var editor = asked_about("5 oak street -8")
+  expect editor.shows("1 Oak Street 5: 000008") and editor.shows("1 choose")
+  expect editor.shows(some_cannot) and not editor.shows(more_rewrites)
+}
+
+test "a question that shows all there is says no more" {
+  var editor = asked_about("5 oak street 45.5")
+  expect editor.shows("1-6 choose")
+  expect not editor.shows(more_rewrites) and not editor.shows(some_cannot)
+}
+
 test "she can see how the choices for a long note differ, even at its end" {
   remark = "ring first, ".repeat(25) + "dog"
   lines = "12 oak street; ok\n7 elm road; all fine\n31 old mill quay; {remark}"
