@@ -5,6 +5,7 @@
 // It knows just the letters a to z and é.
 import ./parts { Unit }
 import ./pieces { Change, Piece, Position, Selection }
+import ./rules { Rules }
 import ./search { Example }
 
 pub const separators = ",;:|/-=\t"
@@ -143,6 +144,11 @@ pub fn positions(count: Size) -> List<Position> {
 pub fn changes(widest: Size) -> List<Change> {
   plain: List<Change> = [:as_is, :upper, :lower, :capitalized, :initial]
   plain + List.filled_by(widest, at => Change.padded(at + 1))
+}
+
+pub fn paths_into(found: Rules, node: Int) -> List<List<Piece>> {
+  if node == 0 { return [[]] }
+  found.nodes[node].flat_map(link => paths_into(found, link.from).map(rule => rule + [link.piece]))
 }
 
 fn words_of(text: Str) -> List<Text> {

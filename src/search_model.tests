@@ -1,9 +1,10 @@
 // Compares the search and its verdicts with trying every rule in turn. The model shares only the
 // operations and their costs with the code. search_steps.tests has longer notes, and shares
 // neither.
+import ./model
 import ./parts
 import ./pieces { Change, Piece, Position, Selection }
-import ./rules { Rules, Verdict }
+import ./rules { Verdict }
 import ./search { Example }
 
 // There are few tokens, so that lines have much in common and rules often tie.
@@ -70,11 +71,6 @@ fn after(piece: Piece, example: Example) -> Example? {
   Example { ..example, rewritten: try example.rewritten.strip_prefix(made) }
 }
 
-fn paths_into(found: Rules, node: Int) -> List<List<Piece>> {
-  if node == 0 { return [[]] }
-  found.nodes[node].flat_map(link => paths_into(found, link.from).map(rule => rule + [link.piece]))
-}
-
 fn vote(simplest: [List<Piece>], line: Str) -> Verdict {
   answers = simplest.map(rule => pieces.rewrite(rule, line))
   if answers.any(answer => answer != answers[0]) { return :disputed }
@@ -110,7 +106,7 @@ test "it finds just the simplest rules, and reports just their disagreements" (
   }
 
   found = search.simplest_rules(examples) else panic("the intended rule fits")
-  listed = paths_into(found, found.nodes.size - 1)
+  listed = model.paths_into(found, found.nodes.size - 1)
   expect listed.size == simplest.size and Set.of(listed) == Set.of(simplest)
 
   line = other.text()

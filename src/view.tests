@@ -4,6 +4,7 @@ import random
 import system { FakeDisk }
 import extra/tui { Frame }
 import ./model
+import ./pieces
 import ./samples { elm, notes, oak, remarks }
 import ./search
 
@@ -414,6 +415,23 @@ test "a question that shows all there is says no more" {
   var editor = asked_about("5 oak street 45.5")
   expect editor.shows("1-6 choose")
   expect not editor.shows(more_rewrites) and not editor.shows(some_cannot)
+}
+
+test "a question accounts for what every rule makes of its line" (picks: [u8; 5]) {
+  set_time_limit(120s)
+  tokens = ["", " oak", " old mill", " 8", " 9", "a", " -7", ".5"]
+  line = "5" + picks.map(pick => tokens[pick % tokens.size]).join("")
+  var editor = asked_about(line)
+  offered = copy editor.app.sheet.offered else panic("a rule fits")
+  made = model.paths_into(offered, offered.nodes.size - 1).map(rule => pieces.rewrite(rule, line))
+  if made.all(text => text == made[0]) { return }
+
+  rewrites = Set.of(made.filter_map(text => text))
+  rows = Set.of(editor.frame().text().lines().map(row => Text(row.trim())))
+  shown = rewrites.count(text => "123456789".chars.any(key => rows.has("{key} {text}")))
+  expect shown == min(rewrites.size, 9)
+  expect editor.shows(more_rewrites) == (shown < rewrites.size)
+  expect editor.shows(some_cannot) == made.has(none)
 }
 
 test "she can see how the choices for a long note differ, even at its end" {
