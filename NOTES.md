@@ -27,6 +27,7 @@ None.
 - A run of parts can be any length, but begins and ends within ten parts of an end of the line.
 - The search gives up after trying 3,000,000 pieces, which takes under a second. Listing the pieces beforehand isn't counted, and takes longer the longer the examples are. Only very repetitive examples, such as rows of zeros, have got there.
 - Predicting isn't limited either. It's slow only if the examples and many other lines are all very repetitive: 900 rows of 96 zeros take about 17 seconds.
+- A question shows at most nine choices. It says so if the rules make more rewrites than that, and if some of the rules can't handle the line.
 - Outside a question, a line and its prediction each show at most three rows. Enter opens the whole prediction.
 - The words of a `~` line are named once each, as the line first spells them, after a count of them. They get all the rows that the screen can spare, which is about 180 short words at 80 by 24.
 - If the title bar's counts don't fit with their words, it shows just the marks and the numbers.

@@ -1,15 +1,18 @@
 // The editor's state, and what each command does to it. This module draws nothing.
 import extra/tui
+import ./rules { Rewrites }
 import ./sheet { Decision, Line, Sheet }
 import ./text_file { TextFile }
 
 // Each has a digit key.
 const max_choices = 9
 
+pub data Question { choices: Rewrites, all_rules_handle: Bool }
+
 pub type Mode =
   | browsing
   | retyping(tui.Editor)  // the selected line
-  | asking(List<Text>)    // which of these the selected line should become
+  | asking(Question)      // what the selected line should become
   | confirming_overwrite
 
 type Version { sheet: Frozen<Sheet>, selected: Size } where selected < sheet.lines.size
@@ -187,7 +190,11 @@ fn App.accept(edit self, from: Size, to: Size, includes_partial: Bool = false) {
 
 fn App.ask(edit self) {
   offered = @sheet.offered else panic("only rules that are offered can dispute a line")
-  @mode = :asking(offered.rewrites(@line().original, max_choices))
+  line = @line().original
+  @mode = :asking(Question {
+    choices: offered.rewrites(line, max_choices),
+    all_rules_handle: offered.all_handle(line),
+  })
 }
 
 fn App.ask_next(edit self) {

@@ -137,22 +137,44 @@ pub fn Rules.first(self) -> List<Piece> {
   backward.reversed()
 }
 
+pub fn Rules.all_handle(self, line: Str) -> Bool {
+  claim result == every rule: [Piece] {
+    if @has(rule) { output(rule, line) is not none }
+  }
+
+  // For each node, whether all the paths that end there handle the line.
+  var handled: List<Bool> = [true]
+  for node in 1..@nodes.size {
+    handled.push(
+      @nodes[node].all(link => handled[link.from] and link.piece.apply(line) is not none)
+    )
+  }
+
+  handled[@nodes.size - 1]
+}
+
+pub data Rewrites { texts: List<Text>, has_more: Bool }
+
 // Returns the different rewrites that the rules make of a line, starting with the one that most
 // rules make. If there are more than `limit`, it drops the least popular as it goes.
-pub fn Rules.rewrites(self, line: Str, limit: Size) -> List<Text> {
+pub fn Rules.rewrites(self, line: Str, limit: Size) -> Rewrites {
   // For each node, the texts so far, and how many paths make each. That can be too many for an Int.
   var popular: List<List<(Text, F64)>> = [[("", 1.0)]]
+  var is_cut: List<Bool> = [false]  // whether each node has more texts than those
   for links in @nodes[1..] {
-    var votes = Map<Text, F64>()
+    var votes = Map<Text, F64>(), follows_cut = false
     for link in links {
       ending = link.piece.apply(line) else continue
       for (start, paths) in popular[link.from] { votes.get_or_insert(start + ending, 0.0) += paths }
+      if is_cut[link.from] { follows_cut = true }
     }
 
     var ranked = votes.map((text, paths) => (Text(text), paths)).sorted_by(((_, paths)) => -paths)
+    is_cut.push(follows_cut or ranked.size > limit)
     ranked.truncate(limit)
     popular.push(ranked)
   }
 
-  popular[@nodes.size - 1].map(((text, _)) => text)
+  last = @nodes.size - 1
+  Rewrites { texts: popular[last].map(((text, _)) => text), has_more: is_cut[last] }
 }

@@ -23,23 +23,23 @@ fn sample() -> Rules {
 
 test "rules agree if they all give the same text" {
   expect sample().verdict("7 elm 88") == :agreed("elm:88")
-  expect sample().rewrites("7 elm 88", 9) == ["elm:88"]
+  expect sample().rewrites("7 elm 88", 9).texts == ["elm:88"]
 }
 
 test "a line that no rule can finish is unhandled, even if they begin it differently" {
   expect sample().verdict("old mill") == :unhandled
-  expect sample().rewrites("old mill", 9).is_empty()
+  expect sample().rewrites("old mill", 9).texts.is_empty()
 }
 
 test "rules that give different texts dispute a line, and the most popular comes first" {
   expect sample().verdict("7 old mill 88") == :disputed
-  expect sample().rewrites("7 old mill 88", 9) == ["old mill:88", "old:88"]
-  expect sample().rewrites("7 old mill 88", 1) == ["old mill:88"]
+  expect sample().rewrites("7 old mill 88", 9).texts == ["old mill:88", "old:88"]
+  expect sample().rewrites("7 old mill 88", 1).texts == ["old mill:88"]
 }
 
 test "a line that only some rules can handle is disputed" {
   expect sample().verdict("7 elm") == :disputed
-  expect sample().rewrites("7 elm", 9) == ["elm:7"]
+  expect sample().rewrites("7 elm", 9).texts == ["elm:7"]
 }
 
 test "the first rule follows each node's first link" {

@@ -26,13 +26,13 @@ test "it doesn't guess where the examples give no hint" {
 test "with four items in both examples, the fourth and the last are equally simple" {
   found = learn([oak, elm])
   expect found.verdict("140 old mill lane 7") == :disputed
-  expect found.rewrites("140 old mill lane 7", 9)[0] == "Old Mill Lane 140: 000007"
+  expect found.rewrites("140 old mill lane 7", 9).texts[0] == "Old Mill Lane 140: 000007"
 }
 
 test "the right rewrite is among the choices when a letter is stuck to a number" {
   found = learn([oak, elm])
-  expect found.rewrites("12a oak street 45", 9).has("Oak Street 12a: 000045")
-  expect found.rewrites("3 5th avenue 9", 9).has("5th Avenue 3: 000009")
+  expect found.rewrites("12a oak street 45", 9).texts.has("Oak Street 12a: 000045")
+  expect found.rewrites("3 5th avenue 9", 9).texts.has("5th Avenue 3: 000009")
 }
 
 test "a third example settles the lines that are like it" {
@@ -92,5 +92,5 @@ test "it learns to swap two fields, whatever text is in them" (a: Text, b: Text,
   (first, second) = ("x{a}x".replace(";", ""), "y{b}y".replace(";", ""))
   found = learn([("{first};{second}", "{second} {first}"), ("7;oak", "oak 7")])
   expect found.verdict("{first};{second}") == :agreed("{second} {first}")
-  expect found.rewrites(other, 9).is_empty() == (found.verdict(other) is :unhandled)
+  expect found.rewrites(other, 9).texts.is_empty() == (found.verdict(other) is :unhandled)
 }

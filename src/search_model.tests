@@ -111,6 +111,11 @@ test "it finds just the simplest rules, and reports just their disagreements" (
 
   line = other.text()
   expect found.verdict(line) == vote(simplest, line)
-  expect Set.of(found.rewrites(line, simplest.size))
-    == Set.of(simplest.filter_map(rule => pieces.rewrite(rule, line)))
+  made = Set.of(simplest.filter_map(rule => pieces.rewrite(rule, line)))
+  expect Set.of(found.rewrites(line, simplest.size).texts) == made
+  for limit in [1, 2, 9, max(made.size - 1, 1), max(made.size, 1)] {
+    some_of_them = found.rewrites(line, limit)
+    expect some_of_them.texts.size == min(limit, made.size)
+    expect some_of_them.has_more == (made.size > limit)
+  }
 }

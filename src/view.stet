@@ -1,7 +1,7 @@
 // What the screen shows, and what each key does.
 import extra/term_ui as ui
 import extra/tui { Style }
-import ./app { App }
+import ./app { App, Question }
 import ./sheet { Line, Sheet }
 import ./wording
 
@@ -55,7 +55,7 @@ pub fn show(edit app: App, path: Path) {
     _ if app.is_confirming_quit => confirm_quit(edit app)
     :browsing => browse(edit app, path)
     :retyping(_) => retype(edit app)
-    :asking(choices) => ask(edit app, choices)
+    :asking(question) => ask(edit app, question)
     :confirming_overwrite => confirm_overwrite(edit app, path)
   }
 }
@@ -214,7 +214,8 @@ fn as_one_line(text: Str) -> Text {
   text.split_in(line_breaks).filter(line => not line.is_empty()).join(" ")
 }
 
-fn ask(edit app: App, choices: [Text]) {
+fn ask(edit app: App, question: Question) {
+  choices = question.choices.texts
   if not app.notice.is_empty() { paragraph(app.notice, Style { bold: true }) }
 
   // Nothing here is cut short, since two choices may differ only at their ends.
@@ -233,6 +234,14 @@ fn ask(edit app: App, choices: [Text]) {
       })
     }
   })
+
+  if question.choices.has_more {
+    paragraph("There are more rewrites than these {choices.size}.", doubtful)
+  }
+
+  if not question.all_rules_handle {
+    paragraph("Some of the rules can't handle this line.", doubtful)
+  }
 
   for at, choice in choices {
     if ui.is_pressed(:char(Char(u8('1') + u8(at)))) { app.answer(:teach(choice)) }

@@ -5,6 +5,7 @@ import system { FakeDisk }
 import extra/tui { Frame }
 import ./model
 import ./pieces
+import ./rules { Rewrites }
 import ./samples { elm, notes, oak, remarks }
 import ./search
 
@@ -60,6 +61,11 @@ fn Editor.marks(edit self) -> Text {
   }
 
   marks
+}
+
+fn Editor.choices(self) -> List<Text> {
+  :asking(question) = @app.mode else panic("it's asking")
+  question.choices.texts
 }
 
 fn saved_lines() -> List<Text> { io.read_text("notes.txt").lines().map(line => Text(line)) }
@@ -349,7 +355,7 @@ test "accepting all asks about a disputed line, and the answer settles the ones 
   var editor = taught()
   editor.press("a")
   expect editor.shows("What should line 5 become?")
-  :asking(choices) = editor.app.mode else panic("it's asking")
+  choices = editor.choices()
   wanted = choices.find("Oak Street 12a: 000045") else panic("it's among {choices}")
   expect editor.shows("{wanted + 1} Oak Street 12a: 000045")
   editor.press("{wanted + 1}")
@@ -440,7 +446,7 @@ test "she can see how the choices for a long note differ, even at its end" {
   var editor = Editor()
   editor.app = App.open(lines) else panic("there are lines")
   editor.press(retyped("ok; Oak Street 12") + retyped("all fine; Elm Road 7") + "a")
-  expect editor.app.mode is :asking(choices) and choices.has("{remark}; Old Mill Quay 31")
+  expect editor.choices().has("{remark}; Old Mill Quay 31")
   expect editor.words_by_scrolling().has("Quay")
 }
 
@@ -454,7 +460,12 @@ test "all of a question's line and choices can be read, however many and long th
   var editor = Editor()
   editor.session.resize(each((40, 12), (80, 24), (200, 50)))
   editor.app = App.open(texts[0]) else panic("there's a line")
-  editor.app.mode = :asking(texts[1..])
+  says_more = each(false, true)
+  editor.app.mode = :asking(Question {
+    choices: Rewrites { texts: texts[1..], has_more: says_more },
+    all_rules_handle: not says_more,
+  })
+
   expect editor.shows("become?")
   seen = editor.words_by_scrolling()
   for word in texts.join(" ").words() { expect seen.has(word) }
@@ -661,7 +672,7 @@ fn Editor.act(edit self, action: Action, edit rows: List<Row>) {
     }
     :choose(pick) => if is_asked {
       @press("\r")
-      :asking(choices) = @app.mode else panic("a ? line asks")
+      choices = @choices()
       (key, choice) = (pick % choices.size + 1, copy choices[pick % choices.size])
       expect @shows("{key} {choice}")
       @press("{key}")
