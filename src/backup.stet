@@ -1,0 +1,63 @@
+// The copy of what was opened, which is put beside the file before that's first replaced.
+import io
+
+pub type Backup {
+  pub readonly contents: Text,
+  number: Int? = none,  // This run's copy has this number, though it may not be on the disk yet.
+}
+
+pub fn Backup.new(contents: Str) -> Backup { Backup { contents } }
+
+fn copy_path(file: Path, number: Int) -> Path {
+  if number == 1 { "{file}.orig" } else { "{file}.orig.{number}" }
+}
+
+// Makes sure that a whole copy is on the disk, and returns its path. After a failure, or a failed
+// save, this can be called again, and makes no second copy while the first is still there.
+pub fn Backup.make(edit self, file: Path) -> Path {
+  // Its only write is one that never replaces anything, and that nobody else can read.
+  claim never uses files except [files.read, io.save_new_private, io.sync, io.sync_parent]
+  claim before io.save_new_private(to, bytes, _) {
+    bytes == (old @contents).bytes and copy_path(file, _) returned to
+  }
+
+  claim if succeeds {
+    io.save_new_private(result, _, _) returned _
+      or (is_file_with(result, @contents) returned true
+        and io.sync(result) returned _
+        and io.sync_parent(result) returned _)
+  }
+
+  claim @contents == old @contents
+
+  if @number is some(number) {
+    earlier = copy_path(file, number)
+    if is_file_with(earlier, @contents) {
+      io.sync(earlier)
+      io.sync_parent(earlier)
+      return earlier
+    }
+  }
+
+  var number = 0
+  loop {
+    number += 1
+    path = copy_path(file, number)
+    if io.exists(path) { continue }
+    io.save_new_private(path, @contents) catch e {
+      if e.reason is :exists { continue }
+
+      // It can fail after the copy has got its name.
+      may_be_there = io.exists(path) catch _ { true }
+      if may_be_there { @number = number }
+      fail e
+    }
+
+    @number = number
+    return path
+  }
+}
+
+fn is_file_with(path: Path, contents: Str) -> Bool {
+  io.stat_no_follow(path)?.kind == :file and io.read(path) == contents.bytes
+}
