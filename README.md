@@ -15,7 +15,7 @@ Press Enter and Ctrl-U, type `Oak Street 12: 004531` and press Enter. Do the sam
     4 no access                 ! the rule can't handle this
     5 31 old mill road 20417    ? the rules disagree
 
-Then `a` accepts line 3 and asks about line 5, `1` answers, `s` saves over the file and `q` quits.
+Then `a` accepts line 3 and asks about line 5, `1` answers, `s` copies the file and saves over it, and `q` quits.
 
 | Key | What it does |
 |-|-|
@@ -35,6 +35,9 @@ A rule joins fixed text and parts of the line. A part is a word, a phrase, a num
 A prediction is marked `~`, in place of `→`, if it may be dropping a remark. Select the line to see which of its left-out words no example leaves out. `a` leaves such a line open, and says how many it left. Space or `A` accepts it.
 
 A rewrite leaves out each distinct word of its line that isn't one of its own words. Here a word is a run of letters or a run of digits, compared without case or leading zeros. A prediction is marked `~` if it leaves out more words than the example that leaves out fewest, and at least one of them is a word that no example leaves out. So if you make one such prediction an example, other lines can lose the same words with no mark.
+
+## The way back
+Before a run first replaces the file, it puts a copy beside it, with exactly the bytes that were opened, and tells you its name. The copy of `notes.txt` is `notes.txt.orig`, or else the first free one of `notes.txt.orig.2`, `notes.txt.orig.3` and so on. Only you can read it, whoever could read the file. If a whole copy can't be made, you're told why and nothing is saved.
 
 ## Limits
 - The editor can't know which words matter, so `→` doesn't mean that nothing is lost. There's no `~` for:

@@ -1,8 +1,9 @@
 // The editor's state, and what each command does to it. This module draws nothing.
+import io
 import extra/tui
 import ./rules { Rewrites }
 import ./sheet { Decision, Line, Sheet }
-import ./text_file { TextFile }
+import ./text_file { NotCopied, TextFile }
 
 // Each has a digit key.
 const max_choices = 9
@@ -32,6 +33,7 @@ pub type App {
 
   // With every line as it was at first, a save would write the very bytes that were opened.
   claim @file.endings.size == @sheet.lines.size and @file.with_lines(@sheet.originals()) == @opened
+  claim @file.backup.contents.bytes == @opened
   claim every version in @past { version.sheet.originals() == @sheet.originals() }
   claim every method {
     @opened == old @opened and @sheet.originals() == (old @sheet).originals()
@@ -64,6 +66,7 @@ pub fn App.open(contents: Str) -> App? {
   claim if result is some(app) {
     app.opened == contents.bytes
       and app.past.is_empty()
+      and not app.file.has_been_saved
       and not app.has_unsaved_changes()
       and every line in app.sheet.lines { line.state is :open(_) }
   }
@@ -261,9 +264,18 @@ pub fn App.save(edit self, path: Path, overwrites: Bool = false) {
 
   @mode = :browsing
   var saved = copy @file.value
+  is_first = not saved.has_been_saved
   saved.save(path, @sheet.texts(), overwrites) catch e {
-    @file = Frozen.of(saved)  // It may be in doubt now.
-    if e.reason is :changed { @mode = :confirming_overwrite } else { @notice = "Not saved: {e}" }
+    @file = Frozen.of(saved)  // It may be in doubt now, or have its copy.
+    match e {
+      NotCopied(failure) => @notice = "Not saved: couldn't make a copy first: {failure.cause}"
+      io.Error { reason: :changed, .. } => @mode = :confirming_overwrite
+      io.Error(cause) => {
+        @notice = "Not saved: {cause}."
+        if is_first { @name_the_copy() }
+      }
+    }
+
     return
   }
 
@@ -274,4 +286,10 @@ pub fn App.save(edit self, path: Path, overwrites: Bool = false) {
   } else {
     "Saved, with {open.with_noun("line", "lines")} not rewritten."
   }
+
+  if is_first { @name_the_copy() }
+}
+
+fn App.name_the_copy(edit self) {
+  if @file.copy_name is some(name) { @notice.add(" The original is in {name}.") }
 }

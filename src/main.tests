@@ -62,4 +62,5 @@ test "she retypes two lines, accepts the rest and saves" {
   Stdin.after(2s, "asq")
   expect main() == 0
   expect io.read_text("notes.txt") == "001 Oak\r\n022 Elm\r\n003 Ash\r\n\r\ngone"
+  expect io.read_text("notes.txt.orig") == notes
 }

@@ -3,6 +3,8 @@ part proofs/text_file
 
 import file_changes { Snapshot }
 import io
+import system { FileName }
+import ./backup { Backup }
 
 const byte_order_mark = "\u{feff}"
 
@@ -12,7 +14,12 @@ pub type TextFile {
   pub readonly opening: Text,
   pub readonly endings: List<Text>,
   pub readonly is_in_doubt: Bool = false,  // A save that failed may have changed the file.
+  pub readonly has_been_saved: Bool = false,
+  pub readonly backup: Backup,
+  pub readonly copy_name: FileName? = none,  // once the backup is safely on the disk
 }
+
+pub data NotCopied { cause: io.Error }
 
 // The bytes of the file, if these were its lines.
 pub spec fn TextFile.with_lines(self, lines: [Str]) -> [u8] {
@@ -35,6 +42,7 @@ spec fn is_cut_well(line: Str, ending: Str) -> Bool {
 pub fn parse(contents: Str) -> (TextFile, List<Text>) {
   claim result.0.contents == contents and result.0.endings.size == result.1.size
   claim result.0.with_lines(result.1) == contents.bytes
+  claim result.0.backup.contents == contents and not result.0.has_been_saved
   claim result.0.opening == if contents.starts_with(byte_order_mark) { byte_order_mark } else { "" }
   claim every at, line in result.1 { is_cut_well(line, result.0.endings[at]) }
 
@@ -50,7 +58,7 @@ pub fn parse(contents: Str) -> (TextFile, List<Text>) {
     endings.push(line[text.size..])
   }
 
-  (TextFile { contents, opening, endings }, lines)
+  (TextFile { contents, opening, endings, backup: Backup(contents) }, lines)
 }
 
 fn TextFile.render(self, lines: [Str]) -> Text {
@@ -73,10 +81,10 @@ pub fn TextFile.holds(self, lines: [Str]) -> Bool {
 }
 
 // Unless it `overwrites`, this fails with the reason `changed` if something else has changed the
-// file.
+// file. The first save makes the backup first, and fails with NotCopied if it can't.
 pub fn TextFile.save(edit self, path: Path, lines: [Str], overwrites: Bool = false) {
   // Both of these writes replace the whole file at once, or leave it alone.
-  claim never uses files except [files.read, io.save, Snapshot.replace_if_unchanged]
+  claim never uses files except [files.read, io.save, Snapshot.replace_if_unchanged, Backup.make]
   claim before io.save(to, bytes, is_durable) {
     overwrites and is_durable and to == path and bytes == (old self).with_lines(lines)
   }
@@ -85,20 +93,44 @@ pub fn TextFile.save(edit self, path: Path, lines: [Str], overwrites: Bool = fal
     expected.bytes == (old @contents).bytes and to == path and bytes == (old self).with_lines(lines)
   }
 
+  // Neither is made until there has been a whole copy of what was opened, and then that's left
+  // alone.
+  claim before io.save(_, _, _) { old @has_been_saved or Backup.make(_, path) returned _ }
+  claim before Snapshot.replace_if_unchanged(_, _, _, _) {
+    old @has_been_saved or Backup.make(_, path) returned _
+  }
+
+  claim before Backup.make(backup, beside) {
+    backup == old @backup and beside == path and not old @has_been_saved
+  }
+
+  claim @has_been_saved == (old @has_been_saved or succeeds)
+
   claim if succeeds {
     (io.save returned _ or Snapshot.replace_if_unchanged returned _)
       and @contents.bytes == (old self).with_lines(lines)
   }
 
   claim if fails {
-    self == old self
+    (@contents == old @contents and @is_in_doubt == old @is_in_doubt)
       or (@is_in_doubt and (@contents == old @contents or @contents.bytes == @with_lines(lines)))
   }
 
   claim @opening == old @opening and @endings == old @endings
+  claim @backup.contents == (old @backup).contents
 
   rendered = @render(lines)
   {
+    if not @has_been_saved {
+      // Look first, so that there's no copy if she then chooses not to overwrite.
+      if not overwrites and file_changes.snapshot(path).bytes != @contents.bytes {
+        fail io.error(path, :changed)
+      }
+
+      made = @backup.make(path) catch cause { fail NotCopied { cause } }
+      @copy_name = made.name()
+    }
+
     if overwrites {
       io.save(path, rendered)
     } else {
@@ -106,7 +138,7 @@ pub fn TextFile.save(edit self, path: Path, lines: [Str], overwrites: Bool = fal
     }
   } catch e {
     // A save can fail after it has replaced the file, and then a power cut may yet take that back.
-    if e.reason is not :changed {
+    if e is not io.Error { reason: :changed, .. } {
       found: Text? = io.read_text(path) catch _ { none }
       if found != @contents {
         @is_in_doubt = true
@@ -117,5 +149,5 @@ pub fn TextFile.save(edit self, path: Path, lines: [Str], overwrites: Bool = fal
     fail e
   }
 
-  (@contents, @is_in_doubt) = (rendered, false)
+  (@contents, @is_in_doubt, @has_been_saved) = (rendered, false, true)
 }

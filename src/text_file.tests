@@ -37,16 +37,29 @@ test "someone else's change is only overwritten on request" {
 
 test "a full disk leaves the old file, and the lines count as unsaved" {
   var file = file_with("a\n")
+  overwrites = each(false, true)
   Fs.free_bytes = 0
-  expect file.save("notes", ["A"], each(false, true)) fails io.Error { reason: :full, .. }
+  expect file.save("notes", ["A"], overwrites) fails NotCopied {
+    cause: io.Error { reason: :full, .. },
+  }
+
+  expect io.read_text("notes") == "a\n" and not file.holds(["A"])
+
+  Fs.free_bytes = 2  // just enough for the copy
+  expect file.save("notes", ["A"], overwrites) fails io.Error { reason: :full, .. }
   expect io.read_text("notes") == "a\n" and not file.holds(["A"])
 }
 
-test "a power cut leaves the old file or the new one" {
+test "a power cut leaves the old file, or the new one and a whole copy" {
   var file = file_with("a\nb\n"), is_saved = true
-  Disk.power_loss_after = each(0..12)
+  changes = each(0..=24)
+  Disk.power_loss_after = changes
   file.save("notes", ["A", "B"], each(false, true)) catch _ { is_saved = false }
+  if changes == 24 { expect is_saved }  // So the power has been cut at every step.
   Disk.restart(each(0..10))
   contents = io.read_text("notes")
   expect contents == "A\nB\n" or (contents == "a\nb\n" and not is_saved)
+  if contents == "A\nB\n" or io.exists("notes.orig") {
+    expect io.read_text("notes.orig") == "a\nb\n"
+  }
 }

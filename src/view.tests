@@ -21,6 +21,10 @@ type Editor { app: App, session: ui.Session }
 
 fn Editor.new(lines: [Text] = notes) -> Editor {
   io.save("notes.txt", lines.join("\n"))
+  reopened()
+}
+
+fn reopened() -> Editor {
   app = App.open(io.read_text("notes.txt")) else panic("there are lines")
   Editor { app, session: ui.Session.new((80, 24)) }
 }
@@ -69,6 +73,12 @@ fn Editor.choices(self) -> List<Text> {
 }
 
 fn saved_lines() -> List<Text> { io.read_text("notes.txt").lines().map(line => Text(line)) }
+
+// What each copy of the notes holds.
+fn copies() -> List<Text> {
+  names = io.list_names(".").filter(name => name.starts_with("notes.txt.orig"))
+  names.map(name => io.read_text("./{name}"))
+}
 
 fn retyped(text: Str) -> Text { "\r{clear}{text}\r" }
 
@@ -263,9 +273,12 @@ test "a failed save is reported, and can be tried again" {
   expect not editor.shows("Not saved") and saved_lines()[0] == oak
 }
 
+// The copy takes two. Then the new file is synced and renamed, but its folder isn't synced.
+const syncs_until_renamed = 3
+
 test "lines that she undid count as unsaved, if a failed save has put them in the file" {
   var editor = taught()
-  Fs.syncs_before_failure = 1  // The new file is synced and renamed, but its folder isn't synced.
+  Fs.syncs_before_failure = syncs_until_renamed
   editor.press("s")
   expect editor.shows("Not saved") and saved_lines()[0] == oak
   editor.press("uuq")
@@ -274,11 +287,20 @@ test "lines that she undid count as unsaved, if a failed save has put them in th
 
 test "her own failed save isn't taken for someone else's change" {
   var editor = taught()
-  Fs.syncs_before_failure = 1
+  Fs.syncs_before_failure = syncs_until_renamed
   editor.press("s")
   Fs.syncs_before_failure = none
   editor.press("s")
   expect editor.shows("Saved") and not editor.shows("unsaved")
+}
+
+const calls_in_a_save = 60  // at most, with its copy
+
+test "the tests of failing calls reach the end of a save" {
+  var editor = taught()
+  Fs.failing_calls = [calls_in_a_save]
+  editor.press("s")
+  expect editor.shows("Saved") and not Fs.failing_calls.is_empty()
 }
 
 test "wherever a save fails, the lines count as saved only if the file holds them" {
@@ -291,11 +313,14 @@ test "wherever a save fails, the lines count as saved only if the file holds the
   }
 
   // One call fails, or the next one does too.
-  Fs.failing_calls = [each(0..40)]
+  Fs.failing_calls = [each(0..calls_in_a_save)]
   if each(false, true) { Fs.failing_calls.push(0) }
   editor.press(if overwrites { "y" } else { "s" })
   Fs.failing_calls = []
   if editor.shows("Not saved") { expect editor.shows("unsaved") }
+  if saved_lines()[0] == oak {
+    expect copies() == [notes.join("\n")] and editor.shows("notes.txt.orig")
+  }
 
   for key in ["", "u", "u"] {
     editor.press(key)
@@ -305,6 +330,60 @@ test "wherever a save fails, the lines count as saved only if the file holds the
 
   editor.press("sy")
   expect saved_lines() == notes and not editor.shows("unsaved")
+  expect copies() == [notes.join("\n")]
+}
+
+test "each run that saves makes one copy of what it opened, and names it" {
+  var editor = taught(remarks)
+  editor.press("s")
+  expect editor.shows("Saved, with 4 lines not rewritten. The original is in notes.txt.orig.")
+  expect io.read_text("notes.txt.orig") == remarks.join("\n")
+  editor.press("As")
+  expect editor.shows("Saved.") and not editor.shows("orig") and copies() == [remarks.join("\n")]
+
+  rewritten = io.read_text("notes.txt")
+  editor = reopened()
+  editor.press("q")
+  expect editor.session.has_quit() and copies().size == 1
+
+  editor = reopened()
+  editor.press(retyped("changed") + "s")
+  expect editor.shows("The original is in notes.txt.orig.2.")
+  expect copies() == [remarks.join("\n"), rewritten]
+}
+
+test "if the disk fills during the copy, nothing is saved until there's room" {
+  var editor = taught(remarks)
+  Fs.free_bytes = 20
+  editor.press("s")
+  expect editor.shows("Not saved: couldn't make a copy first") and editor.shows("full")
+  expect saved_lines() == remarks and io.list_names(".") == ["notes.txt"]
+  editor.press("q")
+  expect editor.shows("Quit without saving")
+  Fs.free_bytes = 1 << 20
+  editor.press("ns")
+  expect editor.shows("The original is in notes.txt.orig.") and saved_lines()[0] == oak
+  expect copies() == [remarks.join("\n")]
+}
+
+test "after a save that had room only for the copy, there's one copy, even if she removed that" {
+  var editor = taught()
+  Fs.free_bytes = notes.join("\n").size
+  editor.press("s")
+  expect editor.shows("Not saved") and saved_lines() == notes and copies().size == 1
+  if each(false, true) { io.remove("notes.txt.orig") }
+  Fs.free_bytes = 1 << 20
+  editor.press("s")
+  expect editor.shows("The original is in notes.txt.orig.") and copies() == [notes.join("\n")]
+}
+
+test "if the file has changed or gone, the copy waits for a yes, and has what she opened" {
+  var editor = taught()
+  if each(false, true) { io.remove("notes.txt") } else { io.save("notes.txt", "newer") }
+  editor.press("sn")
+  expect copies().is_empty()
+  editor.press("sy")
+  expect editor.shows("notes.txt.orig") and copies() == [notes.join("\n")]
 }
 
 test "it asks before saving over someone else's change" {

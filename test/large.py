@@ -12,7 +12,8 @@ def check(name, originals, wanted, example_count=2, answer=None):
     keyboard, terminal = pty.openpty()
     fcntl.ioctl(terminal, termios.TIOCSWINSZ, struct.pack("HHHH", 24, 80, 0, 0))
     program = subprocess.Popen(
-        [os.environ["PROGRAM"], "notes.txt"],
+        [os.path.abspath(os.environ["PROGRAM"]), os.path.abspath("notes.txt")],
+        cwd="/",  # The program's limits have to allow a copy outside its working folder.
         stdin=terminal, stdout=terminal, env={**os.environ, "TERM": "xterm"},
     )
     os.close(terminal)
@@ -36,6 +37,10 @@ def check(name, originals, wanted, example_count=2, answer=None):
     os.close(keyboard)
     with open("notes.txt") as notes:
         assert notes.read().split("\n") == wanted, name
+    with open("notes.txt.orig") as copy:
+        assert copy.read().split("\n") == originals, name
+    assert os.stat("notes.txt.orig").st_mode & 0o777 == 0o600, name
+    os.remove("notes.txt.orig")
     print(f"{name}: {time.monotonic() - started:.1f} s", flush=True)
 
 
