@@ -254,12 +254,14 @@ pub fn App.save(edit self, path: Path, overwrites: Bool = false) {
   }
 
   claim TextFile.save.calls.size == 1
+  claim @file.opening == (old @file).opening and @file.endings == (old @file).endings
+  claim @file.has_been_saved == ((old @file).has_been_saved or TextFile.save returned _)
 
   // Her work counts as saved only if it was.
   claim if TextFile.save returned _ {
     not @has_unsaved_changes()
   } else {
-    @file == old @file or @file.is_in_doubt
+    @file.is_in_doubt or (@file.contents == (old @file).contents and not (old @file).is_in_doubt)
   }
 
   @mode = :browsing

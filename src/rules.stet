@@ -145,6 +145,9 @@ pub fn Rules.all_handle(self, line: Str) -> Bool {
   // For each node, whether all the paths that end there handle the line.
   var handled: List<Bool> = [true]
   for node in 1..@nodes.size {
+    invariant every end in 0..node { handled[end] == paths_handle(@nodes, end, line) }
+
+    proof handled_through_links(self, node, line)
     handled.push(
       @nodes[node].all(link => handled[link.from] and link.piece.apply(line) is not none)
     )

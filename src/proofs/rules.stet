@@ -103,3 +103,37 @@ proof fn dispute_is_real(all: Rules, node: Int, earlier: [Verdict], line: Str) {
     prove earlier[links[0].from].is_true_of(other, line)
   }
 }
+
+spec fn paths_handle(nodes: [List<Link>], end: Int, line: Str) -> Bool {
+  every rule: [Piece] {
+    if is_path(nodes, end, rule) { output(rule, line) is not none }
+  }
+}
+
+proof fn handled_through_links(all: Rules, node: Int, line: Str) {
+  require 0 < node < all.nodes.size
+  claim paths_handle(all.nodes, node, line) == every link in all.nodes[node] {
+    paths_handle(all.nodes, link.from, line) and link.piece.apply(line) is not none
+  }
+
+  if paths_handle(all.nodes, node, line) {
+    prove every link in all.nodes[node] {
+      paths_handle(all.nodes, link.from, line) and link.piece.apply(line) is not none
+    } by {
+      link_handles(all, node, link, line)
+    }
+  }
+}
+
+proof fn link_handles(all: Rules, node: Int, link: Link, line: Str) {
+  require 0 < node < all.nodes.size and all.nodes[node].has(link)
+  require paths_handle(all.nodes, node, line)
+  claim paths_handle(all.nodes, link.from, line) and link.piece.apply(line) is not none
+
+  one_more_link(all, node, link, first_path(all, link.from), line)
+  prove every rule: [Piece] {
+    if is_path(all.nodes, link.from, rule) { output(rule, line) is not none }
+  } by {
+    one_more_link(all, node, link, rule, line)
+  }
+}
