@@ -28,12 +28,40 @@ fn left_out(line: Str, rewrite: Str) -> List<Word> {
 
 fn left_out_by(example: Example) -> List<Word> { left_out(example.original, example.rewritten) }
 
+// The rule for ~. The prediction leaves out more words than some example does, and one of them is
+// a word that no example leaves out.
+pub spec fn is_partial(examples: [Example], line: Str, prediction: Str) -> Bool {
+  words = left_out(line, prediction)
+  is_more_than_an_example(examples, words.size)
+    and any word in words { not is_usual(examples, word.key) }
+}
+
+spec fn is_more_than_an_example(examples: [Example], count: Int) -> Bool {
+  any example in examples { count > left_out_by(example).size }
+}
+
+spec fn is_usual(examples: [Example], key: Str) -> Bool {
+  any example in examples {
+    any word in left_out_by(example) { word.key == key }
+  }
+}
+
 // What the examples leave out.
 pub type Omissions { fewest: Int, keys: Set<Text> }
 
+pub spec fn Omissions.are_of(self, examples: [Example]) -> Bool {
+  (every count: Size {
+    (count > @fewest) == is_more_than_an_example(examples, count)
+  }) and every key: Text { @keys.has(key) == is_usual(examples, key) }
+}
+
 pub fn Omissions.new(examples: [Example]) -> Omissions {
+  claim result.are_of(examples)
+
   var usual = Omissions { fewest: Int.max_value(), keys: Set() }
-  for example in examples {
+  for at, example in examples {
+    invariant usual.are_of(examples[..at])
+
     words = left_out_by(example)
     usual.fewest = min(usual.fewest, words.size)
     for word in words { usual.keys.add(word.key) }
@@ -45,6 +73,10 @@ pub fn Omissions.new(examples: [Example]) -> Omissions {
 // If a prediction leaves out more words than some example does, this returns those of them that no
 // example leaves out.
 pub fn Omissions.words_to_warn_of(self, line: Str, prediction: Str) -> List<Text> {
+  claim every examples: [Example] {
+    if @are_of(examples) { result.is_empty() != is_partial(examples, line, prediction) }
+  }
+
   words = left_out(line, prediction)
   if words.size <= @fewest { return [] }
   words.filter(word => not @keys.has(word.key)).map(word => word.spelling)

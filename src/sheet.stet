@@ -64,7 +64,7 @@ pub type Sheet {
   // What's offered is what today's examples teach, and no outlook is ever out of date.
   claim (@offered, @has_given_up) == learn(examples_in(@lines))
   claim is_right_offer(@offered, @has_given_up, examples_in(@lines))
-  claim identical(@usual, Omissions(examples_in(@lines)))
+  claim @usual.are_of(examples_in(@lines))
   claim every line in @lines {
     if line.state is :open(outlook) { outlook == outlook_of(@offered, @usual, line.original) }
   }
@@ -88,6 +88,20 @@ spec fn is_faithful(line: Line, offered: Rules?) -> Bool {
         :kept(_) | :accepted(_) => true
       }
     }
+  }
+}
+
+// In any sheet, a prediction is marked ~ just if today's examples call for that.
+pub proof fn marks_follow_the_rule(sheet: Sheet, at: Size) {
+  require at < sheet.lines.size
+  claim is_marked_by_the_rule(sheet.lines[at].value, examples_in(sheet.lines))
+}
+
+spec fn is_marked_by_the_rule(line: Line, examples: [Example]) -> Bool {
+  match line.state {
+    :open(some(:predicted(text))) => not omissions.is_partial(examples, line.original, text)
+    :open(some(:partial(text, _))) => omissions.is_partial(examples, line.original, text)
+    else => true
   }
 }
 
