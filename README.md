@@ -52,23 +52,26 @@ Before a run first replaces the file, it puts a copy beside it, with exactly the
 
 ## What's proved
 - **The offer.** From two examples on, the rules that are offered are all of the simplest ones that reproduce today's examples exactly, and no others. If none is offered, then no rule fits, or the search gave up. The rule that's put into words is one of them.
-- **Predictions and marks.** A line has a prediction only if all those rules rewrite it as just that. It's marked `!` if none of them can handle it, and `?` only if two of them differ. None of this is ever out of date.
-- **Accepting** takes Space or `a`. It changes just the lines that have a prediction, each to just that text. So it never changes a marked line, or one that you typed, kept or accepted before. After `a`, or an answer that you chose or typed, you're asked about a `?` line if there is one.
+- **Predictions and marks.** A line has a prediction only if all those rules rewrite it as just that. It's marked `!` if none of them can handle it, and `?` only if two of them differ. A prediction is marked `~` just if the rule above says so, given the words that it and each example leave out. None of this is ever out of date.
+- **Accepting** takes Space, `a` or `A`. It changes just the lines that have a prediction, each to just that text, and `a` never changes one marked `~`. So it never changes a `?` or `!` line, or one that you typed, kept or accepted before. After `a` or `A`, or an answer that you chose or typed, you're asked about a `?` line if there is one.
 - **Retyping, answering, keeping or resetting** a line changes no other line's text, and forgets no other example. No other command changes a line, except undo.
 - **Undo** brings back the lines, the rules and the selection exactly as they were before the last command that changed a line.
 - **Saving** is the only way that the program writes a file, and it takes `s`, or `y` to the question about overwriting. For each line it writes the original, or what you typed, kept or accepted, and never a prediction that's still open. Lines that you didn't change, all line endings and a byte-order mark stay the same to the byte. The lines count as saved only while they're just what was last read or saved, and a save that fails never makes them count.
+- **The copy.** Until a save has succeeded, the file is replaced only after a copy of the very bytes that were opened has been written and synced, or found whole from an earlier try and synced. After that no copy is made. A copy is only ever written by Stet's call that makes a new, private file and replaces nothing.
 
 ## Where the proofs stop
 - They take what a piece makes of a line, and what it costs, from the code. "Simplest" is by those costs, among rules whose runs end within ten parts of an end of the line (see NOTES.md).
 - They don't say when the search gives up, only that it then offers nothing.
-- They don't cover what's drawn, the choices in a question, or that the text which a key hands to a command is what you typed or chose.
-- They show that a save is made by Stet's calls that replace a whole file at once, and that it checks for someone else's change unless you said `y`. They don't look inside those calls.
+- They don't cover what's drawn, what a question says, or that the text which a key hands to a command is what you typed or chose.
+- They show that a save is made by Stet's calls that replace a whole file at once, and that it checks for someone else's change unless you said `y`. They don't look inside those calls, or the one that writes the copy. On a disk with neither hard links nor a rename that refuses a taken name, such as some shared folders, that call looks and then renames, so it could replace a file that another program made in that instant.
 - They say nothing about a command that panics or never ends. One check at run time feeds them: each search checks that the steps of the rules it found lead forward, and would panic if they didn't.
 
 ## What's only tested
 - What each operation makes of a line, and what it costs. Both are compared with a separate model, which knows only the letters a to z and é.
+- Which words a rewrite leaves out, and which of them are named for a `~` line. These are compared with that model too.
 - That the search finishes, and gives up only on very repetitive examples. On generated notes of up to four examples, its rules are also compared with that model's.
-- That a question lists the rewrites that the rules make, up to nine of them, that each can be read in full, and that a rule is described rightly.
+- That a question lists the rewrites that the rules make, up to nine of them, that it says when there are more or some rules can't handle the line, that each choice can be read in full, and that a rule is described rightly.
 - That the screen shows those predictions and marks, and that each key does what's listed above. After generated commands, the screen and the file are compared with a plain model.
 - That a full disk or a power cut leaves a whole file, that it notices when a failed save has changed the file, and that it asks before saving over someone else's change or quitting with unsaved work.
+- That the copy gets the first free name and you're told it, that a failure leaves no part of one, that trying again makes no second one, and that it outlasts a power cut.
 - That 50,000 notes are predicted, accepted and saved. It has been measured at under a second, but the test only fails at 100 seconds.

@@ -52,6 +52,9 @@ check("900 notes", notes[:900], tidy[:900])
 check("900 notes, 50 of them examples", notes[:900], tidy[:900], example_count=50)
 check("50,000 notes", notes, tidy)
 
+leaks = [f"{note} LEAK" for note in notes[25_000:]]
+check("25,000 remarks", [f"{notes[0]} est"] + notes[1:25_000] + leaks, tidy[:25_000] + leaks)
+
 long_notes = [", ".join(notes[start:start + 100]) for start in range(20)]
 check("notes of 400 words", long_notes, [note.upper() + "." for note in long_notes])
 
