@@ -402,6 +402,7 @@ proof fn routes_are_the_simplest(
 
   claim are_the_simplest(found, examples)
 
+  // The rules that fit are just the routes to the goal.
   prove every rule: [Piece] { fits(rule, examples) == reaches(rule, goal, examples) }
 
   if found is some(all) {
@@ -417,6 +418,7 @@ proof fn routes_are_the_simplest(
       if fits(rule, examples) and cost_of(rule) <= best { cost_of(rule) == best and all.has(rule) }
     } by {
       if fits(rule, examples) and cost_of(rule) <= best {
+        // The search has met every step of such a rule.
         cheap_rule_is_known(rule, goal, arrivals, goal, examples)
       }
     }
