@@ -31,7 +31,7 @@ None.
 - Predicting isn't limited either. It's slow only if the examples and many other lines are all very repetitive: 900 rows of 96 zeros take about 17 seconds.
 - A question shows at most nine choices. It says so if the rules make more rewrites than that, and if some of the rules can't handle the line.
 - Outside a question, a line and its prediction each show at most three rows. Enter opens the whole prediction.
-- The words of a `~` line are named once each, as the line first spells them, after a count of them. They get all the rows that the screen can spare, which is about 180 short words at 80 by 24.
+- The words of a `~` line are named once each, as the line first spells them, after a count of them. They get all the rows that the screen can spare, which is a dozen out of 24, and any more are cut off.
 - If the title bar's counts don't fit with their words, it shows just the marks and the numbers.
 - While she retypes a line, Tab types a tab. The lines of a paste are joined by spaces.
 - The file has to be UTF-8, and have at least one line.

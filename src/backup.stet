@@ -3,7 +3,7 @@ import io
 
 pub type Backup {
   pub readonly contents: Text,
-  number: Int? = none,  // This run's copy has this number, though it may not be on the disk yet.
+  number: Int? = none,  // This run's copy has this number, though it may not be synced yet.
 }
 
 pub fn Backup.new(contents: Str) -> Backup { Backup { contents } }
@@ -59,5 +59,9 @@ pub fn Backup.make(edit self, file: Path) -> Path {
 }
 
 fn is_file_with(path: Path, contents: Str) -> Bool {
+  claim if succeeds and result {
+    any io.read(from, _) returned found { from == path and found == contents.bytes }
+  }
+
   io.stat_no_follow(path)?.kind == :file and io.read(path) == contents.bytes
 }
