@@ -1,25 +1,34 @@
 # Notes
 
 ## Open questions
-None.
+- Should `~` still look at other layouts' examples? As the ticket asks, it doesn't. But a remark at the end of a note makes a layout of its own, so after two examples like `12 oak street 4531 est`, `4 elm road 60 leak` is `→`, and `a` drops "leak". It used to be `~` if any example in the file left out nothing.
+- Should she stay on a retyped line that's the first example of its layout, if no rule then fits the whole file? She used to stay whenever no rule fitted. Now she moves on, since that's how teaching a new layout begins.
 
 ## Rules that must always hold
-1. A rule that I'm offered reproduces every one of my examples exactly.
-2. A line that the rule can't handle stays unchanged, and is marked.
-3. If the simplest rules that fit disagree about a line, it isn't rewritten until I've answered.
-4. If a rule fits my examples, I'm offered it, and no equally simple one is overlooked. If the search can't finish, I'm told so and offered nothing.
+A line's examples are those of its layout, if that has two or more. Otherwise they're all of the file's.
+
+1. Every rule that's offered for a line reproduces all of that line's examples exactly.
+2. A line that its rule can't handle stays unchanged, and is marked.
+3. If the simplest rules that fit a line's examples disagree about it, it isn't rewritten until I've answered.
+4. If a rule fits a line's examples, I'm offered it for that line, and no equally simple one is overlooked. If the search can't finish, I'm told so and offered nothing.
 5. A prediction only gets into my file once I've accepted it, and never replaces what I typed.
 6. Saving never damages my file: lines that I didn't change stay the same to the byte, and a save that fails leaves a whole file.
 7. A line marked `~` is never rewritten by `a`.
 8. The editor never replaces my file until a whole copy of what I opened is safely beside it.
 9. Making the copy never replaces or changes anything that was already there.
+10. Once a layout has two examples, retyping, answering, keeping or resetting lines of other layouts never changes its marks or predictions.
+11. `a` never rewrites a line whose layout has no example.
 
 ## Other rules
 - The simplest rule is the one that costs least: 2 to take a part of the line, 3 to take a run of parts or a phrase, 1 more to change what was taken, and 3 for each letter or digit of fixed text. Fixed spaces and punctuation are free.
 - A line that only some of the rules can handle is marked `?`.
-- No rule is offered if none fits all the examples. She can undo, or keep the odd line as a one-off that isn't an example.
+- If no rule fits an open line's examples, or the search gives up, it's marked `!` if its layout has two or more examples, and otherwise `+`.
+- If what she types or chooses leaves its layout with two or more examples and no rule, she stays on that line and is asked nothing. She can undo, or keep the odd line as a one-off that isn't an example.
+- A prediction for a line whose layout has no example is marked `~`. A line that's kept or accepted isn't an example.
+- `K` keeps every open line of the selected line's layout, whatever the selected line's own mark, and even before there are two examples. If none is open, it says that it kept 0, and there's nothing to undo.
+- Any Unicode white space cuts a line for its layout, but only 0 to 9 begin a number.
 - A save replaces the file that was opened. Another hard link to it keeps the old notes.
-- No rule is offered until there are two examples. An answer to a question is an example too.
+- No rule is offered, and no open line is marked, until the file has two examples. An answer to a question is an example too.
 - The rule that's shown in words is one of the simplest. Predictions need all of them to agree.
 - A line that was accepted stays as it is when the rule changes later. Resetting it, or undoing, brings back a prediction.
 - Rules always read the lines as they were when the file was opened, even after a save.
@@ -31,6 +40,7 @@ None.
 - Predicting isn't limited either. It's slow only if the examples and many other lines are all very repetitive: 900 rows of 96 zeros take about 17 seconds.
 - A question shows at most nine choices. It says so if the rules make more rewrites than that, and if some of the rules can't handle the line.
 - Outside a question, a line and its prediction each show at most three rows. Enter opens the whole prediction.
+- The selected line's layout and its rule each show at most three rows too. The counts come before the layout, so they're never cut off.
 - The words of a `~` line are named once each, as the line first spells them, after a count of them. They get all the rows that the screen can spare, which is a dozen out of 24, and any more are cut off.
 - If the title bar's counts don't fit with their words, it shows just the marks and the numbers.
 - While she retypes a line, Tab types a tab. The lines of a paste are joined by spaces.
