@@ -1,6 +1,6 @@
-// The operations, their costs and the rule about left-out words, written again from README.md and
-// NOTES.md for tests to compare with. It shares only the types with the code. Keep it that way, or
-// one slip would change both.
+// The operations, their costs, layouts and the rule about left-out words, written again from
+// README.md and NOTES.md for tests to compare with. It shares only the types with the code. Keep it
+// that way, or one slip would change both.
 //
 // It knows just the letters a to z and é.
 import ./parts { Unit }
@@ -185,4 +185,19 @@ pub fn words_to_warn_of(examples: [Example], line: Str, prediction: Str) -> List
   words = left_out(line, prediction)
   if by_example.all(theirs => words.size <= theirs.size) { return [] }
   words.filter(word => not by_example.any(theirs => has_word(theirs, word)))
+}
+
+// The layout as the screen spells it.
+pub fn layout_of(line: Str) -> Text {
+  var spaced = Text(line)
+  for mark in ",;:|=\t".chars { spaced = spaced.replace("{mark}", " {mark} ") }
+  names = spaced.split(' ').filter(piece => not piece.is_empty()).map(piece => match piece {
+    "," | ";" | ":" | "|" | "=" => Text(piece)
+    "\t" => "tab"
+    else => if is_digit(piece.char_list()[0]) { "number" } else { "text" }
+  })
+
+  var layout = names.join(" ")
+  while layout.contains("text text") { layout = layout.replace("text text", "text") }
+  if layout.is_empty() { "blank" } else { layout }
 }
