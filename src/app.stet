@@ -114,7 +114,7 @@ pub fn App.finish_retyping(edit self, typed: Str) {
     @answer(:teach(typed))
   } else {
     @decide(:teach(typed))
-    if not @sheet.has_conflict() { @select_next() }
+    if not @sheet.lesson.has_conflict() { @select_next() }
   }
 }
 
@@ -192,7 +192,7 @@ fn App.accept(edit self, from: Size, to: Size, includes_partial: Bool = false) {
 }
 
 fn App.ask(edit self) {
-  offered = @sheet.offered else panic("only rules that are offered can dispute a line")
+  offered = @sheet.lesson.offered else panic("only rules that are offered can dispute a line")
   line = @line().original
   @mode = :asking(Question {
     choices: offered.rewrites(line, max_choices),

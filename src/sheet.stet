@@ -1,11 +1,9 @@
 // The lines being edited, and the rules that their examples teach.
-import ./omissions { Omissions }
+import ./lessons { Lesson }
+import ./omissions
 import ./pieces { Piece }
 import ./rules { Rules, Verdict }
 import ./search { Example }
-
-// Any one example can be made from fixed text alone, so one shows no pattern.
-const examples_needed = 2
 
 // What the examples suggest for a line.
 pub type Outlook =
@@ -55,26 +53,13 @@ pub fn Line.is_unhandled(self) -> Bool { @state is :open(some(:unhandled)) }
 pub fn Line.is_example(self) -> Bool { @state is :example(_) }
 
 // The lines are frozen so that the versions that are kept for undo can share them.
-pub type Sheet {
-  pub readonly lines: List<Frozen<Line>>,
-  pub readonly offered: Rules?,
-  pub readonly has_given_up: Bool = false,  // The last search couldn't tell whether a rule fits.
-  usual: Omissions,
-}
+pub type Sheet { pub readonly lines: List<Frozen<Line>>, pub readonly lesson: Lesson }
   // What's offered is what today's examples teach, and no outlook is ever out of date.
-  claim (@offered, @has_given_up) == learn(examples_in(@lines))
-  claim is_right_offer(@offered, @has_given_up, examples_in(@lines))
-  claim @usual.are_of(examples_in(@lines))
+  claim @lesson.examples == examples_in(@lines)
   claim every line in @lines {
-    if line.state is :open(outlook) { outlook == outlook_of(@offered, @usual, line.original) }
+    if line.state is :open(outlook) { outlook == outlook_of(@lesson, line.original) }
   }
-  claim every line in @lines { is_faithful(line.value, @offered) }
-
-// From two examples on, she's offered just the simplest rules that fit, unless the search gave up.
-spec fn is_right_offer(offered: Rules?, has_given_up: Bool, examples: [Example]) -> Bool {
-  if examples.size < 2 { return offered is none and not has_given_up }
-  if has_given_up { offered is none } else { search.are_the_simplest(offered, examples) }
-}
+  claim every line in @lines { is_faithful(line.value, @lesson.offered) }
 
 // Every rule that's offered reproduces the line if it's an example, and bears out its outlook if
 // it's open.
@@ -105,10 +90,10 @@ spec fn is_marked_by_the_rule(line: Line, examples: [Example]) -> Bool {
   }
 }
 
-fn outlook_of(offered: Rules?, usual: Omissions, original: Str) -> Outlook? {
-  match (try offered).verdict(original) {
+fn outlook_of(lesson: Lesson, original: Str) -> Outlook? {
+  match (try lesson.offered).verdict(original) {
     :agreed(text) => {
-      words = usual.words_to_warn_of(original, text)
+      words = lesson.usual.words_to_warn_of(original, text)
       if words.is_empty() { :predicted(text) } else { :partial(text, words) }
     }
     :unhandled => :unhandled
@@ -124,8 +109,7 @@ pub fn Sheet.new(originals: [Text]) -> Sheet {
 
   Sheet {
     lines: originals.map(original => Frozen.of(Line { original, state: :open(none) })),
-    offered: none,
-    usual: Omissions([]),
+    lesson: Lesson([]),
   }
 }
 
@@ -136,9 +120,6 @@ pub fn Sheet.texts(self) -> List<Str> { @lines.map(line => line.text()) }
 pub fn Sheet.example_count(self) -> Int { @lines.count(line => line.is_example()) }
 pub fn Sheet.predicted_count(self) -> Int { @lines.count(line => line.is_predicted()) }
 pub fn Sheet.partial_count(self) -> Int { @lines.count(line => line.is_partial()) }
-
-// There are enough examples, but no rule was found that fits them all.
-pub fn Sheet.has_conflict(self) -> Bool { @offered is none and @example_count() >= examples_needed }
 
 // What the user can say about one line.
 pub type Decision = teach(Text) | keep | reset
@@ -170,35 +151,22 @@ pub fn Sheet.decide(edit self, at: Size, decision: Decision) {
   state: State = match decision {
     :teach(typed) => :example(typed)
     :keep => :kept(before.text())
-    :reset => :open(outlook_of(@offered, @usual, before.original))
+    :reset => :open(outlook_of(@lesson, before.original))
   }
 
   changes_examples = before.is_example() or decision is :teach(_)
   @lines[at] = Frozen.of(Line { ..before, state })
   if changes_examples {
-    examples = examples_in(@lines)
-    (@offered, @has_given_up) = learn(examples)
-    @usual = Omissions(examples)
-    @lines = @lines.map(line => with_outlook(line, @offered, @usual))
+    @lesson = Lesson(examples_in(@lines))
+    @lines = @lines.map(line => with_outlook(line, @lesson))
   }
 }
 
-fn with_outlook(line: Frozen<Line>, offered: Rules?, usual: Omissions) -> Frozen<Line> {
-  claim if not line.is_example() { is_faithful(result.value, offered) }
+fn with_outlook(line: Frozen<Line>, lesson: Lesson) -> Frozen<Line> {
+  claim if not line.is_example() { is_faithful(result.value, lesson.offered) }
 
   if line.state is not :open(_) { return line }
-  Frozen.of(Line {
-    original: line.original,
-    state: :open(outlook_of(offered, usual, line.original)),
-  })
-}
-
-// Returns the rules to offer, and whether the search gave up.
-fn learn(examples: [Example]) -> (Rules?, Bool) {
-  claim is_right_offer(result.0, result.1, examples)
-
-  if examples.size < examples_needed { return (none, false) }
-  (search.simplest_rules(examples), false) catch search.GaveUp(_) { (none, true) }
+  Frozen.of(Line { original: line.original, state: :open(outlook_of(lesson, line.original)) })
 }
 
 // This is `before`, with just the predictions in `from..to` accepted.
@@ -209,17 +177,15 @@ pub spec fn Sheet.follows_accepting(
   to: Int,
   includes_partial: Bool,
 ) -> Bool {
-  @lines.size == before.lines.size
-    and @offered == before.offered
-    and every at, line in before.lines {
-      now = @lines[at]
-      now.original == line.original and match line.state {
-        :open(some(:predicted(text))) if from <= at < to => now.state == :accepted(text)
-        :open(some(:partial(text, _))) if from <= at < to and includes_partial =>
-          now.state == :accepted(text)
-        else => now == line
-      }
+  @lines.size == before.lines.size and @lesson == before.lesson and every at, line in before.lines {
+    now = @lines[at]
+    now.original == line.original and match line.state {
+      :open(some(:predicted(text))) if from <= at < to => now.state == :accepted(text)
+      :open(some(:partial(text, _))) if from <= at < to and includes_partial =>
+        now.state == :accepted(text)
+      else => now == line
     }
+  }
 }
 
 // Accepts the predictions for the lines in `from..to`.

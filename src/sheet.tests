@@ -10,7 +10,7 @@ fn taught() -> Sheet {
 test "one example offers nothing" {
   var sheet = Sheet(notes)
   sheet.decide(0, :teach(oak))
-  expect sheet.offered is none and sheet.lines[2].state == :open(none)
+  expect sheet.lesson.offered is none and sheet.lines[2].state == :open(none)
 }
 
 test "two examples bring predictions and marks, and rewrite nothing" {
@@ -39,9 +39,9 @@ test "a third example refines the rule, and resetting it takes that back" {
 test "an odd example withdraws the rule, until it's kept as a one-off" {
   var sheet = taught()
   sheet.decide(3, :teach("CALL BACK"))
-  expect sheet.offered is none and sheet.lines[2].prediction() is none
+  expect sheet.lesson.offered is none and sheet.lines[2].prediction() is none
   sheet.decide(3, :keep)
-  expect sheet.offered == taught().offered and sheet.lines[3].text() == "CALL BACK"
+  expect sheet.lesson.offered == taught().lesson.offered and sheet.lines[3].text() == "CALL BACK"
 }
 
 test "a new rule doesn't change a line that was accepted" {

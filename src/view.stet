@@ -2,7 +2,8 @@
 import extra/term_ui as ui
 import extra/tui { Style }
 import ./app { App, Question }
-import ./sheet { Line, Sheet }
+import ./lessons { Lesson }
+import ./sheet { Line }
 import ./wording
 
 const faint = Style { dim: true }
@@ -47,7 +48,7 @@ pub fn show(edit app: App, path: Path) {
   })
 
   title_bar(app, path)
-  paragraph(rule_summary(app.sheet.value), Style { color: :cyan })
+  paragraph(rule_summary(app.sheet.lesson), Style { color: :cyan })
   ui.separator()
   line_list(edit app)
   ui.separator()
@@ -89,13 +90,13 @@ fn title_bar(app: App, path: Path) {
   }))
 }
 
-fn rule_summary(current: Sheet) -> Text {
-  if current.offered is some(offered) { return "Rule: {wording.describe(offered.first())}" }
-  if current.has_given_up {
+fn rule_summary(lesson: Lesson) -> Text {
+  if lesson.offered is some(offered) { return "Rule: {wording.describe(offered.first())}" }
+  if lesson.has_given_up {
     return "These examples match in too many ways to search. Undo (u), and try other lines."
   }
 
-  examples = current.example_count()
+  examples = lesson.examples.size
   match examples {
     0 => "Press Enter, and retype a line the way you want it."
     1 => "Now retype a second line."

@@ -507,7 +507,7 @@ test "a question accounts for what every rule makes of its line" (picks: [u8; 5]
   tokens = ["", " oak", " old mill", " 8", " 9", "a", " -7", ".5"]
   line = "5" + picks.map(pick => tokens[pick % tokens.size]).join("")
   var editor = asked_about(line)
-  offered = copy editor.app.sheet.offered else panic("a rule fits")
+  offered = copy editor.app.sheet.lesson.offered else panic("a rule fits")
   made = model.paths_into(offered, offered.nodes.size - 1).map(rule => pieces.rewrite(rule, line))
   if made.all(text => text == made[0]) { return }
 
@@ -670,7 +670,7 @@ test "it says so when the search gives up, and carries on" {
   var editor = Editor()
   editor.app = App.open(lines.join("\n")) else panic("there are lines")
   for line in lines { editor.press(retyped(line.replace(" ", ""))) }
-  expect editor.shows("too many ways") and editor.app.sheet.offered is none
+  expect editor.shows("too many ways") and editor.app.sheet.lesson.offered is none
   expect editor.app.sheet.example_count() == 2
   editor.press("u")
   expect editor.shows("retype a second line")
