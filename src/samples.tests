@@ -21,3 +21,17 @@ pub const remarks: List<Text> = [
   "140 mill lane 0007",
   "4 elm road 60 leak",
 ]
+
+// Notes in three layouts. The first two are retyped in the same way.
+pub const mixed: List<Text> = [
+  "12 oak street 4531",
+  "7 elm road 88",
+  "140 MILL LANE 7",
+  "905, 3 ash lane",
+  "61, 28 park avenue",
+  "20417, 9 high street",
+  "no access",
+  "gate locked",
+  "31 old mill road 66",
+  "8, 14 broadway",
+]

@@ -1,4 +1,5 @@
 // The lines being edited, and the rules that their examples teach.
+import ./layouts { Layout, layout_of }
 import ./lessons { Lesson }
 import ./omissions
 import ./pieces { Piece }
@@ -26,7 +27,7 @@ pub type State =
   | kept(Text)      // To be left like this, and not learned from.
   | accepted(Text)  // A prediction that the user accepted.
 
-pub data Line { original: Text, state: State }
+pub data Line { original: Text, layout: Frozen<Layout>, state: State }
 
 // What a save would write for this line.
 pub fn Line.text(self) -> Str {
@@ -46,6 +47,8 @@ fn Line.example(self) -> Example? {
   if @state is :example(rewritten) { Example { original: @original, rewritten } } else { none }
 }
 
+pub fn Line.has_layout(self, layout: Layout) -> Bool { @layout.value == layout }
+
 pub fn Line.is_predicted(self) -> Bool { @state is :open(some(:predicted(_))) }
 pub fn Line.is_partial(self) -> Bool { @state is :open(some(:partial(_, _))) }
 pub fn Line.is_disputed(self) -> Bool { @state is :open(some(:disputed)) }
@@ -54,6 +57,8 @@ pub fn Line.is_example(self) -> Bool { @state is :example(_) }
 
 // The lines are frozen so that the versions that are kept for undo can share them.
 pub type Sheet { pub readonly lines: List<Frozen<Line>>, pub readonly lesson: Lesson }
+  claim every line in @lines { line.layout.value == layout_of(line.original) }
+
   // What's offered is what today's examples teach, and no outlook is ever out of date.
   claim @lesson.examples == examples_in(@lines)
   claim every line in @lines {
@@ -108,7 +113,11 @@ pub fn Sheet.new(originals: [Text]) -> Sheet {
   claim every at, line in result.lines { line.original == originals[at] and line.state is :open(_) }
 
   Sheet {
-    lines: originals.map(original => Frozen.of(Line { original, state: :open(none) })),
+    lines: originals.map(original => Frozen.of(Line {
+      original,
+      layout: Frozen.of(layout_of(original)),
+      state: :open(none),
+    })),
     lesson: Lesson([]),
   }
 }
@@ -166,7 +175,7 @@ fn with_outlook(line: Frozen<Line>, lesson: Lesson) -> Frozen<Line> {
   claim if not line.is_example() { is_faithful(result.value, lesson.offered) }
 
   if line.state is not :open(_) { return line }
-  Frozen.of(Line { original: line.original, state: :open(outlook_of(lesson, line.original)) })
+  Frozen.of(Line { ..line.value, state: :open(outlook_of(lesson, line.original)) })
 }
 
 // This is `before`, with just the predictions in `from..to` accepted.
@@ -196,7 +205,7 @@ pub fn Sheet.accept(edit self, from: Size, to: Size, includes_partial: Bool = fa
   for at in from..to {
     if @lines[at].is_partial() and not includes_partial { continue }
     if @lines[at].prediction() is some(text) {
-      @lines[at] = Frozen.of(Line { original: @lines[at].original, state: :accepted(text) })
+      @lines[at] = Frozen.of(Line { ..@lines[at].value, state: :accepted(text) })
     }
   }
 }

@@ -2,8 +2,9 @@
 import extra/term_ui as ui
 import extra/tui { Style }
 import ./app { App, Question }
+import ./layouts { Layout }
 import ./lessons { Lesson }
-import ./sheet { Line }
+import ./sheet { Line, Sheet }
 import ./wording
 
 const faint = Style { dim: true }
@@ -48,8 +49,8 @@ pub fn show(edit app: App, path: Path) {
   })
 
   title_bar(app, path)
+  paragraph(layout_summary(app.sheet.value, app.line().layout.value), Style { color: :cyan })
   paragraph(rule_summary(app.sheet.lesson), Style { color: :cyan })
-  ui.separator()
   line_list(edit app)
   ui.separator()
   match app.mode {
@@ -88,6 +89,14 @@ fn title_bar(app: App, path: Path) {
       ui.label(if has_room { label.full } else { label.brief }, style: label.style)
     }
   }))
+}
+
+// The counts come first, since a very long layout is cut short.
+fn layout_summary(current: Sheet, layout: Layout) -> Text {
+  lines = current.lines.count(line => line.has_layout(layout))
+  examples = current.lines.count(line => line.is_example() and line.has_layout(layout))
+  counts = "{lines.with_noun("line", "lines")}, {examples.with_noun("example", "examples")}"
+  "Layout ({counts}): {layouts.describe(layout)}"
 }
 
 fn rule_summary(lesson: Lesson) -> Text {

@@ -6,7 +6,7 @@ import extra/tui { Frame }
 import ./model
 import ./pieces
 import ./rules { Rewrites }
-import ./samples { elm, notes, oak, remarks }
+import ./samples { elm, mixed, notes, oak, remarks }
 import ./search
 
 with Fs, Disk, FileInfo, FileControl = FakeDisk.new()
@@ -67,6 +67,8 @@ fn Editor.marks(edit self) -> Text {
   marks
 }
 
+fn Editor.go_to(edit self, line_number: Int) { @press("\x1b[H" + down.repeat(line_number - 1)) }
+
 fn Editor.choices(self) -> List<Text> {
   :asking(question) = @app.mode else panic("it's asking")
   question.choices.texts
@@ -111,6 +113,20 @@ test "predictions are faint, beside their lines, and the other lines are marked"
 test "the rule is shown in words" {
   var editor = taught()
   expect editor.shows("Rule: [phrase 1, capitalized] [number 1]: [last number, 6 digits]")
+}
+
+test "the selected line's layout is shown, with how many lines and examples have it" {
+  var editor = Editor(mixed)
+  expect editor.shows("Layout (4 lines, 0 examples): number text number")
+  editor.press(retyped(oak))
+  expect editor.shows("Layout (4 lines, 1 example): number text number")
+  editor.go_to(7)
+  expect editor.shows("Layout (2 lines, 0 examples): text")
+
+  // A line keeps the layout that it was opened with.
+  editor.press(retyped("1; 2"))
+  editor.go_to(7)
+  expect editor.shows("Layout (2 lines, 1 example): text")
 }
 
 test "a correction starts from the prediction, and Esc drops it" {
