@@ -1,6 +1,7 @@
 // The editor's state, and what each command does to it. This module draws nothing.
 import io
 import extra/tui
+import ./lessons { Lesson }
 import ./rules { Rewrites }
 import ./sheet { Decision, Line, Sheet }
 import ./text_file { NotCopied, TextFile }
@@ -78,6 +79,11 @@ pub fn App.open(contents: Str) -> App? {
 
 pub fn App.line(self) -> read Line { @sheet.lines[@selected].value }
 
+// What the selected line's examples teach.
+pub fn App.lesson(self) -> read Lesson { @sheet.lessons.for_layout(@line().layout.value) }
+
+fn App.has_conflict(self) -> Bool { @sheet.lessons.has_conflict(@line().layout.value) }
+
 pub fn App.select(edit self, at: Size) {
   require at < @sheet.lines.size
 
@@ -114,7 +120,7 @@ pub fn App.finish_retyping(edit self, typed: Str) {
     @answer(:teach(typed))
   } else {
     @decide(:teach(typed))
-    if not @sheet.lesson.has_conflict() { @select_next() }
+    if not @has_conflict() { @select_next() }
   }
 }
 
@@ -192,7 +198,7 @@ fn App.accept(edit self, from: Size, to: Size, includes_partial: Bool = false) {
 }
 
 fn App.ask(edit self) {
-  offered = @sheet.lesson.offered else panic("only rules that are offered can dispute a line")
+  offered = @lesson().offered else panic("only rules that are offered can dispute a line")
   line = @line().original
   @mode = :asking(Question {
     choices: offered.rewrites(line, max_choices),

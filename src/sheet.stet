@@ -1,9 +1,9 @@
 // The lines being edited, and the rules that their examples teach.
 import ./layouts { Layout, layout_of }
-import ./lessons { Lesson }
+import ./lessons { Lesson, Lessons }
 import ./omissions
 import ./pieces { Piece }
-import ./rules { Rules, Verdict }
+import ./rules { Verdict }
 import ./search { Example }
 
 // What the examples suggest for a line.
@@ -12,17 +12,20 @@ pub type Outlook =
   | partial(Text, List<Text>)  // A prediction, and the words to warn her that it leaves out.
   | unhandled
   | disputed
+  | conflicting  // There's no rule for its layout's examples.
+  | untaught     // Its layout has too few examples, and there's no rule for the file's.
 
-spec fn Outlook.verdict(self) -> Verdict {
+spec fn Outlook.verdict(self) -> Verdict? {
   match self {
     :predicted(text) | :partial(text, _) => :agreed(text)
     :unhandled => :unhandled
     :disputed => :disputed
+    :conflicting | :untaught => none
   }
 }
 
 pub type State =
-  | open(Outlook?)  // Still unchanged. There's no outlook while no rule is offered.
+  | open(Outlook?)  // Still unchanged. There's no outlook until the file has two examples.
   | example(Text)   // Typed or chosen by the user, for the rules to reproduce.
   | kept(Text)      // To be left like this, and not learned from.
   | accepted(Text)  // A prediction that the user accepted.
@@ -52,29 +55,36 @@ pub fn Line.has_layout(self, layout: Layout) -> Bool { @layout.value == layout }
 pub fn Line.is_predicted(self) -> Bool { @state is :open(some(:predicted(_))) }
 pub fn Line.is_partial(self) -> Bool { @state is :open(some(:partial(_, _))) }
 pub fn Line.is_disputed(self) -> Bool { @state is :open(some(:disputed)) }
-pub fn Line.is_unhandled(self) -> Bool { @state is :open(some(:unhandled)) }
+pub fn Line.is_unhandled(self) -> Bool { @state is :open(some(:unhandled | :conflicting)) }
+pub fn Line.is_untaught(self) -> Bool { @state is :open(some(:untaught)) }
 pub fn Line.is_example(self) -> Bool { @state is :example(_) }
 
 // The lines are frozen so that the versions that are kept for undo can share them.
-pub type Sheet { pub readonly lines: List<Frozen<Line>>, pub readonly lesson: Lesson }
+pub type Sheet { pub readonly lines: List<Frozen<Line>>, pub readonly lessons: Lessons }
   claim every line in @lines { line.layout.value == layout_of(line.original) }
 
   // What's offered is what today's examples teach, and no outlook is ever out of date.
-  claim @lesson.examples == examples_in(@lines)
+  claim @lessons.of_file.examples == examples_in(@lines)
   claim every line in @lines {
-    if line.state is :open(outlook) { outlook == outlook_of(@lesson, line.original) }
+    if line.state is :open(outlook) {
+      outlook == outlook_of(@lessons, line.layout.value, line.original)
+    }
   }
-  claim every line in @lines { is_faithful(line.value, @lesson.offered) }
+  claim every line in @lines {
+    is_faithful(line.value, @lessons.for_layout(line.layout.value))
+  }
 
 // Every rule that's offered reproduces the line if it's an example, and bears out its outlook if
 // it's open.
-spec fn is_faithful(line: Line, offered: Rules?) -> Bool {
-  all_rules = offered else return true
+spec fn is_faithful(line: Line, lesson: Lesson) -> Bool {
+  all_rules = lesson.offered else return true
   every rule: [Piece] {
     if all_rules.has(rule) {
       match line.state {
         :example(typed) => rules.output(rule, line.original) is some(made) and made == typed.bytes
-        :open(outlook) => outlook is some(given) and given.verdict().is_true_of(rule, line.original)
+        :open(outlook) => outlook is some(given)
+          and given.verdict() is some(verdict)
+          and verdict.is_true_of(rule, line.original)
         :kept(_) | :accepted(_) => true
       }
     }
@@ -84,7 +94,10 @@ spec fn is_faithful(line: Line, offered: Rules?) -> Bool {
 // In any sheet, a prediction is marked ~ just if today's examples call for that.
 pub proof fn marks_follow_the_rule(sheet: Sheet, at: Size) {
   require at < sheet.lines.size
-  claim is_marked_by_the_rule(sheet.lines[at].value, examples_in(sheet.lines))
+  claim is_marked_by_the_rule(
+    sheet.lines[at].value,
+    lessons.examples_for(examples_in(sheet.lines), layout_of(sheet.lines[at].original)),
+  )
 }
 
 spec fn is_marked_by_the_rule(line: Line, examples: [Example]) -> Bool {
@@ -95,8 +108,12 @@ spec fn is_marked_by_the_rule(line: Line, examples: [Example]) -> Bool {
   }
 }
 
-fn outlook_of(lesson: Lesson, original: Str) -> Outlook? {
-  match (try lesson.offered).verdict(original) {
+fn outlook_of(learned: Lessons, layout: Layout, original: Str) -> Outlook? {
+  lesson = learned.for_layout(layout)
+  if lesson.examples.size < lessons.examples_needed { return none }
+  offered = lesson.offered
+    else return if learned.is_taught(layout) { :conflicting } else { :untaught }
+  match offered.verdict(original) {
     :agreed(text) => {
       words = lesson.usual.words_to_warn_of(original, text)
       if words.is_empty() { :predicted(text) } else { :partial(text, words) }
@@ -118,13 +135,17 @@ pub fn Sheet.new(originals: [Text]) -> Sheet {
       layout: Frozen.of(layout_of(original)),
       state: :open(none),
     })),
-    lesson: Lesson([]),
+    lessons: Lessons(),
   }
 }
 
 pub spec fn Sheet.originals(self) -> [Text] { @lines.map(line => line.original) }
 
 pub fn Sheet.texts(self) -> List<Str> { @lines.map(line => line.text()) }
+
+pub fn Sheet.line_count(self, layout: Layout) -> Int {
+  @lines.count(line => line.has_layout(layout))
+}
 
 pub fn Sheet.example_count(self) -> Int { @lines.count(line => line.is_example()) }
 pub fn Sheet.predicted_count(self) -> Int { @lines.count(line => line.is_predicted()) }
@@ -156,26 +177,26 @@ pub fn Sheet.decide(edit self, at: Size, decision: Decision) {
   require at < @lines.size
   claim @follows_decision(old self, at, decision)
 
-  before = @lines[at].value
+  before = copy @lines[at]
   state: State = match decision {
     :teach(typed) => :example(typed)
     :keep => :kept(before.text())
-    :reset => :open(outlook_of(@lesson, before.original))
+    :reset => :open(outlook_of(@lessons, before.layout.value, before.original))
   }
 
   changes_examples = before.is_example() or decision is :teach(_)
-  @lines[at] = Frozen.of(Line { ..before, state })
+  @lines[at] = Frozen.of(Line { ..before.value, state })
   if changes_examples {
-    @lesson = Lesson(examples_in(@lines))
-    @lines = @lines.map(line => with_outlook(line, @lesson))
+    @lessons.relearn(examples_in(@lines), before.layout.value)
+    @lines = @lines.map(line => with_outlook(line, @lessons, before.layout.value))
   }
 }
 
-fn with_outlook(line: Frozen<Line>, lesson: Lesson) -> Frozen<Line> {
-  claim if not line.is_example() { is_faithful(result.value, lesson.offered) }
-
-  if line.state is not :open(_) { return line }
-  Frozen.of(Line { ..line.value, state: :open(outlook_of(lesson, line.original)) })
+// Brings a line up to date, after a change to the examples of one layout.
+fn with_outlook(line: Frozen<Line>, learned: Lessons, changed: Layout) -> Frozen<Line> {
+  layout = line.layout.value
+  if line.state is not :open(_) or (layout != changed and learned.is_taught(layout)) { return line }
+  Frozen.of(Line { ..line.value, state: :open(outlook_of(learned, layout, line.original)) })
 }
 
 // This is `before`, with just the predictions in `from..to` accepted.
@@ -186,15 +207,17 @@ pub spec fn Sheet.follows_accepting(
   to: Int,
   includes_partial: Bool,
 ) -> Bool {
-  @lines.size == before.lines.size and @lesson == before.lesson and every at, line in before.lines {
-    now = @lines[at]
-    now.original == line.original and match line.state {
-      :open(some(:predicted(text))) if from <= at < to => now.state == :accepted(text)
-      :open(some(:partial(text, _))) if from <= at < to and includes_partial =>
-        now.state == :accepted(text)
-      else => now == line
+  @lines.size == before.lines.size
+    and @lessons == before.lessons
+    and every at, line in before.lines {
+      now = @lines[at]
+      now.original == line.original and match line.state {
+        :open(some(:predicted(text))) if from <= at < to => now.state == :accepted(text)
+        :open(some(:partial(text, _))) if from <= at < to and includes_partial =>
+          now.state == :accepted(text)
+        else => now == line
+      }
     }
-  }
 }
 
 // Accepts the predictions for the lines in `from..to`.

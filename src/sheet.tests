@@ -10,7 +10,7 @@ fn taught() -> Sheet {
 test "one example offers nothing" {
   var sheet = Sheet(notes)
   sheet.decide(0, :teach(oak))
-  expect sheet.lesson.offered is none and sheet.lines[2].state == :open(none)
+  expect sheet.lessons.of_file.offered is none and sheet.lines[2].state == :open(none)
 }
 
 test "two examples bring predictions and marks, and rewrite nothing" {
@@ -36,12 +36,21 @@ test "a third example refines the rule, and resetting it takes that back" {
   expect sheet == taught()
 }
 
-test "an odd example withdraws the rule, until it's kept as a one-off" {
+test "an odd example withdraws its layout's rule, until it's kept as a one-off" {
   var sheet = taught()
-  sheet.decide(3, :teach("CALL BACK"))
-  expect sheet.lesson.offered is none and sheet.lines[2].prediction() is none
+  sheet.decide(6, :teach("CALL BACK"))
+  expect sheet.lines[2].state == :open(:conflicting)
+  sheet.decide(6, :keep)
+  expect sheet.lessons == taught().lessons and sheet.lines[6].text() == "CALL BACK"
+}
+
+test "an odd example withdraws the file's rule, but not another layout's" {
+  var sheet = Sheet(notes + ["gate locked"])
+  for (at, typed) in [(0, oak), (1, elm), (3, "CALL BACK")] { sheet.decide(at, :teach(typed)) }
+  expect sheet.lessons.of_file.offered is none and sheet.lines[7].is_untaught()
+  expect sheet.lines[2] == taught().lines[2]
   sheet.decide(3, :keep)
-  expect sheet.lesson.offered == taught().lesson.offered and sheet.lines[3].text() == "CALL BACK"
+  expect sheet.lessons == taught().lessons and sheet.lines[3].text() == "CALL BACK"
 }
 
 test "a new rule doesn't change a line that was accepted" {
@@ -77,5 +86,5 @@ test "hundreds of untidy notes take two examples and a few answers" {
   }
 
   sheet.accept(0, originals.size)
-  expect sheet.texts().join("\n") == wanted.join("\n") and sheet.example_count() <= 5
+  expect sheet.texts().join("\n") == wanted.join("\n") and sheet.example_count() <= 6
 }

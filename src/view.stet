@@ -3,7 +3,6 @@ import extra/term_ui as ui
 import extra/tui { Style }
 import ./app { App, Question }
 import ./layouts { Layout }
-import ./lessons { Lesson }
 import ./sheet { Line, Sheet }
 import ./wording
 
@@ -50,7 +49,7 @@ pub fn show(edit app: App, path: Path) {
 
   title_bar(app, path)
   paragraph(layout_summary(app.sheet.value, app.line().layout.value), Style { color: :cyan })
-  paragraph(rule_summary(app.sheet.lesson), Style { color: :cyan })
+  paragraph(rule_summary(app), Style { color: :cyan })
   line_list(edit app)
   ui.separator()
   match app.mode {
@@ -93,25 +92,47 @@ fn title_bar(app: App, path: Path) {
 
 // The counts come first, since a very long layout is cut short.
 fn layout_summary(current: Sheet, layout: Layout) -> Text {
-  lines = current.lines.count(line => line.has_layout(layout))
-  examples = current.lines.count(line => line.is_example() and line.has_layout(layout))
+  (lines, examples) = (current.line_count(layout), current.lessons.example_count(layout))
   counts = "{lines.with_noun("line", "lines")}, {examples.with_noun("example", "examples")}"
   "Layout ({counts}): {layouts.describe(layout)}"
 }
 
-fn rule_summary(lesson: Lesson) -> Text {
+// The selected line's rule, or why it has none and what to do.
+fn rule_summary(app: App) -> Text {
+  lesson = app.lesson()
   if lesson.offered is some(offered) { return "Rule: {wording.describe(offered.first())}" }
-  if lesson.has_given_up {
-    return "These examples match in too many ways to search. Undo (u), and try other lines."
-  }
 
   examples = lesson.examples.size
-  match examples {
-    0 => "Press Enter, and retype a line the way you want it."
-    1 => "Now retype a second line."
-    else =>
-      "No rule fits all {examples} examples. Mend one, undo (u), or keep one as a one-off (k)."
+  if examples == 0 {
+    return "No examples yet. Press Enter, and retype a line the way you want it."
   }
+
+  if examples == 1 {
+    return "A rule needs two examples. Now retype a second line."
+  }
+
+  layout = app.line().layout.value
+  is_taught = app.sheet.lessons.is_taught(layout)
+  whose = if is_taught { "this layout's" } else { "the file's" }
+  why = if lesson.has_given_up {
+    "The search gave up, since {whose} examples match in too many ways."
+  } else {
+    "No rule fits {whose} {examples} examples."
+  }
+
+  advice = if is_taught and lesson.has_given_up {
+    "Undo (u), and try other lines."
+  } else if is_taught {
+    "Mend one, undo (u), or keep one as a one-off (k)."
+  } else if app.sheet.line_count(layout) == 1 {
+    "No other line has this layout, so retyping this one is enough."
+  } else if app.sheet.lessons.example_count(layout) == 0 {
+    "Retype two lines of this layout, to give it its own rule."
+  } else {
+    "Retype a second line of this layout, to give it its own rule."
+  }
+
+  "{why} {advice}"
 }
 
 fn line_list(edit app: App) {
@@ -138,6 +159,8 @@ fn outcome_of(line: Line) -> (Text, Style) {
     :open(some(:partial(text, _))) => ("~ {text}", Style { ..doubtful, dim: true })
     :open(some(:disputed)) => ("? the rules disagree", doubtful)
     :open(some(:unhandled)) => ("! the rule can't handle this", bad)
+    :open(some(:conflicting)) => ("! this layout has no rule", bad)
+    :open(some(:untaught)) => ("+ retype a line of this layout", doubtful)
     :example(text) => ("* {text}", Style { ..good, bold: true })
     :accepted(text) => ("✓ {text}", good)
     :kept(text) => ("= {text}", Style {})
@@ -149,7 +172,7 @@ fn browse(edit app: App, path: Path) {
   (outcome, style) = outcome_of(app.line())
   paragraph("  {app.line().original}")
   paragraph(outcome, style)
-  if app.line().state is :open(some(:partial(_, words))) { left_out_words(words) }
+  if app.line().state is :open(some(:partial(_, words))) { left_out_words(app, words) }
 
   if ui.is_pressed(:enter) { app.edit_selected() }
   if ui.is_pressed(:char(' ')) { app.accept_selected() }
@@ -177,10 +200,12 @@ fn browse(edit app: App, path: Path) {
 }
 
 // A long remark takes its rows from the list of lines, but never from the keys below it.
-fn left_out_words(words: [Text]) {
+fn left_out_words(app: App, words: [Text]) {
+  goes_by_all = app.lesson().examples.size == app.sheet.example_count()
+  example = if goes_by_all { "example" } else { "example of this layout" }
   ui.scroll("left out", takes_focus: false, height: :fit, () => {
     ui.text(
-      "Leaves out {words.size.with_noun("word", "words")} that no example does: {words.join(", ")}",
+      "Leaves out {words.size.with_noun("word", "words")} that no {example} does: {words.join(", ")}",
       style: doubtful,
     )
   })

@@ -43,6 +43,11 @@ fn Editor.shows(edit self, text: Str) -> Bool {
   @frame().text().lines().any(line => line.words().list().join(" ").contains(text))
 }
 
+// The text may wrap from one row to the next.
+fn Editor.says(edit self, text: Str) -> Bool {
+  @frame().text().words().list().join(" ").contains(text)
+}
+
 // The words that come into view as she holds Down.
 fn Editor.words_by_scrolling(edit self) -> Set<Text> {
   var seen = Set<Text>(), screen = ""
@@ -59,7 +64,7 @@ fn Editor.words_by_scrolling(edit self) -> Set<Text> {
 fn Editor.marks(edit self) -> Text {
   var marks = ""
   for at, line in copy @app.sheet.lines {
-    for mark in "*✓=→~?!".chars {
+    for mark in "*✓=→~?!+".chars {
       if @shows("{at + 1} {line.original} {mark}") { marks.push_char(mark) }
     }
   }
@@ -68,6 +73,13 @@ fn Editor.marks(edit self) -> Text {
 }
 
 fn Editor.go_to(edit self, line_number: Int) { @press("\x1b[H" + down.repeat(line_number - 1)) }
+
+// If the line is marked ?, this is her answer to its question.
+fn Editor.retype(edit self, line_number: Int, text: Str) {
+  @go_to(line_number)
+  if @app.line().is_disputed() { @press("\r") }
+  @press(retyped(text))
+}
 
 fn Editor.choices(self) -> List<Text> {
   :asking(question) = @app.mode else panic("it's asking")
@@ -154,7 +166,7 @@ test "what's typed stays with its line, and isn't taken for commands" {
 test "it says so when no rule fits, and an example can be mended" {
   var editor = taught()
   editor.press("\r!\r")
-  expect editor.shows("No rule fits all 3 examples") and not editor.shows("→")
+  expect editor.shows("No rule fits this layout's 3 examples") and not editor.shows("→")
   editor.press("\r\x7f\r")
   expect editor.shows("→ Park Avenue 3: 000012")
 }
@@ -523,7 +535,7 @@ test "a question accounts for what every rule makes of its line" (picks: [u8; 5]
   tokens = ["", " oak", " old mill", " 8", " 9", "a", " -7", ".5"]
   line = "5" + picks.map(pick => tokens[pick % tokens.size]).join("")
   var editor = asked_about(line)
-  offered = copy editor.app.sheet.lesson.offered else panic("a rule fits")
+  offered = copy editor.app.lesson().offered else panic("a rule fits")
   made = model.paths_into(offered, offered.nodes.size - 1).map(rule => pieces.rewrite(rule, line))
   if made.all(text => text == made[0]) { return }
 
@@ -566,6 +578,71 @@ test "all of a question's line and choices can be read, however many and long th
   for word in texts.join(" ").words() { expect seen.has(word) }
 }
 
+// In the mixed notes, she has answered a question with the first example of a second layout.
+fn half_taught() -> Editor {
+  var editor = taught(mixed)
+  editor.retype(4, "Ash Lane 3: 000905")
+  editor.press(escape)
+  editor
+}
+
+// She has gone on to give that layout its second example.
+fn taught_twice() -> Editor {
+  var editor = half_taught()
+  editor.retype(5, "Park Avenue 28: 000061")
+  editor
+}
+
+test "an answer about one layout leaves the rule of another, and asks for more examples" {
+  var editor = taught(mixed)
+  expect editor.marks() == "**→???!!??" and editor.shows("→ Mill Lane 140: 000007")
+  editor.retype(4, "Ash Lane 3: 000905")
+  expect editor.shows("What should line 9 become?")
+  editor.press(escape)
+  expect editor.marks() == "**→*++++?+" and editor.shows("→ Mill Lane 140: 000007")
+  expect editor.shows("10 8, 14 broadway + retype a line of this layout")
+}
+
+test "a layout's second example gives it its own rule" {
+  var editor = taught_twice()
+  expect editor.app.selected == 5 and editor.shows("→ High Street 9: 020417")
+  expect editor.marks() == "**→**→++??"
+  expect editor.shows("Rule: [phrase 1, capitalized] [last number]: [number 1, 6 digits]")
+  editor.go_to(1)
+  expect editor.shows("Rule: [phrase 1, capitalized] [number 1]: [last number, 6 digits]")
+}
+
+test "a line with no rule says why, and what to do" {
+  var editor = half_taught()
+  editor.go_to(each(4, 5))
+  expect editor.says("No rule fits the file's 3 examples. Retype a second line of this layout")
+  editor.go_to(7)
+  expect editor.says("No rule fits the file's 3 examples. Retype two lines of this layout")
+
+  editor = taught()
+  editor.press(down + retyped("CALL BACK") + up)
+  expect editor.says("No other line has this layout, so retyping this one is enough.")
+}
+
+test "only its own layout's examples excuse the words that a line leaves out" {
+  var editor = Editor([
+    "oak street;12;ann",
+    "elm road;7;bob",
+    "3;mill lane;cy leak",
+    "9;ash lane;di dog",
+    "5;park avenue;cy leak",
+    "high street;4;ann leak",
+  ])
+  for at, typed in ["12 oak street", "7 elm road", "3 mill lane", "9 ash lane"] {
+    editor.retype(at + 1, typed)
+    editor.press(escape)
+  }
+
+  expect editor.shows("→ 5 park avenue") and editor.shows("~ 4 high street")
+  editor.go_to(6)
+  expect editor.shows("Leaves out 1 word that no example of this layout does: leak")
+}
+
 test "End, Home and the page keys move through the lines" {
   var editor = taught()
   editor.press(each("\x1b[F", "\x1b[6~"))
@@ -584,7 +661,7 @@ test "n goes around the marked lines" {
 
 test "a line that fits no rule can be kept as a one-off, and reset" {
   var editor = taught()
-  editor.press(down + retyped("CALL BACK") + "k")
+  editor.press(down + retyped("CALL BACK") + up + "k")
   expect editor.shows("4 no access = CALL BACK") and editor.shows("→ Mill Lane")
   editor.press("r")
   expect editor.app.sheet == taught().app.sheet
@@ -686,7 +763,7 @@ test "it says so when the search gives up, and carries on" {
   var editor = Editor()
   editor.app = App.open(lines.join("\n")) else panic("there are lines")
   for line in lines { editor.press(retyped(line.replace(" ", ""))) }
-  expect editor.shows("too many ways") and editor.app.sheet.lesson.offered is none
+  expect editor.shows("too many ways") and editor.app.lesson().offered is none
   expect editor.app.sheet.example_count() == 2
   editor.press("u")
   expect editor.shows("retype a second line")
@@ -736,17 +813,23 @@ fn outcomes(rows: [Row]) -> List<Row> {
     }
   }
 
-  offered = if examples.size < 2 { none } else { search.simplest_rules(examples) }
-  rows.map(((mark, text)) => match offered?.verdict(text) {
-    _ if mark != "" => (mark, text)
-    none => ("", "")
+  rows.map(((mark, text)) => if mark == "" { outcome(text, examples) } else { (mark, text) })
+}
+
+fn outcome(line: Str, of_file: [search.Example]) -> Row {
+  if of_file.size < 2 { return ("", "") }
+  own = of_file.filter(example => model.layout_of(example.original) == model.layout_of(line))
+  examples = if own.size >= 2 { own[..] } else { of_file }
+  match search.simplest_rules(examples)?.verdict(line) {
+    none if own.size >= 2 => ("!", "this layout has no rule")
+    none => ("+", "retype a line of this layout")
     some(:agreed(prediction)) => (
-      if model.words_to_warn_of(examples, text, prediction).is_empty() { "→" } else { "~" },
+      if model.words_to_warn_of(examples, line, prediction).is_empty() { "→" } else { "~" },
       prediction,
     )
     some(:disputed) => ("?", "the rules disagree")
     some(:unhandled) => ("!", "the rule can't handle this")
-  })
+  }
 }
 
 fn file_of(rows: [Row]) -> Text {
