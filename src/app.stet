@@ -111,10 +111,16 @@ pub fn App.start_retyping(edit self) {
 }
 
 // Makes the selected line an example. It moves on to the next question if this was an answer, and
-// otherwise to the next line, unless this one needs another look.
+// otherwise to the next line, unless this one's layout is left with no rule.
 pub fn App.finish_retyping(edit self, typed: Str) {
   claim @sheet.follows_decision((old @sheet).value, old @selected, :teach(typed))
-  claim if (old self).line().is_disputed() { @asks_if_in_doubt() }
+  claim if @sheet.lessons.has_conflict((old self).line().layout.value) {
+    @mode is :browsing and @selected == old @selected
+  } else if (old self).line().is_disputed() {
+    @asks_if_in_doubt()
+  } else {
+    @mode is :browsing and @selected == min(old @selected + 1, @sheet.lines.size - 1)
+  }
 
   if @line().is_disputed() {
     @answer(:teach(typed))
@@ -225,9 +231,14 @@ fn App.find_from(self, start: Size, is_wanted: fn(Line) -> Bool) -> Size? {
 // An answer often settles other disputed lines too, which then have predictions to be accepted.
 pub fn App.answer(edit self, decision: Decision) {
   claim @sheet.follows_decision((old @sheet).value, old @selected, decision)
-  claim @asks_if_in_doubt()
+  claim if decision is :teach(_) and @sheet.lessons.has_conflict((old self).line().layout.value) {
+    @mode is :browsing and @selected == old @selected
+  } else {
+    @asks_if_in_doubt()
+  }
 
   @decide(decision)
+  if decision is :teach(_) and @has_conflict() { return }
   @ask_next()
   if @mode is :browsing and @sheet.predicted_count() > 0 {
     @notice = "Check the new predictions, and press a to accept them."

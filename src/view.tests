@@ -624,6 +624,35 @@ test "a line with no rule says why, and what to do" {
   expect editor.says("No other line has this layout, so retyping this one is enough.")
 }
 
+test "she stays on an answer that leaves its layout with no rule, and can keep it as a one-off" {
+  var editor = taught_twice()
+  editor.go_to(9)
+  editor.press("\r")
+  choices = editor.choices()
+  editor.press(escape)
+
+  editor.retype(10, "see the office")
+  expect editor.app.selected == 9 and editor.app.mode is :browsing
+  expect editor.shows("No rule fits this layout's 3 examples.") and not editor.shows("press a")
+  expect editor.marks() == "**→**!++?*" and editor.shows("! this layout has no rule")
+  editor.press(up + "\r")
+  expect editor.choices() == choices
+
+  editor.press(escape)
+  editor.press(down + "k")
+  expect editor.shows("= see the office") and editor.shows("→ High Street 9: 020417")
+}
+
+test "she stays on a retyped line only if its own layout has two examples and no rule" {
+  var editor = taught_twice()
+  editor.retype(7, "call back")
+  expect editor.app.selected == 7
+  editor.retype(8, "bring the key")
+  expect editor.app.selected == 7 and editor.shows("No rule fits this layout's 2 examples.")
+  editor.retype(6, "High Street 9: 020417")
+  expect editor.app.selected == 6
+}
+
 test "only its own layout's examples excuse the words that a line leaves out" {
   var editor = Editor([
     "oak street;12;ann",
