@@ -97,9 +97,9 @@ fn App.select_next(edit self) {
 pub fn App.select_next_marked(edit self) {
   marked = @find_from(
     @selected + 1,
-    line => line.is_disputed() or line.is_unhandled() or line.is_partial(),
+    line => line.is_disputed() or line.is_unhandled() or line.is_partial() or line.is_untaught(),
   )
-  if marked is some(at) { @selected = at } else { @notice = "No line is marked ?, ! or ~." }
+  if marked is some(at) { @selected = at } else { @notice = "No line is marked ?, !, ~ or +." }
 }
 
 pub fn App.edit_selected(edit self) {
@@ -189,12 +189,15 @@ pub fn App.accept_all(edit self, includes_partial: Bool = false) {
   accepted = @sheet.predicted_count() + if includes_partial { @sheet.partial_count() } else { 0 }
   @accept(0, @sheet.lines.size, includes_partial)
   @notice = "Accepted {accepted.with_noun("prediction", "predictions")}."
-  left = @sheet.partial_count()
-  if left > 0 {
-    @notice.add(" Left {left.with_noun("line", "lines")} marked ~.")
-  }
-
+  @report_left(@sheet.partial_count(), '~')
+  @report_left(@sheet.untaught_count(), '+')
   @ask_next()
+}
+
+fn App.report_left(edit self, count: Int, mark: Char) {
+  if count > 0 {
+    @notice.add(" Left {count.with_noun("line", "lines")} marked {mark}.")
+  }
 }
 
 fn App.accept(edit self, from: Size, to: Size, includes_partial: Bool = false) {

@@ -150,6 +150,7 @@ pub fn Sheet.line_count(self, layout: Layout) -> Int {
 pub fn Sheet.example_count(self) -> Int { @lines.count(line => line.is_example()) }
 pub fn Sheet.predicted_count(self) -> Int { @lines.count(line => line.is_predicted()) }
 pub fn Sheet.partial_count(self) -> Int { @lines.count(line => line.is_partial()) }
+pub fn Sheet.untaught_count(self) -> Int { @lines.count(line => line.is_untaught()) }
 
 // What the user can say about one line.
 pub type Decision = teach(Text) | keep | reset

@@ -72,6 +72,7 @@ fn title_bar(app: App, path: Path) {
     ("~", app.sheet.partial_count(), "partial", doubtful),
     ("?", lines.count(line => line.is_disputed()), "in doubt", doubtful),
     ("!", lines.count(line => line.is_unhandled()), "unhandled", bad),
+    ("+", app.sheet.untaught_count(), "to teach", doubtful),
   ]
   var labels = List<Label>()
   if app.has_unsaved_changes() { labels.push(Label { full: "unsaved", brief: "unsaved" }) }

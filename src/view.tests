@@ -603,6 +603,24 @@ test "an answer about one layout leaves the rule of another, and asks for more e
   expect editor.shows("10 8, 14 broadway + retype a line of this layout")
 }
 
+test "the title bar counts + lines separately, and n stops at them" {
+  var editor = half_taught()
+  expect editor.shows("notes.txt unsaved ✓ 3 done → 1 predicted ? 1 in doubt + 5 to teach")
+  expect editor.app.selected == 8
+  editor.press("n")
+  expect editor.app.selected == 9
+  expect editor.shows("Layout (4 lines, 1 example): number , number text")
+}
+
+test "a and A leave the + lines, and say how many" {
+  var editor = half_taught()
+  editor.press(each("a", "A"))
+  expect editor.shows("Accepted 1 prediction. Left 5 lines marked +.")
+  expect editor.shows("What should line 9 become?")
+  editor.press(escape)
+  expect editor.marks() == "**✓*++++?+"
+}
+
 test "a layout's second example gives it its own rule" {
   var editor = taught_twice()
   expect editor.app.selected == 5 and editor.shows("→ High Street 9: 020417")
