@@ -82,6 +82,8 @@ pub fn App.line(self) -> read Line { @sheet.lines[@selected].value }
 // What the selected line's examples teach.
 pub fn App.lesson(self) -> read Lesson { @sheet.lessons.for_layout(@line().layout.value) }
 
+pub fn App.is_layout_new(self) -> Bool { @sheet.lessons.example_count(@line().layout.value) == 0 }
+
 fn App.has_conflict(self) -> Bool { @sheet.lessons.has_conflict(@line().layout.value) }
 
 pub fn App.select(edit self, at: Size) {

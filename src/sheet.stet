@@ -9,7 +9,7 @@ import ./search { Example }
 // What the examples suggest for a line.
 pub type Outlook =
   | predicted(Text)
-  | partial(Text, List<Text>)  // A prediction, and the words to warn her that it leaves out.
+  | partial(Text, List<Text>)  // A prediction to check, and any unusual words that it leaves out.
   | unhandled
   | disputed
   | conflicting  // There's no rule for its layout's examples.
@@ -94,16 +94,17 @@ spec fn is_faithful(line: Line, lesson: Lesson) -> Bool {
 // In any sheet, a prediction is marked ~ just if today's examples call for that.
 pub proof fn marks_follow_the_rule(sheet: Sheet, at: Size) {
   require at < sheet.lines.size
-  claim is_marked_by_the_rule(
-    sheet.lines[at].value,
-    lessons.examples_for(examples_in(sheet.lines), layout_of(sheet.lines[at].original)),
-  )
+  claim is_marked_by_the_rule(sheet.lines[at].value, examples_in(sheet.lines))
 }
 
-spec fn is_marked_by_the_rule(line: Line, examples: [Example]) -> Bool {
+spec fn is_marked_by_the_rule(line: Line, of_file: [Example]) -> Bool {
+  layout = layout_of(line.original)
+  is_new = lessons.with_layout(of_file, layout).is_empty()
+  examples = lessons.examples_for(of_file, layout)
   match line.state {
-    :open(some(:predicted(text))) => not omissions.is_partial(examples, line.original, text)
-    :open(some(:partial(text, _))) => omissions.is_partial(examples, line.original, text)
+    :open(some(:predicted(text))) =>
+      not is_new and not omissions.is_partial(examples, line.original, text)
+    :open(some(:partial(text, _))) => is_new or omissions.is_partial(examples, line.original, text)
     else => true
   }
 }
@@ -116,7 +117,11 @@ fn outlook_of(learned: Lessons, layout: Layout, original: Str) -> Outlook? {
   match offered.verdict(original) {
     :agreed(text) => {
       words = lesson.usual.words_to_warn_of(original, text)
-      if words.is_empty() { :predicted(text) } else { :partial(text, words) }
+      if words.is_empty() and learned.example_count(layout) > 0 {
+        :predicted(text)
+      } else {
+        :partial(text, words)
+      }
     }
     :unhandled => :unhandled
     :disputed => :disputed

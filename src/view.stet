@@ -12,6 +12,8 @@ const doubtful = Style { color: :yellow }
 const question_style = Style { color: :yellow, bold: true }
 const bad = Style { color: :red }
 
+const no_example = "This line's layout has no example, so the rule may not suit it."
+
 const paragraph_rows = 3
 const title_gap = 2
 const line_breaks = ascii_set("\r\n")
@@ -127,7 +129,7 @@ fn rule_summary(app: App) -> Text {
     "Mend one, undo (u), or keep one as a one-off (k)."
   } else if app.sheet.line_count(layout) == 1 {
     "No other line has this layout, so retyping this one is enough."
-  } else if app.sheet.lessons.example_count(layout) == 0 {
+  } else if app.is_layout_new() {
     "Retype two lines of this layout, to give it its own rule."
   } else {
     "Retype a second line of this layout, to give it its own rule."
@@ -173,7 +175,10 @@ fn browse(edit app: App, path: Path) {
   (outcome, style) = outcome_of(app.line())
   paragraph("  {app.line().original}")
   paragraph(outcome, style)
-  if app.line().state is :open(some(:partial(_, words))) { left_out_words(app, words) }
+  if app.line().state is :open(some(:partial(_, words))) {
+    if app.is_layout_new() { paragraph(no_example, doubtful) }
+    if not words.is_empty() { left_out_words(app, words) }
+  }
 
   if ui.is_pressed(:enter) { app.edit_selected() }
   if ui.is_pressed(:char(' ')) { app.accept_selected() }
@@ -262,6 +267,7 @@ fn ask(edit app: App, question: Question) {
       "The simplest rules disagree. What should line {app.selected + 1} become?",
       style: question_style,
     )
+    if app.is_layout_new() { ui.text(no_example, style: doubtful) }
     ui.text("  {app.line().original}")
     for at, choice in choices {
       ui.row(gap: 1, () => {

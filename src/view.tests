@@ -268,7 +268,7 @@ fn remark_text(remark: Remark) -> Text {
   remark.map(pick => tokens[pick % tokens.size]).join("")
 }
 
-test "whatever the remarks, a accepts a prediction unless the model warns of what it leaves out" (
+test "whatever the remarks, a accepts a prediction unless the model warns of its words or layout" (
   first: Remark,
   second: Remark,
   others: [Remark; 5],
@@ -287,7 +287,8 @@ test "whatever the remarks, a accepts a prediction unless the model warns of wha
   for at, line in lines {
     :agreed(prediction) = offered.verdict(line) else continue
     words = model.words_to_warn_of(examples, line, prediction)
-    expect saved_lines()[at + 2] == if words.is_empty() { prediction } else { line }
+    is_known = examples.any(example => model.layout_of(example.original) == model.layout_of(line))
+    expect saved_lines()[at + 2] == if is_known and words.is_empty() { prediction } else { line }
   }
 }
 
@@ -671,6 +672,36 @@ test "she stays on a retyped line only if its own layout has two examples and no
   expect editor.app.selected == 6
 }
 
+test "a prediction is marked ~ until its layout has an example, and a leaves it" {
+  var editor = Editor(["oak street 12", "elm road 7", "mill lane 140", "no access", "gate locked"])
+  editor.press(retyped("OAK STREET 12") + retyped("ELM ROAD 7"))
+  expect editor.shows("→ MILL LANE 140") and not editor.shows("has no example")
+  expect editor.shows("~ NO ACCESS") and editor.shows("~ GATE LOCKED")
+  editor.press("an")
+  expect editor.marks() == "**✓~~"
+  expect editor.shows("layout has no example") and not editor.shows("Leaves out")
+
+  // Neither accepting nor keeping makes an example.
+  editor.press(each(" ", "k"))
+  expect editor.shows("~ GATE LOCKED")
+  editor.press("u\r\r")
+  expect editor.marks() == "**✓*→" and editor.shows("→ GATE LOCKED")
+}
+
+test "a ~ line whose layout has no example still has its left-out words named" {
+  var editor = taught(remarks[..2] + ["9 ash lane 17 LEAK; call back"])
+  expect editor.shows("layout has no example")
+  expect editor.shows("Leaves out 3 words that no example does: LEAK, call, back")
+}
+
+test "a question says if its line's layout has no example" {
+  var editor = taught(mixed)
+  editor.press(down + "\r")
+  expect editor.shows("What should line 4 become?") and editor.shows("layout has no example")
+  editor.press(retyped("Ash Lane 3: 000905"))
+  expect editor.shows("What should line 9 become?") and not editor.shows("has no example")
+}
+
 test "only its own layout's examples excuse the words that a line leaves out" {
   var editor = Editor([
     "oak street;12;ann",
@@ -871,7 +902,11 @@ fn outcome(line: Str, of_file: [search.Example]) -> Row {
     none if own.size >= 2 => ("!", "this layout has no rule")
     none => ("+", "retype a line of this layout")
     some(:agreed(prediction)) => (
-      if model.words_to_warn_of(examples, line, prediction).is_empty() { "→" } else { "~" },
+      if own.size > 0 and model.words_to_warn_of(examples, line, prediction).is_empty() {
+        "→"
+      } else {
+        "~"
+      },
       prediction,
     )
     some(:disputed) => ("?", "the rules disagree")
