@@ -1,6 +1,7 @@
 // The editor's state, and what each command does to it. This module draws nothing.
 import io
 import extra/tui
+import ./layouts { layout_of }
 import ./lessons { Lesson }
 import ./rules { Rewrites }
 import ./sheet { Decision, Line, Sheet }
@@ -45,6 +46,7 @@ pub type App {
     decide,
     finish_retyping,
     answer,
+    keep_layout,
     accept_selected,
     accept_all,
     accept,
@@ -244,10 +246,30 @@ pub fn App.answer(edit self, decision: Decision) {
 
   @decide(decision)
   if decision is :teach(_) and @has_conflict() { return }
+  @leave_question()
+}
+
+fn App.leave_question(edit self) {
+  claim @asks_if_in_doubt()
+
+  @mode = :browsing
   @ask_next()
   if @mode is :browsing and @sheet.predicted_count() > 0 {
-    @notice = "Check the new predictions, and press a to accept them."
+    if not @notice.is_empty() { @notice.push(' ') }
+    @notice.add("Check the new predictions, and press a to accept them.")
   }
+}
+
+// Keeps every open line of the selected line's layout. In a question, it goes on to the next one.
+pub fn App.keep_layout(edit self) {
+  claim @sheet.follows_keeping((old @sheet).value, layout_of((old self).line().original))
+  claim if old @mode is :asking(_) { @asks_if_in_doubt() }
+
+  var next = copy @sheet.value
+  kept = next.keep_layout(@line().layout.value)
+  @change_to(next)
+  @notice = "Kept {kept.with_noun("line", "lines")}."
+  if @mode is :asking(_) { @leave_question() }
 }
 
 // What may be saved for a line. A prediction never may, and nothing may replace what she typed.

@@ -52,6 +52,7 @@ fn Line.example(self) -> Example? {
 
 pub fn Line.has_layout(self, layout: Layout) -> Bool { @layout.value == layout }
 
+pub fn Line.is_open(self) -> Bool { @state is :open(_) }
 pub fn Line.is_predicted(self) -> Bool { @state is :open(some(:predicted(_))) }
 pub fn Line.is_partial(self) -> Bool { @state is :open(some(:partial(_, _))) }
 pub fn Line.is_disputed(self) -> Bool { @state is :open(some(:disputed)) }
@@ -237,4 +238,34 @@ pub fn Sheet.accept(edit self, from: Size, to: Size, includes_partial: Bool = fa
       @lines[at] = Frozen.of(Line { ..@lines[at].value, state: :accepted(text) })
     }
   }
+}
+
+// This is `before`, with just the open lines of one layout kept as they were opened.
+pub spec fn Sheet.follows_keeping(self, before: Sheet, layout: Layout) -> Bool {
+  @lines.size == before.lines.size
+    and @lessons == before.lessons
+    and every at, line in before.lines {
+      now = @lines[at]
+      now.original == line.original
+        and if line.state is :open(_) and line.layout.value == layout {
+          now.state == :kept(line.original)
+        } else {
+          now == line
+        }
+    }
+}
+
+// Keeps every open line of this layout, and returns how many there were.
+pub fn Sheet.keep_layout(edit self, layout: Layout) -> Int {
+  claim @follows_keeping(old self, layout)
+
+  var kept = 0
+  for at in 0..@lines.size {
+    if @lines[at].is_open() and @lines[at].has_layout(layout) {
+      @lines[at] = Frozen.of(Line { ..@lines[at].value, state: :kept(@lines[at].original) })
+      kept += 1
+    }
+  }
+
+  kept
 }

@@ -130,9 +130,9 @@ fn rule_summary(app: App) -> Text {
   } else if app.sheet.line_count(layout) == 1 {
     "No other line has this layout, so retyping this one is enough."
   } else if app.is_layout_new() {
-    "Retype two lines of this layout, to give it its own rule."
+    "Retype two lines of this layout to give it its own rule, or keep its lines (K)."
   } else {
-    "Retype a second line of this layout, to give it its own rule."
+    "Retype a second line of this layout to give it its own rule."
   }
 
   "{why} {advice}"
@@ -186,6 +186,7 @@ fn browse(edit app: App, path: Path) {
   if ui.is_pressed(:char('A')) { app.accept_all(includes_partial: true) }
   if ui.is_pressed(:char('n')) { app.select_next_marked() }
   if ui.is_pressed(:char('k')) { app.decide(:keep) }
+  if ui.is_pressed(:char('K')) { app.keep_layout() }
   if ui.is_pressed(:char('r')) { app.decide(:reset) }
   if ui.is_pressed(:char('u')) { app.undo() }
   if ui.is_pressed(:char('s')) { app.save(path) }
@@ -202,7 +203,13 @@ fn browse(edit app: App, path: Path) {
     ("s", "save"),
     ("q", "quit"),
   ])
-  help([("n", "next marked line"), ("k", "keep as it is"), ("r", "reset line"), ("u", "undo")])
+  help([
+    ("n", "next marked line"),
+    ("k", "keep as it is"),
+    ("K", "keep layout"),
+    ("r", "reset line"),
+    ("u", "undo"),
+  ])
 }
 
 // A long remark takes its rows from the list of lines, but never from the keys below it.
@@ -291,9 +298,16 @@ fn ask(edit app: App, question: Question) {
 
   if ui.is_pressed(:enter) { app.start_retyping() }
   if ui.is_pressed(:char('k')) { app.answer(:keep) }
+  if ui.is_pressed(:char('K')) { app.keep_layout() }
   if ui.is_pressed(:escape) { app.mode = :browsing }
   digits = if choices.size == 1 { "1" } else { "1-{choices.size}" }
-  help([(digits, "choose"), ("Enter", "type it"), ("k", "keep as it is"), ("Esc", "decide later")])
+  help([
+    (digits, "choose"),
+    ("Enter", "type it"),
+    ("k", "keep as it is"),
+    ("K", "keep layout"),
+    ("Esc", "decide later"),
+  ])
 }
 
 fn confirm_overwrite(edit app: App, path: Path) {
@@ -317,9 +331,9 @@ fn yes_or_no(question: Str) -> Bool? {
 // `ui.key_help` has only one row, which is too short for these keys.
 fn help(keys: [(Str, Str)]) {
   ui.row(
-    () => for (key, action) in keys {
-      ui.label(key)
-      ui.label(" {action}   ", style: faint)
+    () => for at, (key, action) in keys {
+      ui.label(if at == 0 { Text(key) } else { "   {key}" })
+      ui.label(" {action}", style: faint)
     }
   )
 }
