@@ -721,6 +721,15 @@ test "only its own layout's examples excuse the words that a line leaves out" {
   expect editor.shows("Leaves out 1 word that no example of this layout does: leak")
 }
 
+test "a very long note leaves room at 80 by 24 for its counts, its rule, its ~ and the keys" {
+  long = "9 ash lane 17 LEAK" + "; ring first".repeat(40)
+  var editor = taught(remarks[..2] + [long])
+  expect editor.shows("Layout (1 line, 0 examples): number text number text ; text ; text")
+  expect editor.shows("Rule: [") and editor.shows("3 9 ash lane 17 LEAK; ring first")
+  expect editor.shows("layout has no example") and editor.shows("LEAK, ring, first")
+  expect editor.shows("q quit") and editor.shows("u undo")
+}
+
 test "K keeps the open lines of a layout and says how many, and one u takes that back" {
   var editor = taught_twice()
   editor.press(escape)

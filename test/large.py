@@ -3,7 +3,7 @@
 import fcntl, os, pty, signal, struct, subprocess, termios, time
 
 
-def check(name, originals, wanted, example_count=2, answer=None):
+def check(name, originals, wanted, example_count=2, answer=None, keys=None):
     with open("notes.txt", "w") as notes:
         notes.write("\n".join(originals))
 
@@ -26,7 +26,7 @@ def check(name, originals, wanted, example_count=2, answer=None):
     examples = "".join(f"\r\x15\x1b[200~{line}\x1b[201~\r" for line in wanted[:example_count])
     if answer is not None:
         examples += f"\r\r\x15{answer}\r"
-    typist = subprocess.Popen(["printf", "%s", examples + "asq"], stdout=keyboard)
+    typist = subprocess.Popen(["printf", "%s", (keys or examples) + "asq"], stdout=keyboard)
     try:
         while os.read(keyboard, 65536):
             pass
@@ -54,6 +54,19 @@ check("50,000 notes", notes, tidy)
 
 leaks = [f"{note} LEAK" for note in notes[25_000:]]
 check("25,000 remarks", [f"{notes[0]} est"] + notes[1:25_000] + leaks, tidy[:25_000] + leaks)
+
+# Each of a dozen layouts is taught by two lines in turn, and K keeps a thirteenth.
+forms = [
+    "{h} {s} {r}", "{s} {h} {r}", "{r}, {h} {s}", "{h};{s};{r}", "{s};{h};{r}", "{r}|{h}|{s}",
+    "{h} {s}: {r}", "{h} {s} = {r}", "{h}\t{s}\t{r}", "{s}, {h}, {r}", "{r}: {s} {h}", "{h} {r} {s}",
+]
+mixed = [forms[n // 2 % 12].format(h=h, s=s, r=r) for n, (h, s, r) in enumerate(meters)]
+
+no_access = ["no access"] * 1000
+
+# Keeping a line first means that Enter retypes it, even if it was marked ?.
+lessons = "".join(f"k\r\x15{line}\r" for line in tidy[:24])
+check("50,000 notes in a dozen layouts", mixed + no_access, tidy + no_access, keys=f"{lessons}\x1b[FK")
 
 long_notes = [", ".join(notes[start:start + 100]) for start in range(20)]
 check("notes of 400 words", long_notes, [note.upper() + "." for note in long_notes])
