@@ -126,16 +126,16 @@ pub fn App.finish_retyping(edit self, typed: Str) {
     @mode is :browsing and @selected == min(old @selected + 1, @sheet.lines.size - 1)
   }
 
-  if @line().is_disputed() {
-    @answer(:teach(typed))
-  } else {
-    @decide(:teach(typed))
-    if not @has_conflict() { @select_next() }
-  }
+  is_answer = @line().is_disputed()
+  @decide(:teach(typed))
+  prove @past.size == (old @past).size + if @sheet.lines == (old @sheet).lines { 0 } else { 1 }
+  if @has_conflict() { return }
+  if is_answer { @leave_question() } else { @select_next() }
 }
 
 pub fn App.decide(edit self, decision: Decision) {
   claim @sheet.follows_decision((old @sheet).value, old @selected, decision)
+  claim @mode is :browsing and @selected == old @selected
 
   var next = copy @sheet.value
   next.decide(@selected, decision)
@@ -188,6 +188,7 @@ spec fn App.asks_if_in_doubt(self) -> Bool {
 // Accepts the predictions, and then asks about the disputed lines.
 pub fn App.accept_all(edit self, includes_partial: Bool = false) {
   claim @sheet.follows_accepting((old @sheet).value, 0, @sheet.lines.size, includes_partial)
+  claim includes_partial or @sheet.spares_new_layouts((old @sheet).value)
   claim @asks_if_in_doubt()
 
   accepted = @sheet.predicted_count() + if includes_partial { @sheet.partial_count() } else { 0 }

@@ -1,4 +1,6 @@
 // The lines being edited, and the rules that their examples teach.
+part proofs/sheet
+
 import ./layouts { Layout, layout_of }
 import ./lessons { Lesson, Lessons }
 import ./omissions
@@ -71,6 +73,11 @@ pub type Sheet { pub readonly lines: List<Frozen<Line>>, pub readonly lessons: L
       outlook == outlook_of(@lessons, line.layout.value, line.original)
     }
   }
+
+  // Open lines have marks just when the file has two examples.
+  claim every line in @lines {
+    if line.state is :open(outlook) { (outlook is none) == (@lessons.of_file.examples.size < 2) }
+  }
   claim every line in @lines {
     is_faithful(line.value, @lessons.for_layout(line.layout.value))
   }
@@ -92,20 +99,47 @@ spec fn is_faithful(line: Line, lesson: Lesson) -> Bool {
   }
 }
 
-// In any sheet, a prediction is marked ~ just if today's examples call for that.
+// In any sheet, every rule that's offered for a line reproduces all of that line's examples.
+pub proof fn rules_fit_the_lines_examples(sheet: Sheet, at: Size, rule: [Piece]) {
+  require at < sheet.lines.size
+  claim if sheet.lessons.for_layout(sheet.lines[at].layout.value).offered is some(all)
+      and all.has(rule) {
+    search.fits(
+      rule,
+      lessons.examples_for(examples_in(sheet.lines), layout_of(sheet.lines[at].original)),
+    )
+  }
+}
+
+// In any sheet, a prediction is marked ~ just if today's examples call for that. A line that has no
+// rule is marked ! or + by how many examples its layout has.
 pub proof fn marks_follow_the_rule(sheet: Sheet, at: Size) {
   require at < sheet.lines.size
   claim is_marked_by_the_rule(sheet.lines[at].value, examples_in(sheet.lines))
+  claim if sheet.lines[at].state is :open(some(given)) {
+    lesson = sheet.lessons.for_layout(sheet.lines[at].layout.value)
+    (given is :conflicting | :untaught) == (lesson.offered is none)
+  }
+
+  line = sheet.lines[at].value
+  layout = line.layout.value
+  prove layout == layout_of(line.original)
+  prove if line.state is :open(outlook) {
+    outlook == outlook_of(sheet.lessons, layout, line.original)
+  }
 }
 
 spec fn is_marked_by_the_rule(line: Line, of_file: [Example]) -> Bool {
   layout = layout_of(line.original)
-  is_new = lessons.with_layout(of_file, layout).is_empty()
+  own = lessons.with_layout(of_file, layout)
   examples = lessons.examples_for(of_file, layout)
   match line.state {
     :open(some(:predicted(text))) =>
-      not is_new and not omissions.is_partial(examples, line.original, text)
-    :open(some(:partial(text, _))) => is_new or omissions.is_partial(examples, line.original, text)
+      own.size > 0 and not omissions.is_partial(examples, line.original, text)
+    :open(some(:partial(text, _))) =>
+      own.size == 0 or omissions.is_partial(examples, line.original, text)
+    :open(some(:conflicting)) => own.size >= 2
+    :open(some(:untaught)) => own.size < 2 <= of_file.size
     else => true
   }
 }
@@ -163,7 +197,7 @@ pub type Decision = teach(Text) | keep | reset
 
 // This is the sheet that `before` becomes by a decision about one line.
 pub spec fn Sheet.follows_decision(self, before: Sheet, at: Int, decision: Decision) -> Bool {
-  @lines.size == before.lines.size and every other, line in before.lines {
+  0 <= at < @lines.size and @lines.size == before.lines.size and every other, line in before.lines {
     now = @lines[other]
     now.original == line.original
       and if other == at {
@@ -172,12 +206,23 @@ pub spec fn Sheet.follows_decision(self, before: Sheet, at: Int, decision: Decis
           :keep => now.state is :kept(text) and text == line.text()
           :reset => now.state is :open(_)
         }
-      } else if line.state is :open(_) {
-        now.state is :open(_)  // Learning a rule rewrites nothing.
+      } else if line.state is not :open(_) {
+        now == line  // Learning a rule forgets no example.
+      } else if is_independent(
+        line.layout.value,
+        before.lines[at].layout.value,
+        examples_in(before.lines),
+      ) {
+        now == line  // Nor does it change another layout's own marks and predictions.
       } else {
-        now == line  // Nor does it forget an example.
+        now.state is :open(_)  // Nor does it rewrite anything.
       }
   }
+}
+
+// The layout isn't the one that was decided about, and has two or more examples of its own.
+spec fn is_independent(layout: Layout, decided: Layout, examples: [Example]) -> Bool {
+  layout != decided and lessons.with_layout(examples, layout).size >= 2
 }
 
 pub fn Sheet.decide(edit self, at: Size, decision: Decision) {
@@ -194,13 +239,26 @@ pub fn Sheet.decide(edit self, at: Size, decision: Decision) {
   changes_examples = before.is_example() or decision is :teach(_)
   @lines[at] = Frozen.of(Line { ..before.value, state })
   if changes_examples {
+    prove every layout: Layout {
+      if layout != before.layout.value {
+        lessons.with_layout(examples_in(@lines), layout)
+          == lessons.with_layout(examples_in(old @lines), layout)
+      }
+    } by {
+      other_layouts_keep_their_examples(old @lines, @lines, at, layout)
+    }
+
     @lessons.relearn(examples_in(@lines), before.layout.value)
+    spec stale = @lines
     @lines = @lines.map(line => with_outlook(line, @lessons, before.layout.value))
+    proof same_examples(stale, @lines)
   }
 }
 
 // Brings a line up to date, after a change to the examples of one layout.
 fn with_outlook(line: Frozen<Line>, learned: Lessons, changed: Layout) -> Frozen<Line> {
+  claim result.example() == line.example()
+
   layout = line.layout.value
   if line.state is not :open(_) or (layout != changed and learned.is_taught(layout)) { return line }
   Frozen.of(Line { ..line.value, state: :open(outlook_of(learned, layout, line.original)) })
@@ -227,10 +285,20 @@ pub spec fn Sheet.follows_accepting(
     }
 }
 
+// Each line that differs from `before` has the layout of some example.
+pub spec fn Sheet.spares_new_layouts(self, before: Sheet) -> Bool {
+  every at, line in before.lines {
+    @lines.get(at) == line or any other in before.lines {
+      other.state is :example(_) and layout_of(other.original) == layout_of(line.original)
+    }
+  }
+}
+
 // Accepts the predictions for the lines in `from..to`.
 pub fn Sheet.accept(edit self, from: Size, to: Size, includes_partial: Bool = false) {
   require from <= to <= @lines.size
   claim @follows_accepting(old self, from, to, includes_partial)
+  claim includes_partial or @spares_new_layouts(old self)
 
   for at in from..to {
     if @lines[at].is_partial() and not includes_partial { continue }

@@ -1,0 +1,35 @@
+// Lemmas for sheet.stet.
+part of sheet
+
+// A change to one line leaves the examples of every other layout as they were.
+proof fn other_layouts_keep_their_examples(
+  before: [Frozen<Line>],
+  now: [Frozen<Line>],
+  at: Int,
+  layout: Layout,
+) {
+  require now.size == before.size
+  require every other, line in before {
+    now[other].original == line.original
+      and if other == at { layout_of(line.original) != layout } else { now[other] == line }
+  }
+
+  claim lessons.with_layout(examples_in(now), layout)
+    == lessons.with_layout(examples_in(before), layout)
+  decreases before.size
+
+  if before.size > 0 {
+    other_layouts_keep_their_examples(before[..before.size - 1], now[..now.size - 1], at, layout)
+  }
+}
+
+proof fn same_examples(before: [Frozen<Line>], now: [Frozen<Line>]) {
+  require now.size == before.size
+  require every at, line in before { now[at].example() == line.example() }
+  claim examples_in(now) == examples_in(before)
+  decreases before.size
+
+  if before.size > 0 {
+    same_examples(before[..before.size - 1], now[..now.size - 1])
+  }
+}
