@@ -193,6 +193,8 @@ pub fn App.accept_all(edit self, includes_partial: Bool = false) {
 
   accepted = @sheet.predicted_count() + if includes_partial { @sheet.partial_count() } else { 0 }
   @accept(0, @sheet.lines.size, includes_partial)
+  prove @sheet.follows_accepting((old @sheet).value, 0, @sheet.lines.size, includes_partial)
+  prove @past.size == (old @past).size + if @sheet.lines == (old @sheet).lines { 0 } else { 1 }
   @notice = "Accepted {accepted.with_noun("prediction", "predictions")}."
   @report_left(@sheet.partial_count(), '~')
   @report_left(@sheet.untaught_count(), '+')
@@ -246,6 +248,7 @@ pub fn App.answer(edit self, decision: Decision) {
   }
 
   @decide(decision)
+  prove @past.size == (old @past).size + if @sheet.lines == (old @sheet).lines { 0 } else { 1 }
   if decision is :teach(_) and @has_conflict() { return }
   @leave_question()
 }
