@@ -906,10 +906,13 @@ test "it says so when the search gives up, and carries on" {
   lines =
     List.filled_by(2, _ => List.filled_by(30, _ => "0".repeat(generator.below(6) + 1)).join(" "))
   var editor = Editor()
-  editor.app = App.open(lines.join("\n")) else panic("there are lines")
+  editor.app = App.open((lines + [lines[0], "no access"]).join("\n")) else panic("there are lines")
   for line in lines { editor.press(retyped(line.replace(" ", ""))) }
   expect editor.shows("too many ways") and editor.app.lesson().offered is none
-  expect editor.app.sheet.example_count() == 2
+  expect editor.app.sheet.example_count() == 2 and editor.app.selected == 1
+  expect editor.shows("! this layout has no rule") and editor.shows("4 no access + retype a line")
+  editor.go_to(4)
+  expect editor.says("the file's examples match in too many ways. No other line has this layout")
   editor.press("u")
   expect editor.shows("retype a second line")
 }

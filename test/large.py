@@ -65,7 +65,7 @@ mixed = [forms[n // 2 % 12].format(h=h, s=s, r=r) for n, (h, s, r) in enumerate(
 no_access = ["no access"] * 1000
 
 # Keeping a line first means that Enter retypes it, even if it was marked ?.
-lessons = "".join(f"k\r\x15{line}\r" for line in tidy[:24])
+lessons = "".join(f"k\r\x15\x1b[200~{line}\x1b[201~\r" for line in tidy[:24])
 check("50,000 notes in a dozen layouts", mixed + no_access, tidy + no_access, keys=f"{lessons}\x1b[FK")
 
 long_notes = [", ".join(notes[start:start + 100]) for start in range(20)]
