@@ -8,6 +8,7 @@ A terminal editor that watches you retype two lines, works out the pattern, and 
 
 Press Enter and Ctrl-U, type `Oak Street 12: 004531` and press Enter. Do the same with `Elm Road 7: 000088`.
 
+    Layout (4 lines, 2 examples): number text number
     Rule: [phrase 1, capitalized] [number 1]: [last number, 6 digits]
     1 12 oak street 4531        * Oak Street 12: 004531
     2 7 elm road 88             * Elm Road 7: 000088
@@ -24,15 +25,27 @@ Then `a` accepts line 3 and asks about line 5, `1` answers, `s` copies the file 
 | Space | Accept this line's prediction (`✓`). |
 | `a` | Accept every prediction marked `→`, and then ask about the `?` lines. One answer usually settles many, and `a` again accepts those. |
 | `A` | Do the same, and accept the predictions marked `~` too. |
-| `n` | Go to the next line marked `?`, `!` or `~`. |
+| `n` | Go to the next line marked `?`, `!`, `~` or `+`. |
 | `k` | Keep the line as it is (`=`), and don't learn from it. Use it for a heading, or a one-off that you've retyped. |
+| `K` | Keep every open line of this line's layout as it is. Use it for `no access`, or the finished lines of a half-done file. It works in a question too. |
 | `r`, `u` | Reset the line to its original, or undo the last change. |
 | `s`, `q` | Save, or quit. |
 
 A rule joins fixed text and parts of the line. A part is a word, a phrase, a number, whatever stands between spaces or between separators (`, ; : | / - =` or tabs), or the whole line. Parts are counted from either end, and a rule can take a run of them. It can put a part in upper or lower case, capitalize it, take its initial, or add or drop leading zeros.
 
+## Layouts
+Each layout of note gets its own rule. To find a line's layout, the line as it was opened is cut at white space and at the separators `, ; : | =` and tab. A piece that begins with a digit from 0 to 9 is a `number`, any other is `text`, and neighbouring texts count as one. So `905, 3 ash lane` is `number , number text`, and an empty line is `blank`. The top of the screen shows the selected line's layout, how many lines and examples have it, and its rule.
+
+A line's examples are those of its layout, once that has two. Until then they're all of the file's. Its prediction, its mark and its question all go by them.
+
+| Mark | When |
+|-|-|
+| `~` | There's a prediction, but the line's layout has no example yet. |
+| `+` | The layout has fewer than two examples, and there's no rule for the file's. Retype a line of this layout. `a` and `A` leave these, and say how many. |
+| `!` | The rule can't handle the line, or there's no rule for its layout's two or more examples. If what you typed caused that, you stay on that line, to mend it, undo it or keep it as a one-off. |
+
 ## Words that are left out
-A prediction is marked `~`, in place of `→`, if it may be dropping a remark. Select the line to see which of its left-out words no example leaves out. `a` leaves such a line open, and says how many it left. Space or `A` accepts it.
+A prediction is also marked `~`, in place of `→`, if it may be dropping a remark. Select the line to see which of its left-out words no example leaves out. Only the line's own examples count for this, as Layouts defines them. `a` leaves such a line open, and says how many it left. Space or `A` accepts it.
 
 A rewrite leaves out each distinct word of its line that isn't one of its own words. Here a word is a run of letters or a run of digits, compared without case or leading zeros. A prediction is marked `~` if it leaves out more words than the example that leaves out fewest, and at least one of them is a word that no example leaves out. So if you make one such prediction an example, other lines can lose the same words with no mark.
 
@@ -40,27 +53,30 @@ A rewrite leaves out each distinct word of its line that isn't one of its own wo
 Before a run first replaces the file, it puts a copy beside it, with exactly the bytes that were opened, and tells you its name. The copy of `notes.txt` is `notes.txt.orig`, or else the first free one of `notes.txt.orig.2`, `notes.txt.orig.3` and so on. Only you can read it, whoever could read the file. If a whole copy can't be made, you're told why and nothing is saved.
 
 ## Limits
+- The editor can't know what a number means, so `12 oak street 4531` and `4531 oak street 12` have one layout, and get one rule.
+- A layout with two examples doesn't learn from the others, say about capitals.
 - The editor can't know which words matter, so `→` doesn't mean that nothing is lost. There's no `~` for:
-  - a line that loses no more words than the example that loses fewest. If each example drops a name, a line with only LEAK in that place loses it.
+  - a line that loses no more words than the example that loses fewest. If each example drops a name, a line with only LEAK in that place loses it. And once two notes that end in `est` are examples, another of their layout can lose `leak`, whatever other layouts' examples keep.
   - words that some example leaves out, whatever they mean here. After an example that drops "no leak", a line can lose "leak".
   - a word that's also somewhere else in the prediction, such as a second 9 at house 9.
   - punctuation and symbols, such as `?`, `!!` or a minus sign.
 - A `~` can be harmless. A word that's cut to its initial, or joined to another, counts as left out.
 - A signal, such as closing the window, loses unsaved work.
 - A lone CR doesn't end a line, so a file from an old Mac opens as one line.
-- There are only the operations above. Names come out as O'brien and Mcdonald, and correcting one leaves no rule until it's kept as a one-off. A run of parts begins and ends within ten parts of an end of the line, so no rule takes "everything from the twelfth word on".
+- There are only the operations above. Names come out as O'brien and Mcdonald, and correcting one leaves its layout with no rule until it's kept as a one-off. A run of parts begins and ends within ten parts of an end of the line, so no rule takes "everything from the twelfth word on".
 
 ## What's proved
-- **The offer.** From two examples on, the rules that are offered are all of the simplest ones that reproduce today's examples exactly, and no others. If none is offered, then no rule fits, or the search gave up. The rule that's put into words is one of them.
-- **Predictions and marks.** A line has a prediction only if all those rules rewrite it as just that. It's marked `!` if none of them can handle it, and `?` only if two of them differ. A prediction is marked `~` just if the rule above says so, given the words that it and each example leave out. None of this is ever out of date.
-- **Accepting** takes Space, `a` or `A`. It changes just the lines that have a prediction, each to just that text, and `a` never changes one marked `~`. So it never changes a `?` or `!` line, or one that you typed, kept or accepted before. After `a` or `A`, or an answer that you chose or typed, you're asked about a `?` line if there is one.
-- **Retyping, answering, keeping or resetting** a line changes no other line's text, and forgets no other example. No other command changes a line, except undo.
+- **The offer.** Once the file has two examples, the rules that are offered for a line are all of the simplest ones that reproduce that line's examples exactly, and no others. If none is offered, then no rule fits, or the search gave up. The rule that's put into words is one of them.
+- **Predictions and marks.** A line has a prediction only if all those rules rewrite it as just that. It's marked `!` if none of them can handle it, and `?` only if two of them differ. An open line with no rule is marked `!` if its layout has two or more examples, and otherwise `+`, once the file has two. A prediction is marked `~` just if its layout has no example or the rule about left-out words says so, given the words that it and each of its examples leave out. None of this is ever out of date.
+- **Accepting** takes Space, `a` or `A`. It changes just the lines that have a prediction, each to just that text, and `a` never changes one that's marked `~` or whose layout has no example. So it never changes a `?`, `!` or `+` line, or one that you typed, kept or accepted before. After `a` or `A`, an answer, or `K` in a question, you're asked about a `?` line if there is one. But if what you typed or chose leaves its layout with two or more examples and no rule, you stay on that line.
+- **Retyping, answering, keeping or resetting** a line changes no other line's text, and forgets no other example. Nor does it change the marks or predictions of another layout that has two examples. `K` keeps just the open lines of the selected line's layout, each as it was opened. No other command changes a line, except undo.
 - **Undo** brings back the lines, the rules and the selection exactly as they were before the last command that changed a line.
 - **Saving** is the only way that the program writes a file, and it takes `s`, or `y` to the question about overwriting. For each line it writes the original, or what you typed, kept or accepted, and never a prediction that's still open. Lines that you didn't change, all line endings and a byte-order mark stay the same to the byte. The lines count as saved only while they're just what was last read or saved, and a save that fails never makes them count.
 - **The copy.** Until a save has succeeded, the file is replaced only after a copy of the very bytes that were opened has been written and synced, or found whole from an earlier try and synced. After that no copy is made. A copy is only ever written by Stet's call that makes a new, private file and replaces nothing.
 
 ## Where the proofs stop
 - They take what a piece makes of a line, and what it costs, from the code. "Simplest" is by those costs, among rules whose runs end within ten parts of an end of the line (see NOTES.md).
+- They take a line's layout from the code too.
 - They don't say when the search gives up, only that it then offers nothing.
 - They don't cover what's drawn, what a question says, or that the text which a key hands to a command is what you typed or chose.
 - They show that a save is made by Stet's calls that replace a whole file at once, and that it checks for someone else's change unless you said `y`. They don't look inside those calls, or the one that writes the copy. On a disk with neither hard links nor a rename that refuses a taken name, such as some shared folders, that call looks and then renames, so it could replace a file that another program made in that instant.
@@ -68,10 +84,11 @@ Before a run first replaces the file, it puts a copy beside it, with exactly the
 
 ## What's only tested
 - What each operation makes of a line, and what it costs. Both are compared with a separate model, which knows only the letters a to z and é.
+- Which layout a line has, which is compared with that model too, and the counts that the screen gives.
 - Which words a rewrite leaves out, and which of them are named for a `~` line. These are compared with that model too.
 - That the search finishes, and gives up only on very repetitive examples. On generated notes of up to four examples, its rules are also compared with that model's.
-- That a question lists the rewrites that the rules make, up to nine of them, that it says when there are more or some rules can't handle the line, that each choice can be read in full, and that a rule is described rightly.
+- That a question lists the rewrites that the rules make, up to nine of them, that it says when there are more, some rules can't handle the line or its layout has no example, that each choice can be read in full, and that a rule is described rightly.
 - That the screen shows those predictions and marks, and that each key does what's listed above. After generated commands, the screen and the file are compared with a plain model.
 - That a full disk or a power cut leaves a whole file, that it notices when a failed save has changed the file, and that it asks before saving over someone else's change or quitting with unsaved work.
 - That the copy gets the first free name and you're told it, that a failure leaves no part of one, that trying again makes no second one, and that it outlasts a power cut.
-- That 50,000 notes are predicted, accepted and saved. It has been measured at under a second, but the test only fails at 100 seconds.
+- That 50,000 notes are predicted, accepted and saved. That has been measured at under a second. In a dozen layouts, each example took at most 0.3 seconds to learn from. The tests only fail at 100 seconds.
