@@ -258,6 +258,10 @@ pub fn Sheet.decide(edit self, at: Size, decision: Decision) {
 // Brings a line up to date, after a change to the examples of one layout.
 fn with_outlook(line: Frozen<Line>, learned: Lessons, changed: Layout) -> Frozen<Line> {
   claim result.example() == line.example()
+  claim if line.is_open()
+      and (line.has_layout(changed) or not learned.is_taught(line.layout.value)) {
+    is_faithful(result.value, learned.for_layout(line.layout.value))
+  }
 
   layout = line.layout.value
   if line.state is not :open(_) or (layout != changed and learned.is_taught(layout)) { return line }
