@@ -45,7 +45,7 @@ A line's examples are those of its layout, once that has two. Until then they're
 | `!` | The rule can't handle the line, or there's no rule for its layout's two or more examples. If what you typed caused that, you stay on that line, to mend it, undo it or keep it as a one-off. |
 
 ## Words that are left out
-A prediction is also marked `~`, in place of `→`, if it may be dropping a remark. Select the line to see which of its left-out words no example leaves out. Only the line's own examples count for this, as Layouts defines them. `a` leaves such a line open, and says how many it left. Space or `A` accepts it.
+A prediction is also marked `~`, in place of `→`, if it may be dropping a remark. Select the line to see which of its left-out words no example leaves out. In this section, the examples are that line's, as Layouts defines them. `a` leaves such a line open, and says how many it left. Space or `A` accepts it.
 
 A rewrite leaves out each distinct word of its line that isn't one of its own words. Here a word is a run of letters or a run of digits, compared without case or leading zeros. A prediction is marked `~` if it leaves out more words than the example that leaves out fewest, and at least one of them is a word that no example leaves out. So if you make one such prediction an example, other lines can lose the same words with no mark.
 

@@ -721,6 +721,13 @@ test "only its own layout's examples excuse the words that a line leaves out" {
   expect editor.shows("Leaves out 1 word that no example of this layout does: leak")
 }
 
+test "as README.md warns, two examples that drop a remark let their layout lose another" {
+  var editor = taught(remarks)
+  expect editor.shows("~ Elm Road 4: 000060")
+  editor.retype(4, "Mill Lane 3: 000005")
+  expect editor.shows("4 elm road 60 leak → Elm Road 4: 000060")
+}
+
 test "a very long note leaves room at 80 by 24 for its counts, its rule, its ~ and the keys" {
   long = "9 ash lane 17 LEAK" + "; ring first".repeat(40)
   var editor = taught(remarks[..2] + [long])
