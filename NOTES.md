@@ -1,8 +1,8 @@
 # Notes
 
 ## Open questions
-- Should `~` still look at other layouts' examples? As the ticket asks, it doesn't. But a remark at the end of a note makes a layout of its own, so after two examples like `12 oak street 4531 est`, `4 elm road 60 leak` is `→`, and `a` drops "leak". It used to be `~` if any example in the file left out nothing.
-- Should she stay on a retyped line that's the first example of its layout, if no rule then fits the whole file? She used to stay whenever no rule fitted. Now she moves on, since that's how teaching a new layout begins.
+- Should `a` update an accepted line whose layout has no example? The ticket on late corrections has `a` update lines whichever key accepted them, but rule 11 forbids it here, and the ticket doesn't lift that rule. So only `A` updates such a line. Selecting it says so, but `a`'s message doesn't count it.
+- Should `a` update an accepted line whose new prediction leaves out unusual words, and so would be `~` if the line were open? It does, as the ticket asks, since the line is marked `✓` and rule 7 doesn't cover it. So a late correction that drops a remark can drop other accepted lines' remarks with no warning.
 
 ## Rules that must always hold
 A line's examples are those of its layout, if that has two or more. Otherwise they're all of the file's.
@@ -18,19 +18,22 @@ A line's examples are those of its layout, if that has two or more. Otherwise th
 9. Making the copy never replaces or changes anything that was already there.
 10. Once a layout has two examples, retyping, answering, keeping or resetting lines of other layouts never changes its marks or predictions.
 11. `a` never rewrites a line whose layout has no example.
+12. Updating never changes a line that I typed, chose or kept.
+13. One `u` takes back all that one `a` or `A` did.
 
 ## Other rules
 - The simplest rule is the one that costs least: 2 to take a part of the line, 3 to take a run of parts or a phrase, 1 more to change what was taken, and 3 for each letter or digit of fixed text. Fixed spaces and punctuation are free.
 - A line that only some of the rules can handle is marked `?`.
 - If no rule fits an open line's examples, or the search gives up, it's marked `!` if its layout has two or more examples, and otherwise `+`.
-- If what she types or chooses leaves its layout with two or more examples and no rule, she stays on that line and is asked nothing. She can undo, or keep the odd line as a one-off that isn't an example.
+- If what she types or chooses leaves its layout with two or more examples and no rule, she stays on that line and is asked nothing. She can undo, or keep the odd line as a one-off that isn't an example. After a layout's first example she moves on, even if no rule then fits the whole file.
 - A prediction for a line whose layout has no example is marked `~`. A line that's kept or accepted isn't an example.
 - `K` keeps every open line of the selected line's layout, whatever the selected line's own mark, and even before there are two examples. If none is open, it says that it kept 0, and there's nothing to undo.
 - Any Unicode white space cuts a line for its layout, but only 0 to 9 begin a number.
 - A save replaces the file that was opened. Another hard link to it keeps the old notes.
 - No rule is offered, and no open line is marked, until the file has two examples. An answer to a question is an example too.
 - The rule that's shown in words is one of the simplest. Predictions need all of them to agree.
-- A line that was accepted stays as it is when the rule changes later. Resetting it, or undoing, brings back a prediction.
+- An accepted line is out of date if it would have a different prediction, were it open. It keeps its text until `a` or `A` gives it that prediction, and it stays `✓`. One that would have no prediction stays as it is, and she isn't asked about it.
+- On a line that's out of date, Enter and `k` go by the text that she accepted, and Space does nothing. `n` doesn't stop there.
 - Rules always read the lines as they were when the file was opened, even after a save.
 - A rule can't handle a line if a part that it takes is missing or empty, if it pads something that isn't a number, or if it takes the initial of something that doesn't begin with a letter. A run of fields can pass over an empty one, but can't begin or end on one. Whatever a rule doesn't take is left out of the prediction.
 - Padding never cuts a number that's too long, and pads only the whole part of 45.5.
