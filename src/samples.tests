@@ -35,3 +35,15 @@ pub const mixed: List<Text> = [
   "31 old mill road 66",
   "8, 14 broadway",
 ]
+
+// The first two of these are retyped in the same way, which teaches nothing about capitals.
+pub const capitals: List<Text> = [
+  "12 Oak Street 4531",
+  "7 Elm Road 88",
+  "140 MILL LANE 7",
+  "3 ash lane 905",
+  "28 PARK AVENUE 61",
+  "9 High Street 20417",
+]
+
+pub const mill = "Mill Lane 140: 000007"

@@ -312,6 +312,28 @@ pub fn Sheet.accept(edit self, from: Size, to: Size, includes_partial: Bool = fa
   }
 }
 
+// The prediction that a line would have, were it open.
+spec fn Sheet.prediction_if_open(self, line: Line) -> Text? {
+  outlook = outlook_of(@lessons, line.layout.value, line.original)
+  if outlook is some(:predicted(text) | :partial(text, _)) { text } else { none }
+}
+
+// Returns the new prediction for an accepted line that's out of date, and none for any other line.
+pub fn Sheet.update_for(self, line: Line) -> Text? {
+  claim result
+    == if line.state is :accepted(text) and @prediction_if_open(line) != text {
+      @prediction_if_open(line)
+    } else {
+      none
+    }
+
+  :accepted(accepted) = line.state else return none
+
+  // This is quicker than `outlook_of`, which also looks for words that are left out.
+  offered = try @lessons.for_layout(line.layout.value).offered
+  if offered.verdict(line.original) is :agreed(text) and text != accepted { text } else { none }
+}
+
 // This is `before`, with just the open lines of one layout kept as they were opened.
 pub spec fn Sheet.follows_keeping(self, before: Sheet, layout: Layout) -> Bool {
   @lines.size == before.lines.size

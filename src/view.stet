@@ -180,6 +180,11 @@ fn browse(edit app: App, path: Path) {
     if not words.is_empty() { left_out_words(app, words) }
   }
 
+  if app.sheet.update_for(app.line()) is some(text) {
+    paragraph("This line is out of date. Its new prediction is:", doubtful)
+    paragraph("  {text}", faint)
+  }
+
   if ui.is_pressed(:enter) { app.edit_selected() }
   if ui.is_pressed(:char(' ')) { app.accept_selected() }
   if ui.is_pressed(:char('a')) { app.accept_all() }

@@ -6,7 +6,7 @@ import extra/tui { Frame }
 import ./model
 import ./pieces
 import ./rules { Rewrites }
-import ./samples { elm, mixed, notes, oak, remarks }
+import ./samples { capitals, elm, mill, mixed, notes, oak, remarks }
 import ./search
 
 with Fs, Disk, FileInfo, FileControl = FakeDisk.new()
@@ -792,6 +792,47 @@ test "K keeps the finished lines of a half-done file, to the byte" {
   editor.press("s")
   expect io.read_text("notes.txt")
     == "{oak}\n{elm}\nMill Lane 140: 000007\nHigh Street 9: 020417\nAsh Lane 3: 000905\n{park}"
+}
+
+// She has accepted lines by these keys, and only then corrected the capitals of line 3.
+fn corrected_late(keys: Str = "a", lines: [Text] = capitals) -> Editor {
+  var editor = taught(lines)
+  editor.press(keys)
+  editor.retype(3, mill)
+  editor
+}
+
+test "an accepted line that's out of date keeps its text, and shows its new prediction if selected" {
+  var editor = corrected_late()
+  expect editor.app.selected == 3 and editor.shows("4 3 ash lane 905 ✓ ash lane 3: 000905")
+  expect editor.shows("out of date") and editor.shows("Ash Lane 3: 000905")
+  expect not editor.shows("Park Avenue")
+
+  screen = editor.frame().text()
+  editor.press(" ")
+  expect editor.frame().text() == screen and editor.app.selected == 3
+
+  editor.go_to(each(3, 6))
+  expect not editor.shows("out of date")
+}
+
+test "Enter starts from the accepted text of a line that's out of date, and n passes it by" {
+  var editor = corrected_late()
+  editor.press("n")
+  expect editor.shows("No line is marked")
+  editor.press("\r")
+  expect editor.shows("> ash lane 3: 000905")
+}
+
+test "a very long line that's out of date leaves room at 80 by 24 for its new prediction" {
+  long = "ash lane" + "; ring first".repeat(40)
+  var editor = Editor(["oak; street", "elm; road; 7", long])
+  editor.press(retyped("oak; street.") + retyped("elm; road; 7.") + "A")
+  editor.retype(1, "OAK; STREET.")
+  editor.retype(2, "ELM; ROAD; 7.")
+  expect editor.shows("Rule: [") and editor.shows("3 ash lane; ring first")
+  expect editor.shows("✓ ash lane; ring first") and editor.shows("ASH LANE; RING FIRST")
+  expect editor.shows("q quit") and editor.shows("u undo")
 }
 
 test "End, Home and the page keys move through the lines" {
