@@ -41,7 +41,7 @@ pub type App {
     @opened == old @opened and @sheet.originals() == (old @sheet).originals()
   }
 
-  // Only these commands and their two helpers change a line. Each command's claim says how.
+  // Only these commands and their helper change a line. Each command's claim says how.
   claim every method except [
     decide,
     finish_retyping,
@@ -49,7 +49,6 @@ pub type App {
     keep_layout,
     accept_selected,
     accept_all,
-    accept,
     change_to,
     undo,
   ] { @sheet == old @sheet }
@@ -174,7 +173,9 @@ pub fn App.accept_selected(edit self) {
   if @line().is_disputed() {
     @ask()
   } else if @line().prediction() is not none {
-    @accept(@selected, @selected + 1, includes_partial: true)
+    var next = copy @sheet.value
+    next.accept(@selected, @selected + 1, includes_partial: true)
+    @change_to(next)
     @select_next()
   }
 }
@@ -185,17 +186,26 @@ spec fn App.asks_if_in_doubt(self) -> Bool {
   @mode is :asking(_) and @sheet.lines[@selected].state is :open(some(:disputed))
 }
 
-// Accepts the predictions, and then asks about the disputed lines.
+// Updates the accepted lines, accepts the predictions, and then asks about the disputed lines.
 pub fn App.accept_all(edit self, includes_partial: Bool = false) {
-  claim @sheet.follows_accepting((old @sheet).value, 0, @sheet.lines.size, includes_partial)
+  claim @sheet.follows_accepting_all((old @sheet).value, includes_partial)
   claim includes_partial or @sheet.spares_new_layouts((old @sheet).value)
   claim @asks_if_in_doubt()
 
   accepted = @sheet.predicted_count() + if includes_partial { @sheet.partial_count() } else { 0 }
-  @accept(0, @sheet.lines.size, includes_partial)
-  prove @sheet.follows_accepting((old @sheet).value, 0, @sheet.lines.size, includes_partial)
+
+  // Updating comes first, so that it doesn't predict again the lines that were just accepted.
+  var next = copy @sheet.value
+  updated = next.update_accepted(includes_new_layouts: includes_partial)
+  next.accept(0, next.lines.size, includes_partial)
+  @change_to(next)
+  prove @sheet.follows_accepting_all((old @sheet).value, includes_partial)
   prove @past.size == (old @past).size + if @sheet.lines == (old @sheet).lines { 0 } else { 1 }
   @notice = "Accepted {accepted.with_noun("prediction", "predictions")}."
+  if updated > 0 {
+    @notice.add(" Updated {updated.with_noun("line", "lines")}.")
+  }
+
   @report_left(@sheet.partial_count(), '~')
   @report_left(@sheet.untaught_count(), '+')
   @ask_next()
@@ -205,12 +215,6 @@ fn App.report_left(edit self, count: Int, mark: Char) {
   if count > 0 {
     @notice.add(" Left {count.with_noun("line", "lines")} marked {mark}.")
   }
-}
-
-fn App.accept(edit self, from: Size, to: Size, includes_partial: Bool = false) {
-  var next = copy @sheet.value
-  next.accept(from, to, includes_partial)
-  @change_to(next)
 }
 
 fn App.ask(edit self) {

@@ -334,6 +334,37 @@ pub fn Sheet.update_for(self, line: Line) -> Text? {
   if offered.verdict(line.original) is :agreed(text) and text != accepted { text } else { none }
 }
 
+// Gives the lines that are out of date their new predictions, and returns how many it changed.
+pub fn Sheet.update_accepted(edit self, includes_new_layouts: Bool) -> Int {
+  var updated = 0
+  for at in 0..@lines.size {
+    text = @update_for(@lines[at].value) else continue
+    if includes_new_layouts or @lessons.example_count(@lines[at].layout.value) > 0 {
+      @lines[at] = Frozen.of(Line { ..@lines[at].value, state: :accepted(text) })
+      updated += 1
+    }
+  }
+
+  updated
+}
+
+// This is `before`, with its predictions accepted and its accepted lines brought up to date.
+pub spec fn Sheet.follows_accepting_all(self, before: Sheet, includes_partial: Bool) -> Bool {
+  @lines.size == before.lines.size
+    and @lessons == before.lessons
+    and every at, line in before.lines {
+      now = @lines[at]
+      may_update = includes_partial or before.lessons.example_count(line.layout.value) > 0
+      now.original == line.original and match line.state {
+        :open(some(:predicted(text))) => now.state == :accepted(text)
+        :open(some(:partial(text, _))) if includes_partial => now.state == :accepted(text)
+        :accepted(_) if may_update and before.prediction_if_open(line.value) is some(text) =>
+          now.state == :accepted(text)
+        else => now == line
+      }
+    }
+}
+
 // This is `before`, with just the open lines of one layout kept as they were opened.
 pub spec fn Sheet.follows_keeping(self, before: Sheet, layout: Layout) -> Bool {
   @lines.size == before.lines.size

@@ -181,7 +181,8 @@ fn browse(edit app: App, path: Path) {
   }
 
   if app.sheet.update_for(app.line()) is some(text) {
-    paragraph("This line is out of date. Its new prediction is:", doubtful)
+    how = if app.is_layout_new() { "Its layout has no example, so press A" } else { "Press a" }
+    paragraph("This line is out of date. {how} to make it:", doubtful)
     paragraph("  {text}", faint)
   }
 

@@ -43,6 +43,11 @@ fn Editor.shows(edit self, text: Str) -> Bool {
   @frame().text().lines().any(line => line.words().list().join(" ").contains(text))
 }
 
+// The text is all that's on some row.
+fn Editor.has_row(edit self, text: Str) -> Bool {
+  @frame().text().lines().any(line => line.words().list().join(" ") == text)
+}
+
 // The text may wrap from one row to the next.
 fn Editor.says(edit self, text: Str) -> Bool {
   @frame().text().words().list().join(" ").contains(text)
@@ -835,6 +840,142 @@ test "a very long line that's out of date leaves room at 80 by 24 for its new pr
   expect editor.shows("q quit") and editor.shows("u undo")
 }
 
+// What's beside lines 4 to 6 of the notes with odd capitals.
+fn Editor.shows_last_lines(edit self, wanted: [Text]) -> Bool {
+  [3, 4, 5].all(at => @has_row("{at + 1} {capitals[at]} {wanted[at - 3]}"))
+}
+
+const out_of_date: List<Text> = [
+  "✓ ash lane 3: 000905",
+  "✓ PARK AVENUE 28: 000061",
+  "✓ High Street 9: 020417",
+]
+
+const up_to_date: List<Text> = [
+  "✓ Ash Lane 3: 000905",
+  "✓ Park Avenue 28: 000061",
+  "✓ High Street 9: 020417",
+]
+
+test "a and A carry a late correction to the accepted lines, and one u takes that back" {
+  var editor = corrected_late()
+  key = each("a", "A")
+  editor.press(key)
+  expect editor.has_row("Accepted 0 predictions. Updated 2 lines.")
+  expect editor.shows_last_lines(up_to_date) and not editor.shows("out of date")
+  editor.press(key)
+  expect editor.has_row("Accepted 0 predictions.")
+  editor.press("u")
+  expect editor.shows_last_lines(out_of_date) and editor.shows("* {mill}")
+}
+
+test "a line that she keeps while it's out of date isn't updated" {
+  var editor = corrected_late()
+  editor.go_to(5)
+  editor.press("kA")
+  expect editor.has_row("Accepted 0 predictions. Updated 1 line.")
+  expect editor.shows("= PARK AVENUE 28: 000061") and not editor.shows("out of date")
+}
+
+test "one a accepts some lines and updates one that Space accepted, and one u takes back both" {
+  var editor = corrected_late("{down} ")
+  before = copy editor.app.sheet
+  editor.press("a")
+  expect editor.has_row("Accepted 2 predictions. Updated 1 line.")
+  expect editor.shows_last_lines(up_to_date)
+  editor.press("u")
+  expect editor.app.sheet == before
+}
+
+test "accepted lines stay as they are if no rule fits" {
+  var editor = taught(capitals)
+  editor.press("a")
+  editor.retype(3, "see the office")
+  before = copy editor.app.sheet
+  editor.press(each("a", "A"))
+  expect editor.has_row("Accepted 0 predictions.") and editor.app.sheet == before
+}
+
+test "an accepted line that would be marked ? or ! stays as it is, and she isn't asked" {
+  (line, mark) = each(("12a oak street 45", "?"), ("no access", "!"))
+  var editor = Editor(notes[..2] + [Text(line)])
+  editor.press(retyped("{notes[0]}.") + retyped("{notes[1]}.") + "A")
+  editor.retype(1, oak)
+  editor.retype(2, elm)
+  editor.press(each("a", "A"))
+  expect editor.has_row("Accepted 0 predictions.") and editor.app.mode is :browsing
+  expect editor.has_row("✓ {line}.") and not editor.shows("out of date")
+  editor.press("r")
+  expect editor.marks() == "**{mark}"
+}
+
+test "a save writes what she accepted until she updates it, and there's still one copy" {
+  var editor = corrected_late()
+  editor.press("s")
+  expect saved_lines()[3] == "ash lane 3: 000905" and not editor.shows("unsaved")
+  editor.press("a")
+  expect editor.shows("notes.txt unsaved")
+  editor.press("s")
+  expect saved_lines()[3] == "Ash Lane 3: 000905" and copies() == [capitals.join("\n")]
+}
+
+test "each line is updated by its own layout's rule, whichever line is selected" {
+  var editor = taught(
+    capitals[..2] + [
+      "140 Mill Lane 7",
+      "905, 3 Ash Lane",
+      "61, 28 Park Avenue",
+      "20417, 9 HIGH STREET",
+      "8, 14 church lane",
+    ]
+  )
+  editor.retype(4, "Ash Lane 3: 000905")
+  editor.retype(5, "Park Avenue 28: 000061")
+  editor.press("a")
+  editor.retype(6, "High Street 9: 020417")
+  editor.go_to(1)
+  before = copy editor.app.sheet
+  editor.press("a")
+  expect editor.has_row("Accepted 0 predictions. Updated 1 line.")
+  expect editor.shows("✓ Church Lane 14: 000008")
+  expect editor.app.sheet.lines[..6] == before.lines[..6]
+}
+
+// The last of these has a prediction, but its layout has no example.
+const with_new_layout: List<Text> =
+  ["12 Oak Street 4531 est"] + capitals[1..4] + ["8 church lane 14 est; dog"]
+
+test "only A updates a line whose layout has no example, and selecting it says so" {
+  var editor = corrected_late("A", with_new_layout)
+  expect editor.shows("This line is out of date. Press a to make it:")
+  editor.press("{down}a")
+  expect editor.has_row("Accepted 0 predictions. Updated 1 line.")
+  expect editor.has_row("✓ church lane 8: 000014") and editor.has_row("Church Lane 8: 000014")
+  expect editor.shows("Its layout has no example, so press A to make it:")
+  editor.press("A")
+  expect editor.has_row("Accepted 0 predictions. Updated 1 line.")
+  expect editor.has_row("✓ Church Lane 8: 000014")
+}
+
+test "the number updated comes before the number left, even if a goes on to a question" {
+  var editor = corrected_late("{down} ", with_new_layout + ["12a oak street 45"])
+  editor.press("a")
+  expect editor.has_row("Accepted 0 predictions. Updated 1 line. Left 1 line marked ~.")
+  expect editor.shows("What should line 6 become?")
+}
+
+test "as README.md warns, a updates an accepted line even if that drops a remark" {
+  var editor = Editor(remarks[..3])
+  editor.press(retyped("{remarks[0]}.") + retyped("{remarks[1]}.") + "a")
+  editor.retype(1, oak)
+  editor.retype(2, elm)
+  expect editor.has_row("✓ 9 ash lane 17 LEAK call back.")
+  editor.press("a")
+  expect editor.has_row("✓ Ash Lane 9: 000017")
+  editor.press("r")
+  expect editor.has_row("~ Ash Lane 9: 000017")
+}
+
 test "End, Home and the page keys move through the lines" {
   var editor = taught()
   editor.press(each("\x1b[F", "\x1b[6~"))
@@ -1001,8 +1142,7 @@ test "the notes for the model have every kind of open line" {
 // A line's mark and its text. The text of a line with no mark is its original.
 type Row = (Text, Text)
 
-// What should be beside each line. It searches afresh each time, and remembers nothing.
-fn outcomes(rows: [Row]) -> List<Row> {
+fn examples_among(rows: [Row]) -> List<search.Example> {
   var examples = List<search.Example>()
   for at, (mark, rewritten) in rows {
     if mark == "*" {
@@ -1010,6 +1150,12 @@ fn outcomes(rows: [Row]) -> List<Row> {
     }
   }
 
+  examples
+}
+
+// What should be beside each line. It searches afresh each time, and remembers nothing.
+fn outcomes(rows: [Row]) -> List<Row> {
+  examples = examples_among(rows)
   rows.map(((mark, text)) => if mark == "" { outcome(text, examples) } else { (mark, text) })
 }
 
@@ -1031,6 +1177,13 @@ fn outcome(line: Str, of_file: [search.Example]) -> Row {
     some(:disputed) => ("?", "the rules disagree")
     some(:unhandled) => ("!", "the rule can't handle this")
   }
+}
+
+// The new prediction for a line, if it's accepted and out of date.
+fn update_of(rows: [Row], at: Int) -> Text? {
+  if rows[at].0 != "✓" { return none }
+  (mark, text) = outcome(untidy_notes[at], examples_among(rows))
+  if mark is "→" | "~" and text != rows[at].1 { text } else { none }
 }
 
 fn file_of(rows: [Row]) -> Text {
@@ -1066,6 +1219,11 @@ fn Editor.act(edit self, action: Action, edit rows: List<Row>) {
       for other, (mark, text) in before {
         if mark == "→" or (mark == "~" and action is :accept_even_partial) {
           rows[other] = ("✓", text)
+        } else if update_of(rows, other) is some(update) {
+          layout = model.layout_of(untidy_notes[other])
+          is_known =
+            examples_among(rows).any(example => model.layout_of(example.original) == layout)
+          if is_known or action is :accept_even_partial { rows[other] = ("✓", update) }
         }
       }
     }
@@ -1117,6 +1275,10 @@ fn expect_what_the_model_says(steps: [(u8, Action)]) {
     for at, (mark, text) in outcomes(rows) {
       expect screen.has("{at + 1} {untidy_notes[at]} {mark} {text}".words().list().join(" "))
     }
+
+    update = update_of(rows, editor.app.selected)
+    expect editor.shows("out of date") == (update is not none)
+    if update is some(text) { expect screen.has(text) }
   }
 }
 
@@ -1144,4 +1306,13 @@ test "each command, on each kind of line, is saved and undone as the model says"
   )
   later: List<Action> = [:save_to_full_disk, :save, :accept_all, :save, :undo, :undo, :save]
   expect_what_the_model_says([(line, action)] + later.map(next => (line, next)))
+}
+
+test "each command, after a change of rule, does to the accepted lines what the model says" {
+  set_time_limit(120s)
+  line = u8(each(2, 7))  // accepted lines that were marked → and ~
+  action: Action = each(:retype_oddly, :accept, :accept_even_partial, :keep, :keep_layout, :reset)
+  change: List<(u8, Action)> = [(0, :accept_even_partial), (0, :retype_oddly), (1, :retype_oddly)]
+  later: List<Action> = [action, :save, :accept_all, :save, :undo, :undo, :save]
+  expect_what_the_model_says(change + later.map(next => (line, next)))
 }
