@@ -68,6 +68,11 @@ no_access = ["no access"] * 1000
 lessons = "".join(f"k\r\x15\x1b[200~{line}\x1b[201~\r" for line in tidy[:24])
 check("50,000 notes in a dozen layouts", mixed + no_access, tidy + no_access, keys=f"{lessons}\x1b[FK")
 
+# The third example corrects the capitals, after the other lines have been accepted without that.
+capitals = [note.title() for note in notes[:2]] + notes[2:]
+first, second, third = (f"\r\x15{line}\r" for line in tidy[:3])
+check("50,000 notes corrected late", capitals, tidy, keys=f"{first}{second}a{third}")
+
 long_notes = [", ".join(notes[start:start + 100]) for start in range(20)]
 check("notes of 400 words", long_notes, [note.upper() + "." for note in long_notes])
 
