@@ -189,15 +189,13 @@ spec fn App.asks_if_in_doubt(self) -> Bool {
 // Updates the accepted lines, accepts the predictions, and then asks about the disputed lines.
 pub fn App.accept_all(edit self, includes_partial: Bool = false) {
   claim @sheet.follows_accepting_all((old @sheet).value, includes_partial)
+  claim @sheet.spares_her_lines((old @sheet).value)
   claim includes_partial or @sheet.spares_new_layouts((old @sheet).value)
   claim @asks_if_in_doubt()
 
   accepted = @sheet.predicted_count() + if includes_partial { @sheet.partial_count() } else { 0 }
-
-  // Updating comes first, so that it doesn't predict again the lines that were just accepted.
   var next = copy @sheet.value
-  updated = next.update_accepted(includes_new_layouts: includes_partial)
-  next.accept(0, next.lines.size, includes_partial)
+  updated = next.accept_all(includes_partial)
   @change_to(next)
   prove @sheet.follows_accepting_all((old @sheet).value, includes_partial)
   prove @past.size == (old @past).size + if @sheet.lines == (old @sheet).lines { 0 } else { 1 }

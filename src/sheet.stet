@@ -314,8 +314,16 @@ pub fn Sheet.accept(edit self, from: Size, to: Size, includes_partial: Bool = fa
 
 // The prediction that a line would have, were it open.
 spec fn Sheet.prediction_if_open(self, line: Line) -> Text? {
-  outlook = outlook_of(@lessons, line.layout.value, line.original)
-  if outlook is some(:predicted(text) | :partial(text, _)) { text } else { none }
+  offered = try @lessons.for_layout(line.layout.value).offered
+  if offered.verdict(line.original) is :agreed(text) { text } else { none }
+}
+
+// In any sheet, that's just the prediction that a line has if it is open.
+pub proof fn open_lines_have_that_prediction(sheet: Sheet, at: Size) {
+  require at < sheet.lines.size
+  claim if sheet.lines[at].is_open() {
+    sheet.lines[at].prediction() == sheet.prediction_if_open(sheet.lines[at].value)
+  }
 }
 
 // Returns the new prediction for an accepted line that's out of date, and none for any other line.
@@ -335,7 +343,18 @@ pub fn Sheet.update_for(self, line: Line) -> Text? {
 }
 
 // Gives the lines that are out of date their new predictions, and returns how many it changed.
-pub fn Sheet.update_accepted(edit self, includes_new_layouts: Bool) -> Int {
+fn Sheet.update_accepted(edit self, includes_new_layouts: Bool) -> Int {
+  claim @lines.size == (old @lines).size and @lessons == old @lessons
+  claim every at, line in old @lines {
+    may_update = includes_new_layouts or (old @lessons).example_count(line.layout.value) > 0
+    prediction = (old self).prediction_if_open(line.value)
+    if line.state is :accepted(_) and may_update and prediction is some(text) {
+      @lines[at].value == Line { ..line.value, state: :accepted(text) }
+    } else {
+      @lines[at] == line
+    }
+  }
+
   var updated = 0
   for at in 0..@lines.size {
     text = @update_for(@lines[at].value) else continue
@@ -363,6 +382,24 @@ pub spec fn Sheet.follows_accepting_all(self, before: Sheet, includes_partial: B
         else => now == line
       }
     }
+}
+
+// Each line that she had typed, chosen or kept in `before` is the same.
+pub spec fn Sheet.spares_her_lines(self, before: Sheet) -> Bool {
+  every at, line in before.lines {
+    if line.state is :example(_) | :kept(_) { @lines.get(at) == line }
+  }
+}
+
+// Updates the accepted lines and accepts the predictions. It returns how many lines it updated.
+pub fn Sheet.accept_all(edit self, includes_partial: Bool) -> Int {
+  claim @follows_accepting_all(old self, includes_partial)
+  claim includes_partial or @spares_new_layouts(old self)
+
+  // Updating comes first, so that it doesn't predict again the lines that were just accepted.
+  updated = @update_accepted(includes_new_layouts: includes_partial)
+  @accept(0, @lines.size, includes_partial)
+  updated
 }
 
 // This is `before`, with just the open lines of one layout kept as they were opened.
