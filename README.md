@@ -23,8 +23,8 @@ Then `a` accepts line 3 and asks about line 5, `1` answers, `s` copies the file 
 | Up, Down, Page Up, Page Down, Home, End | Move, or scroll a long question. |
 | Enter | Retype the line, or correct its prediction. It becomes an example (`*`). On a `?` line, it asks which rewrite you want. |
 | Space | Accept this line's prediction (`✓`). |
-| `a` | Accept every prediction marked `→`, and then ask about the `?` lines. One answer usually settles many, and `a` again accepts those. |
-| `A` | Do the same, and accept the predictions marked `~` too. |
+| `a` | Accept every prediction marked `→`, update the accepted lines that are out of date, and then ask about the `?` lines. One answer usually settles many, and `a` again accepts those. |
+| `A` | Do the same, and also accept the predictions marked `~`, and update lines whose layout has no example. |
 | `n` | Go to the next line marked `?`, `!`, `~` or `+`. |
 | `k` | Keep the line as it is (`=`), and don't learn from it. Use it for a heading, or a one-off that you've retyped. |
 | `K` | Keep every open line of this line's layout as it is. Use it for `no access`, or the finished lines of a half-done file. It works in a question too. |
@@ -49,6 +49,11 @@ A prediction is also marked `~`, in place of `→`, if it may be dropping a rema
 
 A rewrite leaves out each distinct word of its line that isn't one of its own words. Here a word is a run of letters or a run of digits, compared without case or leading zeros. A prediction is marked `~` if it leaves out more words than the example that leaves out fewest, and at least one of them is a word that no example leaves out. So if you make one such prediction an example, other lines can lose the same words with no mark.
 
+## Late corrections
+If you see a mistake after accepting, correct one line and press `a` again. An accepted line is out of date if it would have a different prediction, were it open. Selecting it shows that prediction. `a` and `A` give it to each such line in the file, which stays `✓`, and say how many they updated. One `u` takes back both the updating and the accepting.
+
+Until then, an accepted line keeps its text, and that's what a save writes. One that would have no prediction stays as it is. `a` never rewrites a line whose layout has no example, so only `A` updates those. To stop a line from being updated, keep it with `k`.
+
 ## The way back
 Before a run first replaces the file, it puts a copy beside it, with exactly the bytes that were opened, and tells you its name. The copy of `notes.txt` is `notes.txt.orig`, or else the first free one of `notes.txt.orig.2`, `notes.txt.orig.3` and so on. Only you can read it, whoever could read the file. If a whole copy can't be made, you're told why and nothing is saved.
 
@@ -60,6 +65,7 @@ Before a run first replaces the file, it puts a copy beside it, with exactly the
   - words that some example leaves out, whatever they mean here. After an example that drops "no leak", a line can lose "leak".
   - a word that's also somewhere else in the prediction, such as a second 9 at house 9.
   - punctuation and symbols, such as `?`, `!!` or a minus sign.
+- An update gets no `~`, whatever it leaves out. If a late correction makes the rule drop remarks, `a` drops them from the accepted lines too.
 - A `~` can be harmless. A word that's cut to its initial, or joined to another, counts as left out.
 - A signal, such as closing the window, loses unsaved work.
 - A lone CR doesn't end a line, so a file from an old Mac opens as one line.
@@ -67,10 +73,11 @@ Before a run first replaces the file, it puts a copy beside it, with exactly the
 
 ## What's proved
 - **The offer.** Once the file has two examples, the rules that are offered for a line are all of the simplest ones that reproduce that line's examples exactly, and no others. If none is offered, then no rule fits, or the search gave up. The rule that's put into words is one of them.
-- **Predictions and marks.** A line has a prediction only if all those rules rewrite it as just that. It's marked `!` if none of them can handle it, and `?` only if two of them differ. An open line with no rule is marked `!` if its layout has two or more examples, and otherwise `+`, once the file has two. A prediction is marked `~` just if its layout has no example or the rule about left-out words says so, given the words that it and each of its examples leave out. None of this is ever out of date.
-- **Accepting** takes Space, `a` or `A`. It changes just the lines that have a prediction, each to just that text, and `a` never changes one that's marked `~` or whose layout has no example. So it never changes a `?`, `!` or `+` line, or one that you typed, kept or accepted before. After `a` or `A`, an answer, or `K` in a question, you're asked about a `?` line if there is one. But if what you typed or chose leaves its layout with two or more examples and no rule, you stay on that line.
+- **Predictions and marks.** A line has a prediction only if all those rules rewrite it as just that. It's marked `!` if none of them can handle it, and `?` only if two of them differ. An open line with no rule is marked `!` if its layout has two or more examples, and otherwise `+`, once the file has two. A prediction is marked `~` just if its layout has no example or the rule about left-out words says so, given the words that it and each of its examples leave out. For an open line, none of this is ever out of date.
+- **Accepting** takes Space, `a` or `A`. Of the open lines, it changes just those that have a prediction, each to just that text, and `a` never changes one that's marked `~` or whose layout has no example. So it never changes a `?`, `!` or `+` line, or one that you typed, chose or kept. After `a` or `A`, an answer, or `K` in a question, you're asked about a `?` line if there is one. But if what you typed or chose leaves its layout with two or more examples and no rule, you stay on that line.
+- **Updating** takes `a` or `A`, and Space never does it. Each accepted line gets just the prediction that it would have if it were open, and stays accepted. It stays as it is if it would have none, or if you pressed `a` and its layout has no example. A line that you typed, chose or kept is never updated.
 - **Retyping, answering, keeping or resetting** a line changes no other line's text, and forgets no other example. Nor does it change the marks or predictions of another layout that has two examples. `K` keeps just the open lines of the selected line's layout, each as it was opened. No other command changes a line, except undo.
-- **Undo** brings back the lines, the rules and the selection exactly as they were before the last command that changed a line.
+- **Undo** brings back the lines, the rules and the selection exactly as they were before the last command that changed a line. All that one `a` or `A` does is one command.
 - **Saving** is the only way that the program writes a file, and it takes `s`, or `y` to the question about overwriting. For each line it writes the original, or what you typed, kept or accepted, and never a prediction that's still open. Lines that you didn't change, all line endings and a byte-order mark stay the same to the byte. The lines count as saved only while they're just what was last read or saved, and a save that fails never makes them count.
 - **The copy.** Until a save has succeeded, the file is replaced only after a copy of the very bytes that were opened has been written and synced, or found whole from an earlier try and synced. After that no copy is made. A copy is only ever written by Stet's call that makes a new, private file and replaces nothing.
 
@@ -88,7 +95,7 @@ Before a run first replaces the file, it puts a copy beside it, with exactly the
 - Which words a rewrite leaves out, and which of them are named for a `~` line. These are compared with that model too.
 - That the search finishes, and gives up only on very repetitive examples. On generated notes of up to four examples, its rules are also compared with that model's.
 - That a question lists the rewrites that the rules make, up to nine of them, that it says when there are more, some rules can't handle the line or its layout has no example, that each choice can be read in full, and that a rule is described rightly.
-- That the screen shows those predictions and marks, and that each key does what's listed above. After generated commands, the screen and the file are compared with a plain model.
+- That the screen shows those predictions and marks, the new prediction for a line that's out of date and the number updated, and that each key does what's listed above. After generated commands, the screen and the file are compared with a plain model.
 - That a full disk or a power cut leaves a whole file, that it notices when a failed save has changed the file, and that it asks before saving over someone else's change or quitting with unsaved work.
 - That the copy gets the first free name and you're told it, that a failure leaves no part of one, that trying again makes no second one, and that it outlasts a power cut.
-- That 50,000 notes are predicted, accepted and saved. That has been measured at under a second. In a dozen layouts, each example took at most 0.3 seconds to learn from. The tests only fail at 100 seconds.
+- That 50,000 notes are predicted, accepted, updated and saved. That has been measured at under a second. In a dozen layouts, each example took at most 0.3 seconds to learn from. Each `a` predicts the accepted lines again, which took about 0.2 seconds for 50,000. The tests only fail at 100 seconds.
