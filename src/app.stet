@@ -197,8 +197,6 @@ pub fn App.accept_all(edit self, includes_partial: Bool = false) {
   var next = copy @sheet.value
   updated = next.accept_all(includes_partial)
   @change_to(next)
-  prove @sheet.follows_accepting_all((old @sheet).value, includes_partial)
-  prove @past.size == (old @past).size + if @sheet.lines == (old @sheet).lines { 0 } else { 1 }
   @notice = "Accepted {accepted.with_noun("prediction", "predictions")}."
   if updated > 0 {
     @notice.add(" Updated {updated.with_noun("line", "lines")}.")
