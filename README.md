@@ -73,17 +73,22 @@ Before a run first replaces the file, it puts a copy beside it, with exactly the
 
 ## What's proved
 - **The offer.** Once the file has two examples, the rules that are offered for a line are all of the simplest ones that reproduce that line's examples exactly, and no others. If none is offered, then no rule fits, or the search gave up. The rule that's put into words is one of them.
-- **Predictions and marks.** A line has a prediction only if all those rules rewrite it as just that. It's marked `!` if none of them can handle it, and `?` only if two of them differ. An open line with no rule is marked `!` if its layout has two or more examples, and otherwise `+`, once the file has two. A prediction is marked `~` just if its layout has no example or the rule about left-out words says so, given the words that it and each of its examples leave out. For an open line, none of this is ever out of date.
-- **Accepting** takes Space, `a` or `A`. Of the open lines, it changes just those that have a prediction, each to just that text, and `a` never changes one that's marked `~` or whose layout has no example. So it never changes a `?`, `!` or `+` line, or one that you typed, chose or kept. After `a` or `A`, an answer, or `K` in a question, you're asked about a `?` line if there is one. But if what you typed or chose leaves its layout with two or more examples and no rule, you stay on that line.
-- **Updating** takes `a` or `A`, and Space never does it. Each accepted line gets just the prediction that it would have if it were open, and stays accepted. It stays as it is if it would have none, or if you pressed `a` and its layout has no example. A line that you typed, chose or kept is never updated.
-- **Retyping, answering, keeping or resetting** a line changes no other line's text, and forgets no other example. Nor does it change the marks or predictions of another layout that has two examples. `K` keeps just the open lines of the selected line's layout, each as it was opened. No other command changes a line, except undo.
-- **Undo** brings back the lines, the rules and the selection exactly as they were before the last command that changed a line. All that one `a` or `A` does is one command.
-- **Saving** is the only way that the program writes a file, and it takes `s`, or `y` to the question about overwriting. For each line it writes the original, or what you typed, kept or accepted, and never a prediction that's still open. Lines that you didn't change, all line endings and a byte-order mark stay the same to the byte. The lines count as saved only while they're just what was last read or saved, and a save that fails never makes them count.
-- **The copy.** Until a save has succeeded, the file is replaced only after a copy of the very bytes that were opened has been written and synced, or found whole from an earlier try and synced. After that no copy is made. A copy is only ever written by Stet's call that makes a new, private file and replaces nothing.
+- **Predictions.** A line is *open* until you retype, answer, keep or accept it. An open line's prediction and mark always go by its examples as they are now. It has a prediction only if all of its rules rewrite it as just that.
+- **Marks.**
+  - A line that its rules disagree about is marked `?`.
+  - A line that none of its rules can handle is marked, and has no prediction. That its mark is `!`, and not `?`, is only tested.
+  - Once the file has two examples, an open line with no rule is marked `!` if its layout has two or more examples, and otherwise `+`.
+  - A prediction is marked `~` in just the cases given above, under "Layouts" and "Words that are left out". Finding the words that are left out is only tested.
+- **Accepting.** Only Space, `a` and `A` accept a prediction, and the line gets exactly that text. Space accepts the selected line's, `a` all those marked `→`, and `A` all of them. `a` never changes a line that's marked `~` or whose layout has no example. None of them changes a `?`, `!` or `+` line, or one that you typed, chose or kept.
+- **Updating.** Only `a` and `A` update accepted lines. Each gets just the prediction that it would have if it were open, and stays accepted. It stays as it is if it would have none, or if you pressed `a` and its layout has no example. A line that you typed, chose or kept is never updated.
+- **Asking.** After `a` or `A`, an answer, or `K` in a question, you're asked about a `?` line if there is one. But if what you typed or chose leaves its layout with two or more examples and no rule, you stay on that line.
+- **Retyping, answering, keeping or resetting** a line changes no other line's text, and forgets no other example. Nor does it change the marks or predictions of another layout that has two examples. `K` keeps just the open lines of the selected line's layout, each as it was opened. Nothing else changes a line, except accepting, updating and undo.
+- **Undo** brings back the lines, the rules and the selection exactly as they were before the last command that changed a line. One undo takes back all that one `a` or `A` did.
+- **Saving.** The program writes a file only when you press `s`, or `y` to the question about overwriting. For each line it writes the original, or what you typed, chose, kept or accepted, and never a prediction that you haven't accepted. Lines that you didn't change, all line endings and a byte-order mark stay the same to the byte. Your work counts as unsaved whenever it differs from what was last read or saved, and a save that fails never makes it count as saved.
+- **The copy.** Before a run first replaces your file, the very bytes that were opened are safely on the disk. Either they've just been written to a new, private file, which replaces nothing, or they've been found whole in a file that's already there. That this file is the copy from an earlier try, and not your file itself, is only tested. So is that the copy is beside your file. Once a save has succeeded, no more copies are made.
 
 ## Where the proofs stop
-- They take what a piece makes of a line, and what it costs, from the code. "Simplest" is by those costs, among rules whose runs end within ten parts of an end of the line (see NOTES.md).
-- They take a line's layout from the code too.
+- They don't check what each operation makes of a line, what it costs, or which layout a line has. "Simplest" is by the code's costs, among rules whose runs begin and end within ten parts of an end of the line (see NOTES.md).
 - They don't say when the search gives up, only that it then offers nothing.
 - They don't cover what's drawn, what a question says, or that the text which a key hands to a command is what you typed or chose.
 - They show that a save is made by Stet's calls that replace a whole file at once, and that it checks for someone else's change unless you said `y`. They don't look inside those calls, or the one that writes the copy. On a disk with neither hard links nor a rename that refuses a taken name, such as some shared folders, that call looks and then renames, so it could replace a file that another program made in that instant.
