@@ -964,16 +964,31 @@ test "the number updated comes before the number left, even if a goes on to a qu
   expect editor.shows("What should line 6 become?")
 }
 
-test "as README.md warns, a updates an accepted line even if that drops a remark" {
-  var editor = Editor(remarks[..3])
-  editor.press(retyped("{remarks[0]}.") + retyped("{remarks[1]}.") + "a")
-  editor.retype(1, oak)
-  editor.retype(2, elm)
-  expect editor.has_row("✓ 9 ash lane 17 LEAK call back.")
+// She has accepted lines 3 and 4 in capitals, and then taught a rule that drops the last field.
+fn corrected_to_drop(remark: Str = "bad leak") -> Editor {
+  var editor =
+    Editor(["Oak Street;4531;ok", "Elm Road;88;ok", "Ash Lane;905;{remark}", "Mill Lane;7;ok"])
+  editor.press(retyped("OAK STREET;4531;OK") + retyped("ELM ROAD;88;OK") + "a")
+  editor.retype(1, "OAK STREET: 4531")
+  editor.retype(2, "ELM ROAD: 88")
+  editor
+}
+
+test "a doesn't drop a remark from an accepted line" {
+  var editor = corrected_to_drop()
   editor.press("a")
-  expect editor.has_row("✓ Ash Lane 9: 000017")
-  editor.press("r")
-  expect editor.has_row("~ Ash Lane 9: 000017")
+  expect editor.shows("✓ ASH LANE;905;BAD LEAK") and editor.shows("✓ MILL LANE: 7")
+  expect editor.has_row("Accepted 0 predictions. Updated 1 line.")
+}
+
+test "selecting a line whose update would drop a remark names its words, and says to press A" {
+  var editor = corrected_to_drop()
+  expect editor.shows("so press A to make it:") and editor.has_row("ASH LANE: 905")
+  expect editor.has_row("Leaves out 2 words that no example does: bad, leak")
+  editor.press("A")
+  expect editor.has_row("✓ ASH LANE: 905") and not editor.shows("Leaves out")
+  editor.press("u")
+  expect editor.has_row("✓ ASH LANE;905;BAD LEAK")
 }
 
 test "End, Home and the page keys move through the lines" {
