@@ -191,6 +191,7 @@ pub fn App.accept_all(edit self, includes_partial: Bool = false) {
   claim @sheet.follows_accepting_all((old @sheet).value, includes_partial)
   claim @sheet.spares_her_lines((old @sheet).value)
   claim includes_partial or @sheet.spares_new_layouts((old @sheet).value)
+  claim includes_partial or @sheet.spares_remarks((old @sheet).value)
   claim @asks_if_in_doubt()
 
   accepted = @sheet.predicted_count() + if includes_partial { @sheet.partial_count() } else { 0 }

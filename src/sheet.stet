@@ -298,6 +298,14 @@ pub spec fn Sheet.spares_new_layouts(self, before: Sheet) -> Bool {
   }
 }
 
+// No line that differs from `before` has lost words that call for a ~.
+pub spec fn Sheet.spares_remarks(self, before: Sheet) -> Bool {
+  @lines.size == before.lines.size and every at, line in before.lines {
+    examples = lessons.examples_for(examples_in(before.lines), layout_of(line.original))
+    @lines[at] == line or not omissions.is_partial(examples, line.original, @lines[at].text())
+  }
+}
+
 // Accepts the predictions for the lines in `from..to`.
 pub fn Sheet.accept(edit self, from: Size, to: Size, includes_partial: Bool = false) {
   require from <= to <= @lines.size
@@ -395,6 +403,7 @@ pub spec fn Sheet.spares_her_lines(self, before: Sheet) -> Bool {
 pub fn Sheet.accept_all(edit self, includes_partial: Bool) -> Int {
   claim @follows_accepting_all(old self, includes_partial)
   claim includes_partial or @spares_new_layouts(old self)
+  claim includes_partial or @spares_remarks(old self)
 
   // Updating comes first, so that it doesn't predict again the lines that were just accepted.
   updated = @update_accepted(includes_new_layouts: includes_partial)
