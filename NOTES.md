@@ -1,8 +1,7 @@
 # Notes
 
 ## Open questions
-- Should `a` update an accepted line whose layout has no example? The ticket on late corrections has `a` update lines whichever key accepted them, but rule 11 forbids it here, and the ticket doesn't lift that rule. So only `A` updates such a line. Selecting it says so, but `a`'s message doesn't count it.
-- Should `a` update an accepted line whose new prediction leaves out unusual words, and so would be `~` if the line were open? It does, as the ticket asks, since the line is marked `✓` and rule 7 doesn't cover it. So a late correction that drops a remark can drop other accepted lines' remarks with no warning.
+None.
 
 ## Rules that must always hold
 A line's examples are those of its layout, if that has two or more. Otherwise they're all of the file's.
@@ -13,7 +12,7 @@ A line's examples are those of its layout, if that has two or more. Otherwise th
 4. If a rule fits a line's examples, I'm offered it for that line, and no equally simple one is overlooked. If the search can't finish, I'm told so and offered nothing.
 5. A prediction only gets into my file once I've accepted it, and never replaces what I typed.
 6. Saving never damages my file: lines that I didn't change stay the same to the byte, and a save that fails leaves a whole file.
-7. A line marked `~` is never rewritten by `a`.
+7. `a` never rewrites a line that's marked `~`, or that would be if it were open.
 8. The editor never replaces my file until a whole copy of what I opened is safely beside it.
 9. Making the copy never replaces or changes anything that was already there.
 10. Once a layout has two examples, retyping, answering, keeping or resetting lines of other layouts never changes its marks or predictions.

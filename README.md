@@ -24,7 +24,7 @@ Then `a` accepts line 3 and asks about line 5, `1` answers, `s` copies the file 
 | Enter | Retype the line, or correct its prediction. It becomes an example (`*`). On a `?` line, it asks which rewrite you want. |
 | Space | Accept this line's prediction (`✓`). |
 | `a` | Accept every prediction marked `→`, update the accepted lines that are out of date, and then ask about the `?` lines. One answer usually settles many, and `a` again accepts those. |
-| `A` | Do the same, and also accept the predictions marked `~`, and update lines whose layout has no example. |
+| `A` | Do the same, and also accept the predictions marked `~`, and update the accepted lines that would be. |
 | `n` | Go to the next line marked `?`, `!`, `~` or `+`. |
 | `k` | Keep the line as it is (`=`), and don't learn from it. Use it for a heading, or a one-off that you've retyped. |
 | `K` | Keep every open line of this line's layout as it is. Use it for `no access`, or the finished lines of a half-done file. It works in a question too. |
@@ -50,9 +50,9 @@ A prediction is also marked `~`, in place of `→`, if it may be dropping a rema
 A rewrite leaves out each distinct word of its line that isn't one of its own words. Here a word is a run of letters or a run of digits, compared without case or leading zeros. A prediction is marked `~` if it leaves out more words than the example that leaves out fewest, and at least one of them is a word that no example leaves out. So if you make one such prediction an example, other lines can lose the same words with no mark.
 
 ## Late corrections
-If you see a mistake after accepting, correct one line and press `a` again. An accepted line is out of date if it would have a different prediction, were it open. Selecting it shows that prediction. `a` and `A` give it to each such line in the file, which stays `✓`, and say how many they updated. One `u` takes back both the updating and the accepting.
+If you see a mistake after accepting, correct one line and press `a` again. An accepted line is out of date if it would have a different prediction, were it open. Selecting it shows that prediction. `a` gives it to each such line that would be marked `→`. Only `A` also updates those that would be marked `~`, and selecting one says why, and names any words that it would lose. The lines stay `✓`, and you're told how many were updated. One `u` takes back both the updating and the accepting.
 
-Until then, an accepted line keeps its text, and that's what a save writes. One that would have no prediction stays as it is. `a` never rewrites a line whose layout has no example, so only `A` updates those. To stop a line from being updated, keep it with `k`.
+Until then, an accepted line keeps its text, and that's what a save writes. One that would have no prediction stays as it is. To stop a line from being updated, keep it with `k`.
 
 ## The way back
 Before a run first replaces the file, it puts a copy beside it, with exactly the bytes that were opened, and tells you its name. The copy of `notes.txt` is `notes.txt.orig`, or else the first free one of `notes.txt.orig.2`, `notes.txt.orig.3` and so on. Only you can read it, whoever could read the file. If a whole copy can't be made, you're told why and nothing is saved.
@@ -65,7 +65,6 @@ Before a run first replaces the file, it puts a copy beside it, with exactly the
   - words that some example leaves out, whatever they mean here. After an example that drops "no leak", a line can lose "leak".
   - a word that's also somewhere else in the prediction, such as a second 9 at house 9.
   - punctuation and symbols, such as `?`, `!!` or a minus sign.
-- An update gets no `~`, whatever it leaves out. If a late correction makes the rule drop remarks, `a` drops them from the accepted lines too.
 - A `~` can be harmless. A word that's cut to its initial, or joined to another, counts as left out.
 - A signal, such as closing the window, loses unsaved work.
 - A lone CR doesn't end a line, so a file from an old Mac opens as one line.
@@ -79,8 +78,8 @@ Before a run first replaces the file, it puts a copy beside it, with exactly the
   - A line that none of its rules can handle is marked, and has no prediction. That its mark is `!`, and not `?`, is only tested.
   - Once the file has two examples, an open line with no rule is marked `!` if its layout has two or more examples, and otherwise `+`.
   - A prediction is marked `~` in just the cases given above, under "Layouts" and "Words that are left out". Finding the words that are left out is only tested.
-- **Accepting.** Only Space, `a` and `A` accept a prediction, and the line gets exactly that text. Space accepts the selected line's, `a` all those marked `→`, and `A` all of them. `a` never changes a line that's marked `~` or whose layout has no example. None of them changes a `?`, `!` or `+` line, or one that you typed, chose or kept.
-- **Updating.** Only `a` and `A` update accepted lines. Each gets just the prediction that it would have if it were open, and stays accepted. It stays as it is if it would have none, or if you pressed `a` and its layout has no example. A line that you typed, chose or kept is never updated.
+- **Accepting.** Only Space, `a` and `A` accept a prediction, and the line gets exactly that text. Space accepts the selected line's, `a` all those marked `→`, and `A` all of them. `a` never changes a line that's marked `~`, or that would be if it were open. None of them changes a `?`, `!` or `+` line, or one that you typed, chose or kept.
+- **Updating.** Only `a` and `A` update accepted lines. Each gets just the prediction that it would have if it were open, and stays accepted. It stays as it is if it would have none, or if you pressed `a` and it would be marked `~`. A line that you typed, chose or kept is never updated.
 - **Asking.** After `a` or `A`, an answer, or `K` in a question, you're asked about a `?` line if there is one. But if what you typed or chose leaves its layout with two or more examples and no rule, you stay on that line.
 - **Retyping, answering, keeping or resetting** a line changes no other line's text, and forgets no other example. Nor does it change the marks or predictions of another layout that has two examples. `K` keeps just the open lines of the selected line's layout, each as it was opened. Nothing else changes a line, except accepting, updating and undo.
 - **Undo** brings back the lines, the rules and the selection exactly as they were before the last command that changed a line. One undo takes back all that one `a` or `A` did.

@@ -326,37 +326,54 @@ spec fn Sheet.prediction_if_open(self, line: Line) -> Text? {
   if offered.verdict(line.original) is :agreed(text) { text } else { none }
 }
 
-// In any sheet, that's just the prediction that a line has if it is open.
+// With this prediction, the line would be marked ~, were it open.
+spec fn Sheet.would_be_partial(self, line: Line, prediction: Str) -> Bool {
+  layout = line.layout.value
+  @lessons.example_count(layout) == 0
+    or omissions.is_partial(@lessons.for_layout(layout).examples, line.original, prediction)
+}
+
+// In any sheet, those are just the prediction and the mark that a line has if it is open.
 pub proof fn open_lines_have_that_prediction(sheet: Sheet, at: Size) {
   require at < sheet.lines.size
   claim if sheet.lines[at].is_open() {
     sheet.lines[at].prediction() == sheet.prediction_if_open(sheet.lines[at].value)
   }
+
+  claim if sheet.lines[at].prediction() is some(text) {
+    sheet.lines[at].is_partial() == sheet.would_be_partial(sheet.lines[at].value, text)
+  }
 }
 
-// Returns the new prediction for an accepted line that's out of date, and none for any other line.
-pub fn Sheet.update_for(self, line: Line) -> Text? {
-  claim result
-    == if line.state is :accepted(text) and @prediction_if_open(line) != text {
-      @prediction_if_open(line)
+// Returns the new outlook for an accepted line that's out of date, and none for any other line.
+pub fn Sheet.update_for(self, line: Line) -> Outlook? {
+  claim if line.state is :accepted(text)
+      and @prediction_if_open(line) is some(update)
+      and update != text {
+    if @would_be_partial(line, update) {
+      result is some(:partial(given, _)) and given == update
     } else {
-      none
+      result == :predicted(update)
     }
+  } else {
+    result is none
+  }
 
   :accepted(accepted) = line.state else return none
 
-  // This is quicker than `outlook_of`, which also looks for words that are left out.
+  // Most lines are up to date, and this is quicker than `outlook_of`, which also looks at words.
   offered = try @lessons.for_layout(line.layout.value).offered
-  if offered.verdict(line.original) is :agreed(text) and text != accepted { text } else { none }
+  :agreed(text) = offered.verdict(line.original) else return none
+  if text == accepted { none } else { outlook_of(@lessons, line.layout.value, line.original) }
 }
 
 // Gives the lines that are out of date their new predictions, and returns how many it changed.
-fn Sheet.update_accepted(edit self, includes_new_layouts: Bool) -> Int {
+fn Sheet.update_accepted(edit self, includes_partial: Bool) -> Int {
   claim @lines.size == (old @lines).size and @lessons == old @lessons
   claim every at, line in old @lines {
-    may_update = includes_new_layouts or (old @lessons).example_count(line.layout.value) > 0
-    prediction = (old self).prediction_if_open(line.value)
-    if line.state is :accepted(_) and may_update and prediction is some(text) {
+    if line.state is :accepted(_)
+        and (old self).prediction_if_open(line.value) is some(text)
+        and (includes_partial or not (old self).would_be_partial(line.value, text)) {
       @lines[at].value == Line { ..line.value, state: :accepted(text) }
     } else {
       @lines[at] == line
@@ -365,11 +382,14 @@ fn Sheet.update_accepted(edit self, includes_new_layouts: Bool) -> Int {
 
   var updated = 0
   for at in 0..@lines.size {
-    text = @update_for(@lines[at].value) else continue
-    if includes_new_layouts or @lessons.example_count(@lines[at].layout.value) > 0 {
-      @lines[at] = Frozen.of(Line { ..@lines[at].value, state: :accepted(text) })
-      updated += 1
+    text = match @update_for(@lines[at].value) {
+      some(:predicted(text)) => text
+      some(:partial(text, _)) if includes_partial => text
+      else => continue
     }
+
+    @lines[at] = Frozen.of(Line { ..@lines[at].value, state: :accepted(text) })
+    updated += 1
   }
 
   updated
@@ -381,12 +401,13 @@ pub spec fn Sheet.follows_accepting_all(self, before: Sheet, includes_partial: B
     and @lessons == before.lessons
     and every at, line in before.lines {
       now = @lines[at]
-      may_update = includes_partial or before.lessons.example_count(line.layout.value) > 0
       now.original == line.original and match line.state {
         :open(some(:predicted(text))) => now.state == :accepted(text)
         :open(some(:partial(text, _))) if includes_partial => now.state == :accepted(text)
-        :accepted(_) if may_update and before.prediction_if_open(line.value) is some(text) =>
-          now.state == :accepted(text)
+        :accepted(_)
+          if before.prediction_if_open(line.value) is some(text)
+            and (includes_partial or not before.would_be_partial(line.value, text)) =>
+              now.state == :accepted(text)
         else => now == line
       }
     }
@@ -406,8 +427,9 @@ pub fn Sheet.accept_all(edit self, includes_partial: Bool) -> Int {
   claim includes_partial or @spares_remarks(old self)
 
   // Updating comes first, so that it doesn't predict again the lines that were just accepted.
-  updated = @update_accepted(includes_new_layouts: includes_partial)
+  updated = @update_accepted(includes_partial)
   @accept(0, @lines.size, includes_partial)
+  proof if not includes_partial { accepting_spares_remarks(old self, self) }
   updated
 }
 

@@ -3,7 +3,7 @@ import extra/term_ui as ui
 import extra/tui { Style }
 import ./app { App, Question }
 import ./layouts { Layout }
-import ./sheet { Line, Sheet }
+import ./sheet { Line, Outlook, Sheet }
 import ./wording
 
 const faint = Style { dim: true }
@@ -180,11 +180,7 @@ fn browse(edit app: App, path: Path) {
     if not words.is_empty() { left_out_words(app, words) }
   }
 
-  if app.sheet.update_for(app.line()) is some(text) {
-    how = if app.is_layout_new() { "Its layout has no example, so press A" } else { "Press a" }
-    paragraph("This line is out of date. {how} to make it:", doubtful)
-    paragraph("  {text}", faint)
-  }
+  if app.sheet.update_for(app.line()) is some(outlook) { explain_update(app, outlook) }
 
   if ui.is_pressed(:enter) { app.edit_selected() }
   if ui.is_pressed(:char(' ')) { app.accept_selected() }
@@ -216,6 +212,23 @@ fn browse(edit app: App, path: Path) {
     ("r", "reset line"),
     ("u", "undo"),
   ])
+}
+
+fn explain_update(app: App, outlook: Outlook) {
+  match outlook {
+    :predicted(text) => offer_update("Press a", text)
+    :partial(text, words) => {
+      why = if app.is_layout_new() { "Its layout has no example" } else { "It would lose words" }
+      offer_update("{why}, so press A", text)
+      if not words.is_empty() { left_out_words(app, words) }
+    }
+    else => {}
+  }
+}
+
+fn offer_update(how: Str, update: Str) {
+  paragraph("This line is out of date. {how} to make it:", doubtful)
+  paragraph("  {update}", faint)
 }
 
 // A long remark takes its rows from the list of lines, but never from the keys below it.

@@ -991,6 +991,17 @@ test "selecting a line whose update would drop a remark names its words, and say
   expect editor.has_row("✓ ASH LANE;905;BAD LEAK")
 }
 
+test "a very long line that would be ~ for both reasons leaves room at 80 by 24 to give both" {
+  var editor =
+    Editor(["oak;est", "elm; road; 7;est", "ash" + "; ring first".repeat(40) + ";bad leak"])
+  editor.press(retyped("oak;est.") + retyped("elm; road; 7;est.") + " ")
+  editor.retype(1, "OAK")
+  editor.retype(2, "ELM; ROAD; 7")
+  expect editor.shows("✓ ash; ring first") and editor.shows("ASH; RING FIRST")
+  expect editor.shows("Its layout has no example, so press A") and editor.shows(": bad, leak")
+  expect editor.shows("q quit") and editor.shows("u undo")
+}
+
 test "End, Home and the page keys move through the lines" {
   var editor = taught()
   editor.press(each("\x1b[F", "\x1b[6~"))
@@ -1194,11 +1205,11 @@ fn outcome(line: Str, of_file: [search.Example]) -> Row {
   }
 }
 
-// The new prediction for a line, if it's accepted and out of date.
-fn update_of(rows: [Row], at: Int) -> Text? {
+// The mark and the prediction that a line would have, if it's accepted and out of date.
+fn update_of(rows: [Row], at: Int) -> Row? {
   if rows[at].0 != "✓" { return none }
   (mark, text) = outcome(untidy_notes[at], examples_among(rows))
-  if mark is "→" | "~" and text != rows[at].1 { text } else { none }
+  if mark is "→" | "~" and text != rows[at].1 { (mark, text) } else { none }
 }
 
 fn file_of(rows: [Row]) -> Text {
@@ -1231,14 +1242,10 @@ fn Editor.act(edit self, action: Action, edit rows: List<Row>) {
     }
     :accept_all | :accept_even_partial => {
       @press(if action is :accept_all { "a" } else { "A" })
-      for other, (mark, text) in before {
+      for other, shown in before {
+        (mark, text) = update_of(rows, other) else shown
         if mark == "→" or (mark == "~" and action is :accept_even_partial) {
           rows[other] = ("✓", text)
-        } else if update_of(rows, other) is some(update) {
-          layout = model.layout_of(untidy_notes[other])
-          is_known =
-            examples_among(rows).any(example => model.layout_of(example.original) == layout)
-          if is_known or action is :accept_even_partial { rows[other] = ("✓", update) }
         }
       }
     }
@@ -1293,7 +1300,9 @@ fn expect_what_the_model_says(steps: [(u8, Action)]) {
 
     update = update_of(rows, editor.app.selected)
     expect editor.shows("out of date") == (update is not none)
-    if update is some(text) { expect screen.has(text) }
+    if update is some((mark, text)) {
+      expect screen.has(text) and editor.shows("press A") == (mark == "~")
+    }
   }
 }
 
@@ -1330,4 +1339,13 @@ test "each command, after a change of rule, does to the accepted lines what the 
   change: List<(u8, Action)> = [(0, :accept_even_partial), (0, :retype_oddly), (1, :retype_oddly)]
   later: List<Action> = [action, :save, :accept_all, :save, :undo, :undo, :save]
   expect_what_the_model_says(change + later.map(next => (line, next)))
+}
+
+test "a and A, after a change to a rule that drops remarks, do what the model says" {
+  set_time_limit(120s)
+  line = u8(each(2, 3, 4, 7))  // accepted lines that would be marked →, !, ? and ~
+  keeping: List<(u8, Action)> = [(0, :retype_oddly), (1, :retype_oddly), (0, :accept_even_partial)]
+  dropping: List<(u8, Action)> = [(0, :retype_tidily), (1, :retype_tidily)]
+  later: List<Action> = [:accept_all, :save, :accept_even_partial, :save, :undo, :undo, :save]
+  expect_what_the_model_says(keeping + dropping + later.map(next => (line, next)))
 }

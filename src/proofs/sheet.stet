@@ -33,3 +33,15 @@ proof fn same_examples(before: [Frozen<Line>], now: [Frozen<Line>]) {
     same_examples(before[..before.size - 1], now[..now.size - 1])
   }
 }
+
+proof fn accepting_spares_remarks(before: Sheet, now: Sheet) {
+  require now.follows_accepting_all(before, includes_partial: false)
+  claim now.spares_remarks(before)
+
+  prove every at, line in before.lines {
+    examples = lessons.examples_for(examples_in(before.lines), layout_of(line.original))
+    now.lines[at] == line or not omissions.is_partial(examples, line.original, now.lines[at].text())
+  } by {
+    marks_follow_the_rule(before, at)
+  }
+}
