@@ -1002,6 +1002,42 @@ test "a very long line that would be ~ for both reasons leaves room at 80 by 24 
   expect editor.shows("q quit") and editor.shows("u undo")
 }
 
+test "a and A count an accepted line that the rules now disagree about, and n finds it" {
+  lines: List<Text> = [
+    "Oak Street 104531", "Elm Road 200088", "Mill Lane 7", "Ash Lane 905", "Old Mill Road 61",
+  ]
+  var editor = Editor(lines)
+  editor.press("\r m3\r\r m3\ra" + retyped("Mill Lane 000007 m3") + "a")
+  expect editor.has_row("Accepted 0 predictions. Updated 1 line. Left 1 accepted line to check.")
+  editor.press("n")
+  expect editor.app.selected == 4 and editor.has_row("✓ Old Mill Road 61 m3")
+  expect editor.shows("the rules now disagree about it")
+  editor.press("A")
+  expect editor.has_row("Accepted 0 predictions. Left 1 accepted line to check.")
+  expect editor.app.mode is :browsing and editor.has_row("notes.txt unsaved ✓ 5 done")
+
+  editor.press("ka")
+  expect editor.has_row("Accepted 0 predictions.")
+  editor.press("n")
+  expect editor.shows("No line is marked")
+}
+
+test "a counts an accepted line that only A updates, and n finds it" {
+  var editor = Editor(["Oak Street 4531", "Elm Road 88", "MILL LANE 7", "ASH LANE, 905"])
+  editor.press("\r m3\r\r m3\rAn")
+  expect editor.shows("No line is marked")
+  editor.press("A")
+  expect editor.has_row("Accepted 0 predictions.")
+
+  editor.press(retyped("Mill Lane 7 m3") + "a")
+  expect editor.has_row("Accepted 0 predictions. Left 1 accepted line to check.")
+  editor.go_to(1)
+  editor.press("n")
+  expect editor.app.selected == 3 and editor.has_row("✓ ASH LANE, 905 m3")
+  editor.press("A")
+  expect editor.has_row("✓ Ash Lane, 905 m3")
+}
+
 test "End, Home and the page keys move through the lines" {
   var editor = taught()
   editor.press(each("\x1b[F", "\x1b[6~"))
