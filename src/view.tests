@@ -1175,6 +1175,7 @@ type Action =
   | accept
   | accept_all
   | accept_even_partial
+  | next_marked
   | keep
   | keep_layout
   | reset
@@ -1248,6 +1249,20 @@ fn update_of(rows: [Row], at: Int) -> Row? {
   if mark is "→" | "~" and text != rows[at].1 { (mark, text) } else { none }
 }
 
+// What she should be told about a line, if it's accepted and to check.
+fn warning_for(rows: [Row], at: Int) -> Text? {
+  if rows[at].0 != "✓" { return none }
+  (mark, text) = outcome(untidy_notes[at], examples_among(rows))
+  match mark {
+    "→" | "~" if text != rows[at].1 => "This line is out of date."
+    "?" => "Check this line: the rules now disagree about it."
+    "!" if text.contains("handle") => "Check this line: the rule now can't handle it."
+    "!" => "Check this line: its layout now has no rule."
+    "+" => "Check this line: its layout now needs more examples."
+    else => none
+  }
+}
+
 fn file_of(rows: [Row]) -> Text {
   endings = ["\r\n", "\n", "\n", "\r\n", "\r\n", "\n", "\n", "\r\n", ""]
   "\u{feff}" + List.filled_by(rows.size, at => rows[at].1 + endings[at]).join("")
@@ -1284,6 +1299,19 @@ fn Editor.act(edit self, action: Action, edit rows: List<Row>) {
           rows[other] = ("✓", text)
         }
       }
+
+      count =
+        List.filled_by(rows.size, other => warning_for(rows, other)).count(why => why is not none)
+      ending = " Left {count.with_noun("accepted line", "accepted lines")} to check."
+      expect if count == 0 { not @says("to check") } else { @app.notice.ends_with(ending) }
+    }
+    :next_marked => {
+      @press("n")
+      stop = List.filled_by(rows.size, step => (at + 1 + step) % rows.size).first_where(other => {
+        before[other].0 is "?" | "!" | "~" | "+" or warning_for(rows, other) is not none
+      })
+
+      expect @app.selected == (stop else at) and @shows("No line is marked") == (stop is none)
     }
     :keep => {
       @press("k")
@@ -1334,6 +1362,12 @@ fn expect_what_the_model_says(steps: [(u8, Action)]) {
       expect screen.has("{at + 1} {untidy_notes[at]} {mark} {text}".words().list().join(" "))
     }
 
+    if warning_for(rows, editor.app.selected) is some(warning) {
+      expect editor.shows(warning)
+    } else {
+      expect not editor.shows("Check this line")
+    }
+
     update = update_of(rows, editor.app.selected)
     expect editor.shows("out of date") == (update is not none)
     if update is some((mark, text)) {
@@ -1360,6 +1394,7 @@ test "each command, on each kind of line, is saved and undone as the model says"
     :accept,
     :accept_all,
     :accept_even_partial,
+    :next_marked,
     :keep,
     :keep_layout,
     :reset,
@@ -1384,4 +1419,18 @@ test "a and A, after a change to a rule that drops remarks, do what the model sa
   dropping: List<(u8, Action)> = [(0, :retype_tidily), (1, :retype_tidily)]
   later: List<Action> = [:accept_all, :save, :accept_even_partial, :save, :undo, :undo, :save]
   expect_what_the_model_says(keeping + dropping + later.map(next => (line, next)))
+}
+
+test "whatever a change of rule makes of the accepted lines, she can find each one that's to check" {
+  set_time_limit(120s)
+  start: List<(u8, Action)> = [(0, :retype_oddly), (1, :retype_oddly), (0, :accept_even_partial)]
+  change: List<(u8, Action)> = each(
+    [],
+    [(0, :reset)],                               // One example leaves no marks.
+    [(0, :retype_tidily)],                       // They would be marked ! and +.
+    [(0, :retype_tidily), (1, :retype_tidily)],  // They would be marked →, !, ? and ~.
+  )
+  command: Action = each(:accept, :accept_all, :accept_even_partial)
+  from_each_line = List.filled_by(untidy_notes.size, at => (u8(at), Action.next_marked))
+  expect_what_the_model_says(start + change + [(2, command)] + from_each_line)
 }
