@@ -29,10 +29,10 @@ A line's examples are those of its layout, if that has two or more. Otherwise th
 - `K` keeps every open line of the selected line's layout, whatever the selected line's own mark, and even before there are two examples. If none is open, it says that it kept 0, and there's nothing to undo.
 - Any Unicode white space cuts a line for its layout, but only 0 to 9 begin a number.
 - A save replaces the file that was opened. Another hard link to it keeps the old notes.
-- No rule is offered, and no open line is marked, until the file has two examples. An answer to a question is an example too.
+- No rule is offered, no open line is marked, and no accepted line is to check, until the file has two examples. An answer to a question is an example too.
 - The rule that's shown in words is one of the simplest. Predictions need all of them to agree.
 - An accepted line is out of date if it would have a different prediction, were it open. It keeps its text until `a` or `A` gives it that prediction, and it stays `✓`. One that would have no prediction stays as it is, and she isn't asked about it.
-- On a line that's out of date, Enter and `k` go by the text that she accepted, and Space does nothing. `n` doesn't stop there.
+- On a line that's to check, Enter and `k` go by the text that she accepted, and Space does nothing. The title bar counts it as done.
 - Rules always read the lines as they were when the file was opened, even after a save.
 - A rule can't handle a line if a part that it takes is missing or empty, if it pads something that isn't a number, or if it takes the initial of something that doesn't begin with a letter. A run of fields can pass over an empty one, but can't begin or end on one. Whatever a rule doesn't take is left out of the prediction.
 - Padding never cuts a number that's too long, and pads only the whole part of 45.5.

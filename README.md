@@ -25,7 +25,7 @@ Then `a` accepts line 3 and asks about line 5, `1` answers, `s` copies the file 
 | Space | Accept this line's prediction (`✓`). |
 | `a` | Accept every prediction marked `→`, update the accepted lines that are out of date, and then ask about the `?` lines. One answer usually settles many, and `a` again accepts those. |
 | `A` | Do the same, and also accept the predictions marked `~`, and update the accepted lines that would be. |
-| `n` | Go to the next line marked `?`, `!`, `~` or `+`. |
+| `n` | Go to the next line marked `?`, `!`, `~` or `+`, or accepted line that's to check. |
 | `k` | Keep the line as it is (`=`), and don't learn from it. Use it for a heading, or a one-off that you've retyped. |
 | `K` | Keep every open line of this line's layout as it is. Use it for `no access`, or the finished lines of a half-done file. It works in a question too. |
 | `r`, `u` | Reset the line to its original, or undo the last change. |
@@ -53,6 +53,8 @@ A rewrite leaves out each distinct word of its line that isn't one of its own wo
 If you see a mistake after accepting, correct one line and press `a` again. An accepted line is out of date if it would have a different prediction, were it open. Selecting it shows that prediction. `a` gives it to each such line that would be marked `→`. Only `A` also updates those that would be marked `~`, and selecting one says why, and names any words that it would lose. The lines stay `✓`, and you're told how many were updated. One `u` takes back both the updating and the accepting.
 
 Until then, an accepted line keeps its text, and that's what a save writes. One that would have no prediction stays as it is. To stop a line from being updated, keep it with `k`.
+
+An accepted line is *to check* if it's out of date, or would be marked `?`, `!` or `+` were it open. `a` and `A` end their message with how many of these they left, and ask no question about them. `n` stops at them, and selecting one says why. Retype it, or keep it with `k` if it's right.
 
 ## The way back
 Before a run first replaces the file, it puts a copy beside it, with exactly the bytes that were opened, and tells you its name. The copy of `notes.txt` is `notes.txt.orig`, or else the first free one of `notes.txt.orig.2`, `notes.txt.orig.3` and so on. Only you can read it, whoever could read the file. If a whole copy can't be made, you're told why and nothing is saved.

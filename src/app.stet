@@ -97,10 +97,23 @@ fn App.select_next(edit self) {
   if @selected + 1 < @sheet.lines.size { @selected += 1 }
 }
 
+spec fn needs_attention(current: Sheet, line: Line) -> Bool {
+  (line.state is :open(some(outlook)) and outlook is not :predicted(_)) or current.is_to_check(line)
+}
+
+// Goes to the next line that's marked ?, !, ~ or +, or that's accepted and to check.
 pub fn App.select_next_marked(edit self) {
+  claim if any line in @sheet.lines { needs_attention(@sheet.value, line.value) } {
+    needs_attention(@sheet.value, @line())
+  }
+
   marked = @find_from(
     @selected + 1,
-    line => line.is_disputed() or line.is_unhandled() or line.is_partial() or line.is_untaught(),
+    line => line.is_disputed()
+      or line.is_unhandled()
+      or line.is_partial()
+      or line.is_untaught()
+      or @sheet.reason_to_check(line) is not none,
   )
   if marked is some(at) { @selected = at } else { @notice = "No line is marked ?, !, ~ or +." }
 }
@@ -196,15 +209,19 @@ pub fn App.accept_all(edit self, includes_partial: Bool = false) {
 
   accepted = @sheet.predicted_count() + if includes_partial { @sheet.partial_count() } else { 0 }
   var next = copy @sheet.value
-  updated = next.accept_all(includes_partial)
+  tally = next.accept_all(includes_partial)
   @change_to(next)
   @notice = "Accepted {accepted.with_noun("prediction", "predictions")}."
-  if updated > 0 {
-    @notice.add(" Updated {updated.with_noun("line", "lines")}.")
+  if tally.updated > 0 {
+    @notice.add(" Updated {tally.updated.with_noun("line", "lines")}.")
   }
 
   @report_left(@sheet.partial_count(), '~')
   @report_left(@sheet.untaught_count(), '+')
+  if tally.to_check > 0 {
+    @notice.add(" Left {tally.to_check.with_noun("accepted line", "accepted lines")} to check.")
+  }
+
   @ask_next()
 }
 
@@ -236,7 +253,7 @@ fn App.find_from(self, start: Size, is_wanted: fn(Line) -> Bool) -> Size? {
 
   later = @sheet.lines[start..].find_where(line => is_wanted(line.value))
   if later is some(offset) { return start + offset }
-  @sheet.lines.find_where(line => is_wanted(line.value))
+  @sheet.lines[..start].find_where(line => is_wanted(line.value))
 }
 
 // An answer often settles other disputed lines too, which then have predictions to be accepted.

@@ -345,30 +345,38 @@ pub proof fn open_lines_have_that_prediction(sheet: Sheet, at: Size) {
   }
 }
 
-// Returns the new outlook for an accepted line that's out of date, and none for any other line.
-pub fn Sheet.update_for(self, line: Line) -> Outlook? {
-  claim if line.state is :accepted(text)
-      and @prediction_if_open(line) is some(update)
-      and update != text {
-    if @would_be_partial(line, update) {
-      result is some(:partial(given, _)) and given == update
-    } else {
-      result == :predicted(update)
-    }
-  } else {
-    result is none
-  }
-
-  :accepted(accepted) = line.state else return none
-
-  // Most lines are up to date, and this is quicker than `outlook_of`, which also looks at words.
-  offered = try @lessons.for_layout(line.layout.value).offered
-  :agreed(text) = offered.verdict(line.original) else return none
-  if text == accepted { none } else { outlook_of(@lessons, line.layout.value, line.original) }
+// The line is accepted, but were it open, it would have another prediction or be marked ?, ! or +.
+pub spec fn Sheet.is_to_check(self, line: Line) -> Bool {
+  line.state is :accepted(text)
+    and @lessons.of_file.examples.size >= 2
+    and @prediction_if_open(line) != text
 }
 
-// Gives the lines that are out of date their new predictions, and returns how many it changed.
-fn Sheet.update_accepted(edit self, includes_partial: Bool) -> Int {
+// For an accepted line that's to check, this returns the outlook that it would have if it were
+// open.
+pub fn Sheet.reason_to_check(self, line: Line) -> Outlook? {
+  claim (result is not none) == @is_to_check(line)
+  claim match result {
+    some(:predicted(text)) =>
+      @prediction_if_open(line) == text and not @would_be_partial(line, text)
+    some(:partial(text, _)) => @prediction_if_open(line) == text and @would_be_partial(line, text)
+    some(_) => @prediction_if_open(line) is none
+    none => true
+  }
+
+  :accepted(text) = line.state else return none
+
+  // Most lines are up to date, and this is quicker than `outlook_of`, which also looks at words.
+  lesson = @lessons.for_layout(line.layout.value)
+  if lesson.offered?.verdict(line.original) == :agreed(text) { return none }
+  outlook_of(@lessons, line.layout.value, line.original)
+}
+
+// How many accepted lines were updated, and how many are still to check.
+pub data Tally { updated: Int = 0, to_check: Int = 0 }
+
+// Gives the lines that are out of date their new predictions.
+fn Sheet.update_accepted(edit self, includes_partial: Bool) -> Tally {
   claim @lines.size == (old @lines).size and @lessons == old @lessons
   claim every at, line in old @lines {
     if line.state is :accepted(_)
@@ -380,19 +388,19 @@ fn Sheet.update_accepted(edit self, includes_partial: Bool) -> Int {
     }
   }
 
-  var updated = 0
+  var tally = Tally {}
   for at in 0..@lines.size {
-    text = match @update_for(@lines[at].value) {
-      some(:predicted(text)) => text
-      some(:partial(text, _)) if includes_partial => text
-      else => continue
+    outlook = @reason_to_check(@lines[at].value) else continue
+    if outlook is :predicted(text) | :partial(text, _)
+        and (includes_partial or outlook is :predicted(_)) {
+      @lines[at] = Frozen.of(Line { ..@lines[at].value, state: :accepted(text) })
+      tally.updated += 1
+    } else {
+      tally.to_check += 1
     }
-
-    @lines[at] = Frozen.of(Line { ..@lines[at].value, state: :accepted(text) })
-    updated += 1
   }
 
-  updated
+  tally
 }
 
 // This is `before`, with its predictions accepted and its accepted lines brought up to date.
@@ -420,17 +428,17 @@ pub spec fn Sheet.spares_her_lines(self, before: Sheet) -> Bool {
   }
 }
 
-// Updates the accepted lines and accepts the predictions. It returns how many lines it updated.
-pub fn Sheet.accept_all(edit self, includes_partial: Bool) -> Int {
+// Updates the accepted lines and accepts the predictions.
+pub fn Sheet.accept_all(edit self, includes_partial: Bool) -> Tally {
   claim @follows_accepting_all(old self, includes_partial)
   claim includes_partial or @spares_new_layouts(old self)
   claim includes_partial or @spares_remarks(old self)
 
   // Updating comes first, so that it doesn't predict again the lines that were just accepted.
-  updated = @update_accepted(includes_partial)
+  tally = @update_accepted(includes_partial)
   @accept(0, @lines.size, includes_partial)
   proof if not includes_partial { accepting_spares_remarks(old self, self) }
-  updated
+  tally
 }
 
 // This is `before`, with just the open lines of one layout kept as they were opened.

@@ -180,7 +180,7 @@ fn browse(edit app: App, path: Path) {
     if not words.is_empty() { left_out_words(app, words) }
   }
 
-  if app.sheet.update_for(app.line()) is some(outlook) { explain_update(app, outlook) }
+  if app.sheet.reason_to_check(app.line()) is some(outlook) { why_to_check(app, outlook) }
 
   if ui.is_pressed(:enter) { app.edit_selected() }
   if ui.is_pressed(:char(' ')) { app.accept_selected() }
@@ -214,7 +214,8 @@ fn browse(edit app: App, path: Path) {
   ])
 }
 
-fn explain_update(app: App, outlook: Outlook) {
+// `outlook` is what the selected line would have, if it were open.
+fn why_to_check(app: App, outlook: Outlook) {
   match outlook {
     :predicted(text) => offer_update("Press a", text)
     :partial(text, words) => {
@@ -222,7 +223,10 @@ fn explain_update(app: App, outlook: Outlook) {
       offer_update("{why}, so press A", text)
       if not words.is_empty() { left_out_words(app, words) }
     }
-    else => {}
+    :disputed => paragraph("Check this line: the rules now disagree about it.", doubtful)
+    :unhandled => paragraph("Check this line: the rule now can't handle it.", doubtful)
+    :conflicting => paragraph("Check this line: its layout now has no rule.", doubtful)
+    :untaught => paragraph("Check this line: its layout now needs more examples.", doubtful)
   }
 }
 

@@ -821,10 +821,13 @@ test "an accepted line that's out of date keeps its text, and shows its new pred
   expect not editor.shows("out of date")
 }
 
-test "Enter starts from the accepted text of a line that's out of date, and n passes it by" {
+test "Enter starts from the accepted text of a line that's out of date, and n stops there" {
   var editor = corrected_late()
-  editor.press("n")
-  expect editor.shows("No line is marked")
+  for expected in [4, 3] {
+    editor.press("n")
+    expect editor.app.selected == expected
+  }
+
   editor.press("\r")
   expect editor.shows("> ash lane 3: 000905")
 }
@@ -893,7 +896,8 @@ test "accepted lines stay as they are if no rule fits" {
   editor.retype(3, "see the office")
   before = copy editor.app.sheet
   editor.press(each("a", "A"))
-  expect editor.has_row("Accepted 0 predictions.") and editor.app.sheet == before
+  expect editor.has_row("Accepted 0 predictions. Left 3 accepted lines to check.")
+  expect editor.app.sheet == before
 }
 
 test "an accepted line that would be marked ? or ! stays as it is, and she isn't asked" {
@@ -903,7 +907,8 @@ test "an accepted line that would be marked ? or ! stays as it is, and she isn't
   editor.retype(1, oak)
   editor.retype(2, elm)
   editor.press(each("a", "A"))
-  expect editor.has_row("Accepted 0 predictions.") and editor.app.mode is :browsing
+  expect editor.has_row("Accepted 0 predictions. Left 1 accepted line to check.")
+  expect editor.app.mode is :browsing
   expect editor.has_row("✓ {line}.") and not editor.shows("out of date")
   editor.press("r")
   expect editor.marks() == "**{mark}"
@@ -949,7 +954,7 @@ test "only A updates a line whose layout has no example, and selecting it says s
   var editor = corrected_late("A", with_new_layout)
   expect editor.shows("This line is out of date. Press a to make it:")
   editor.press("{down}a")
-  expect editor.has_row("Accepted 0 predictions. Updated 1 line.")
+  expect editor.has_row("Accepted 0 predictions. Updated 1 line. Left 1 accepted line to check.")
   expect editor.has_row("✓ church lane 8: 000014") and editor.has_row("Church Lane 8: 000014")
   expect editor.shows("Its layout has no example, so press A to make it:")
   editor.press("A")
@@ -978,11 +983,15 @@ test "a doesn't drop a remark from an accepted line" {
   var editor = corrected_to_drop()
   editor.press("a")
   expect editor.shows("✓ ASH LANE;905;BAD LEAK") and editor.shows("✓ MILL LANE: 7")
-  expect editor.has_row("Accepted 0 predictions. Updated 1 line.")
+  expect editor.has_row("Accepted 0 predictions. Updated 1 line. Left 1 accepted line to check.")
 }
 
 test "selecting a line whose update would drop a remark names its words, and says to press A" {
   var editor = corrected_to_drop()
+  editor.press("a")
+  editor.go_to(1)
+  editor.press("n")
+  expect editor.app.selected == 2
   expect editor.shows("so press A to make it:") and editor.has_row("ASH LANE: 905")
   expect editor.has_row("Leaves out 2 words that no example does: bad, leak")
   editor.press("A")
