@@ -244,6 +244,19 @@ test "Space accepts one ~ line, A accepts the rest, and one u takes that back" {
   expect editor.marks() == "**✓→→~"
 }
 
+test "typing a line without pressing Enter loses no remark, and saves nothing" {
+  lines = remarks[..2] + ["3 ash lane 905", remarks[2]]
+  var editor = taught(lines)
+  for key in "Ash La".chars {
+    editor.press("{key}")
+    expect editor.shows("Also rewrite 1 line whose prediction may be wrong (~)?")
+  }
+
+  editor.press("ne")
+  expect editor.app.mode is :browsing and editor.marks() == "**→~"
+  expect saved_lines() == lines and copies().is_empty()
+}
+
 test "the ~ marks follow today's examples" {
   var editor = taught(remarks)
   editor.press("\r\r")
