@@ -20,13 +20,14 @@ const line_breaks = ascii_set("\r\n")
 
 // This runs again after every key, so it changes the state only inside a handler.
 pub fn show(edit app: App, path: Path) {
-  // Nothing is accepted or saved but by its own key, and overwriting takes a yes.
+  // Nothing is accepted or saved but by its own key. Rewriting all the ~ lines takes a yes, and so
+  // does overwriting.
   claim before App.accept_selected(_) { ui.is_pressed(:char(' '), _, _) returned true }
   claim before App.accept_all(_, includes_partial) {
     if includes_partial {
-      ui.is_pressed(:char('A'), _, _) returned true
+      ui.is_pressed(:char('y'), _, _) returned true
     } else {
-      ui.is_pressed(:char('a'), _, _) returned true
+      ui.is_pressed(:char('a'), _, _) returned true or ui.is_pressed(:char('A'), _, _) returned true
     }
   }
 
