@@ -19,6 +19,7 @@ A line's examples are those of its layout, if that has two or more. Otherwise th
 11. `a` never rewrites a line whose layout has no example.
 12. Updating never changes a line that I typed, chose or kept.
 13. One `u` takes back all that one `a` or `A` did.
+14. `A` rewrites a line that's marked `~`, or that would be if it were open, only once I've said yes.
 
 ## Other rules
 - The simplest rule is the one that costs least: 2 to take a part of the line, 3 to take a run of parts or a phrase, 1 more to change what was taken, and 3 for each letter or digit of fixed text. Fixed spaces and punctuation are free.

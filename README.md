@@ -24,7 +24,7 @@ Then `a` accepts line 3 and asks about line 5, `1` answers, `s` copies the file 
 | Enter | Retype the line, or correct its prediction. It becomes an example (`*`). On a `?` line, it asks which rewrite you want. |
 | Space | Accept this line's prediction (`✓`). |
 | `a` | Accept every prediction marked `→`, update the accepted lines that are out of date, and then ask about the `?` lines. One answer usually settles many, and `a` again accepts those. |
-| `A` | Do the same, and also accept the predictions marked `~`, and update the accepted lines that would be. |
+| `A` | Do the same, and also accept the predictions marked `~`, and update the accepted lines that would be. If there are any such lines, it says how many and asks first: `y` goes ahead, and `n` or Esc changes nothing. |
 | `n` | Go to the next line marked `?`, `!`, `~` or `+`, or accepted line that's to check. |
 | `k` | Keep the line as it is (`=`), and don't learn from it. Use it for a heading, or a one-off that you've retyped. |
 | `K` | Keep every open line of this line's layout as it is. Use it for `no access`, or the finished lines of a half-done file. It works in a question too. |
@@ -45,7 +45,7 @@ A line's examples are those of its layout, once that has two. Until then they're
 | `!` | The rule can't handle the line, or there's no rule for its layout's two or more examples. If what you typed caused that, you stay on that line, to mend it, undo it or keep it as a one-off. |
 
 ## Words that are left out
-A prediction is also marked `~`, in place of `→`, if it may be dropping a remark. Select the line to see which of its left-out words no example leaves out. In this section, the examples are that line's, as Layouts defines them. `a` leaves such a line open, and says how many it left. Space or `A` accepts it.
+A prediction is also marked `~`, in place of `→`, if it may be dropping a remark. Select the line to see which of its left-out words no example leaves out. In this section, the examples are that line's, as Layouts defines them. `a` leaves such a line open, and says how many it left. Space accepts it, and so does `A` once you've said yes.
 
 A rewrite leaves out each distinct word of its line that isn't one of its own words. Here a word is a run of letters or a run of digits, compared without case or leading zeros. A prediction is marked `~` if it leaves out more words than the example that leaves out fewest, and at least one of them is a word that no example leaves out. So if you make one such prediction an example, other lines can lose the same words with no mark.
 
@@ -68,6 +68,7 @@ Before a run first replaces the file, it puts a copy beside it, with exactly the
   - a word that's also somewhere else in the prediction, such as a second 9 at house 9.
   - punctuation and symbols, such as `?`, `!!` or a minus sign.
 - A `~` can be harmless. A word that's cut to its initial, or joined to another, counts as left out.
+- If you forget Enter, the letters that you type are commands. `A` asks before it rewrites a `~` line, but other stray letters still act: `a` and Space accept, `k` keeps, `r` resets, `s` saves, and `y` says yes to a question.
 - A signal, such as closing the window, loses unsaved work.
 - A lone CR doesn't end a line, so a file from an old Mac opens as one line.
 - There are only the operations above. Names come out as O'brien and Mcdonald, and correcting one leaves its layout with no rule until it's kept as a one-off. A run of parts begins and ends within ten parts of an end of the line, so no rule takes "everything from the twelfth word on".
@@ -80,8 +81,8 @@ Before a run first replaces the file, it puts a copy beside it, with exactly the
   - A line that none of its rules can handle is marked, and has no prediction. That its mark is `!`, and not `?`, is only tested.
   - Once the file has two examples, an open line with no rule is marked `!` if its layout has two or more examples, and otherwise `+`.
   - A prediction is marked `~` in just the cases given above, under "Layouts" and "Words that are left out". Finding the words that are left out is only tested.
-- **Accepting.** Only Space, `a` and `A` accept a prediction, and the line gets exactly that text. Space accepts the selected line's, `a` all those marked `→`, and `A` all of them. `a` never changes a line that's marked `~`, or that would be if it were open. None of them changes a `?`, `!` or `+` line, or one that you typed, chose or kept.
-- **Updating.** Only `a` and `A` update accepted lines. Each gets just the prediction that it would have if it were open, and stays accepted. It stays as it is if it would have none, or if you pressed `a` and it would be marked `~`. A line that you typed, chose or kept is never updated.
+- **Accepting.** Only Space, `a` and `A` accept a prediction, and the line gets exactly that text. Space accepts the selected line's, `a` all those marked `→`, and `A` all of them once you've said yes. Until you have, `A` changes no more than `a` would. `a` never changes a line that's marked `~`, or that would be if it were open. None of them changes a `?`, `!` or `+` line, or one that you typed, chose or kept.
+- **Updating.** Only `a` and `A` update accepted lines. Each gets just the prediction that it would have if it were open, and stays accepted. It stays as it is if it would have none, or if it would be marked `~` and you haven't said yes to `A`. A line that you typed, chose or kept is never updated.
 - **Asking.** After `a` or `A`, an answer, or `K` in a question, you're asked about a `?` line if there is one. But if what you typed or chose leaves its layout with two or more examples and no rule, you stay on that line.
 - **Retyping, answering, keeping or resetting** a line changes no other line's text, and forgets no other example. Nor does it change the marks or predictions of another layout that has two examples. `K` keeps just the open lines of the selected line's layout, each as it was opened. Nothing else changes a line, except accepting, updating and undo.
 - **Undo** brings back the lines, the rules and the selection exactly as they were before the last command that changed a line. One undo takes back all that one `a` or `A` did.

@@ -14,8 +14,9 @@ pub data Question { choices: Rewrites, all_rules_handle: Bool }
 
 pub type Mode =
   | browsing
-  | retyping(tui.Editor)  // the selected line
-  | asking(Question)      // what the selected line should become
+  | retyping(tui.Editor)     // the selected line
+  | asking(Question)         // what the selected line should become
+  | confirming_partial(Int)  // whether A should rewrite this many lines that a wouldn't
   | confirming_overwrite
 
 type Version { sheet: Frozen<Sheet>, selected: Size } where selected < sheet.lines.size

@@ -421,6 +421,17 @@ pub spec fn Sheet.follows_accepting_all(self, before: Sheet, includes_partial: B
     }
 }
 
+// Counts the lines that `accept_all` rewrites only if it includes the partial predictions.
+pub fn Sheet.partial_rewrite_count(self) -> Int {
+  claim if result == 0 {
+    every next: Sheet {
+      next.follows_accepting_all(self, false) == next.follows_accepting_all(self, true)
+    }
+  }
+
+  @lines.count(line => line.is_partial() or @reason_to_check(line.value) is some(:partial(_, _)))
+}
+
 // Each line that she had typed, chosen or kept in `before` is the same.
 pub spec fn Sheet.spares_her_lines(self, before: Sheet) -> Bool {
   every at, line in before.lines {

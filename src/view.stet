@@ -25,7 +25,7 @@ pub fn show(edit app: App, path: Path) {
   claim before App.accept_selected(_) { ui.is_pressed(:char(' '), _, _) returned true }
   claim before App.accept_all(_, includes_partial) {
     if includes_partial {
-      ui.is_pressed(:char('y'), _, _) returned true
+      (old app).mode is :confirming_partial(_) and ui.is_pressed(:char('y'), _, _) returned true
     } else {
       ui.is_pressed(:char('a'), _, _) returned true or ui.is_pressed(:char('A'), _, _) returned true
     }
@@ -60,6 +60,7 @@ pub fn show(edit app: App, path: Path) {
     :browsing => browse(edit app, path)
     :retyping(_) => retype(edit app)
     :asking(question) => ask(edit app, question)
+    :confirming_partial(count) => confirm_partial(edit app, count)
     :confirming_overwrite => confirm_overwrite(edit app, path)
   }
 }
@@ -186,7 +187,11 @@ fn browse(edit app: App, path: Path) {
   if ui.is_pressed(:enter) { app.edit_selected() }
   if ui.is_pressed(:char(' ')) { app.accept_selected() }
   if ui.is_pressed(:char('a')) { app.accept_all() }
-  if ui.is_pressed(:char('A')) { app.accept_all(includes_partial: true) }
+  if ui.is_pressed(:char('A')) {
+    count = app.sheet.partial_rewrite_count()
+    if count == 0 { app.accept_all() } else { app.mode = :confirming_partial(count) }
+  }
+
   if ui.is_pressed(:char('n')) { app.select_next_marked() }
   if ui.is_pressed(:char('k')) { app.decide(:keep) }
   if ui.is_pressed(:char('K')) { app.keep_layout() }
@@ -332,6 +337,13 @@ fn ask(edit app: App, question: Question) {
     ("K", "keep layout"),
     ("Esc", "decide later"),
   ])
+}
+
+fn confirm_partial(edit app: App, count: Int) {
+  lines = count.with_noun("line whose prediction", "lines whose predictions")
+  is_yes = yes_or_no("Also rewrite {lines} may be wrong (~)?") else return
+  app.mode = :browsing
+  if is_yes { app.accept_all(includes_partial: true) }
 }
 
 fn confirm_overwrite(edit app: App, path: Path) {

@@ -237,7 +237,7 @@ test "Space accepts one ~ line, A accepts the rest, and one u takes that back" {
   var editor = taught(remarks)
   editor.press(" ")
   expect editor.marks() == "**✓→→~"
-  editor.press("A")
+  editor.press("Ay")
   expect editor.marks() == "**✓✓✓✓" and editor.shows("Accepted 3 predictions.")
   expect editor.shows("✓ Ash Lane 9: 000017") and editor.shows("✓ Elm Road 4: 000060")
   editor.press("u")
@@ -255,6 +255,24 @@ test "typing a line without pressing Enter loses no remark, and saves nothing" {
   editor.press("ne")
   expect editor.app.mode is :browsing and editor.marks() == "**→~"
   expect saved_lines() == lines and copies().is_empty()
+}
+
+test "no other key answers A's question, and no changes nothing" {
+  var editor = taught(remarks)
+  screen = editor.frame().text()
+  editor.press("A")
+  editor.press(each("a", "A", "Y", " ", "\r", "s", "u", "k", "q", down, pasted("y"), "\x03n"))
+  expect editor.shows("Also rewrite 2 lines whose predictions may be wrong (~)?")
+  editor.press(each("n", escape))
+  expect editor.frame().text() == screen and copies().is_empty()
+  editor.press("u")
+  expect editor.marks() == "*"
+}
+
+test "a yes to A's question goes on to ask about the ? lines" {
+  var editor = taught(remarks + ["12a oak street 45"])
+  editor.press("Ay")
+  expect editor.has_row("Accepted 4 predictions.") and editor.shows("What should line 7 become?")
 }
 
 test "the ~ marks follow today's examples" {
@@ -385,7 +403,7 @@ test "each run that saves makes one copy of what it opened, and names it" {
   editor.press("s")
   expect editor.shows("Saved, with 4 lines not rewritten. The original is in notes.txt.orig.")
   expect io.read_text("notes.txt.orig") == remarks.join("\n")
-  editor.press("As")
+  editor.press("Ays")
   expect editor.shows("Saved.") and not editor.shows("orig") and copies() == [remarks.join("\n")]
 
   rewritten = io.read_text("notes.txt")
@@ -848,7 +866,7 @@ test "Enter starts from the accepted text of a line that's out of date, and n st
 test "a very long line that's out of date leaves room at 80 by 24 for its new prediction" {
   long = "ash lane" + "; ring first".repeat(40)
   var editor = Editor(["oak; street", "elm; road; 7", long])
-  editor.press(retyped("oak; street.") + retyped("elm; road; 7.") + "A")
+  editor.press(retyped("oak; street.") + retyped("elm; road; 7.") + "Ay")
   editor.retype(1, "OAK; STREET.")
   editor.retype(2, "ELM; ROAD; 7.")
   expect editor.shows("Rule: [") and editor.shows("3 ash lane; ring first")
@@ -916,7 +934,7 @@ test "accepted lines stay as they are if no rule fits" {
 test "an accepted line that would be marked ? or ! stays as it is, and she isn't asked" {
   (line, mark) = each(("12a oak street 45", "?"), ("no access", "!"))
   var editor = Editor(notes[..2] + [Text(line)])
-  editor.press(retyped("{notes[0]}.") + retyped("{notes[1]}.") + "A")
+  editor.press(retyped("{notes[0]}.") + retyped("{notes[1]}.") + " ")
   editor.retype(1, oak)
   editor.retype(2, elm)
   editor.press(each("a", "A"))
@@ -964,13 +982,13 @@ const with_new_layout: List<Text> =
   ["12 Oak Street 4531 est"] + capitals[1..4] + ["8 church lane 14 est; dog"]
 
 test "only A updates a line whose layout has no example, and selecting it says so" {
-  var editor = corrected_late("A", with_new_layout)
+  var editor = corrected_late("Ay", with_new_layout)
   expect editor.shows("This line is out of date. Press a to make it:")
   editor.press("{down}a")
   expect editor.has_row("Accepted 0 predictions. Updated 1 line. Left 1 accepted line to check.")
   expect editor.has_row("✓ church lane 8: 000014") and editor.has_row("Church Lane 8: 000014")
   expect editor.shows("Its layout has no example, so press A to make it:")
-  editor.press("A")
+  editor.press("Ay")
   expect editor.has_row("Accepted 0 predictions. Updated 1 line.")
   expect editor.has_row("✓ Church Lane 8: 000014")
 }
@@ -1008,6 +1026,8 @@ test "selecting a line whose update would drop a remark names its words, and say
   expect editor.shows("so press A to make it:") and editor.has_row("ASH LANE: 905")
   expect editor.has_row("Leaves out 2 words that no example does: bad, leak")
   editor.press("A")
+  expect editor.shows("Also rewrite 1 line") and editor.shows("✓ ASH LANE;905;BAD LEAK")
+  editor.press("y")
   expect editor.has_row("✓ ASH LANE: 905") and not editor.shows("Leaves out")
   editor.press("u")
   expect editor.has_row("✓ ASH LANE;905;BAD LEAK")
@@ -1046,7 +1066,7 @@ test "a and A count an accepted line that the rules now disagree about, and n fi
 
 test "a counts an accepted line that only A updates, and n finds it" {
   var editor = Editor(["Oak Street 4531", "Elm Road 88", "MILL LANE 7", "ASH LANE, 905"])
-  editor.press("\r m3\r\r m3\rAn")
+  editor.press("\r m3\r\r m3\rAyn")
   expect editor.shows("No line is marked")
   editor.press("A")
   expect editor.has_row("Accepted 0 predictions.")
@@ -1056,7 +1076,7 @@ test "a counts an accepted line that only A updates, and n finds it" {
   editor.go_to(1)
   editor.press("n")
   expect editor.app.selected == 3 and editor.has_row("✓ ASH LANE, 905 m3")
-  editor.press("A")
+  editor.press("Ay")
   expect editor.has_row("✓ Ash Lane, 905 m3")
 }
 
@@ -1146,6 +1166,8 @@ test "whatever keys are pressed, undoing them all restores the file" (choices: L
     "\r",
     " ",
     "a",
+    "A",
+    "y",
     "n",
     "k",
     "K",
@@ -1315,8 +1337,15 @@ fn Editor.act(edit self, action: Action, edit rows: List<Row>) {
     }
     :accept_all | :accept_even_partial => {
       @press(if action is :accept_all { "a" } else { "A" })
-      for other, shown in before {
-        (mark, text) = update_of(rows, other) else shown
+      offers = List.filled_by(rows.size, other => update_of(rows, other) else before[other])
+      in_doubt = if action is :accept_all { 0 } else { offers.count(((mark, _)) => mark == "~") }
+      expect @shows("Also rewrite") == (in_doubt > 0)
+      if in_doubt > 0 {
+        expect @shows("Also rewrite {in_doubt} line")
+        @press("y")
+      }
+
+      for other, (mark, text) in offers {
         if mark == "→" or (mark == "~" and action is :accept_even_partial) {
           rows[other] = ("✓", text)
         }
