@@ -1,4 +1,5 @@
 // A Session runs the view with no terminal.
+import file_details
 import io
 import random
 import system { FakeDisk }
@@ -17,20 +18,20 @@ const left = "\x1b[D"
 const escape = "\x1b"
 const clear = "\x15"
 
-type Editor { app: App, session: ui.Session }
+type Editor { app: App, path: Path, session: ui.Session }
 
 fn Editor.new(lines: [Text] = notes) -> Editor {
   io.save("notes.txt", lines.join("\n"))
   reopened()
 }
 
-fn reopened() -> Editor {
-  app = App.open(io.read_text("notes.txt")) else panic("there are lines")
-  Editor { app, session: ui.Session.new((80, 24)) }
+fn reopened(path: Path = "notes.txt") -> Editor {
+  app = App.open(io.read_text(path)) else panic("there are lines")
+  Editor { app, path, session: ui.Session.new((80, 24)) }
 }
 
 fn Editor.frame(edit self) -> Frame {
-  @session.render((edit provider) => with ui.View = edit provider { show(edit @app, "notes.txt") })
+  @session.render((edit provider) => with ui.View = edit provider { show(edit @app, @path) })
 }
 
 fn Editor.press(edit self, keys: Str) {
@@ -460,6 +461,46 @@ test "it asks before saving over someone else's change" {
   expect saved_lines() == ["newer"]
   editor.press("sy")
   expect saved_lines()[0] == oak
+}
+
+const three_notes: List<Text> = notes[..2] + ["3 ash lane 9"]
+
+test "each overwrite first copies the other change, and says which copy holds what" {
+  var editor = taught(three_notes)
+  editor.press("a")
+  opened = three_notes.join("\n")
+  with_note = "{opened}\n9 high street 20417"
+  io.save("notes.txt", with_note)
+  editor.press("sn")
+  expect copies().is_empty()
+  editor.press("sy")
+  expect saved_lines() == [oak, elm, "Ash Lane 3: 000009"] and copies() == [opened, with_note]
+  expect editor.says(
+    "Saved. The original is in notes.txt.orig. The other changes are in notes.txt.orig.2."
+  )
+
+  io.save("notes.txt", [0xff, 0x0a])
+  editor.press("sy")
+  expect editor.has_row("Saved. The other changes are in notes.txt.orig.3.")
+  editor.press(retyped("changed") + "s")
+  expect editor.has_row("Saved.") and io.read("notes.txt.orig.3") == [0xff, 0x0a]
+  io.remove("notes.txt.orig.3")
+  expect copies() == [opened, with_note]
+}
+
+test "if the link that she opened now leads to another file, overwriting copies that file" {
+  opened = three_notes.join("\n")
+  io.save("notes.txt", opened)
+  io.save("feb.txt", "february\n")
+  file_details.make_symlink("notes.txt", "today")
+  var editor = reopened("today")
+  editor.press(retyped(oak) + retyped(elm))
+  io.remove("today")
+  file_details.make_symlink("feb.txt", "today")
+  editor.press("sy")
+  expect io.read_text("feb.txt") == "{oak}\n{elm}\n3 ash lane 9"
+  expect io.read_text("notes.txt") == opened and io.read_text("today.orig") == opened
+  expect io.read_text("today.orig.2") == "february\n"
 }
 
 test "it asks before quitting with unsaved changes" {
