@@ -104,6 +104,14 @@ pub fn TextFile.save(edit self, path: Path, lines: [Str], overwrites: Bool = fal
     backup == old @backup and beside == path and not old @has_been_saved
   }
 
+  // Whatever it replaces is what she last read or saved, or else has just been copied.
+  claim io.save never called
+  claim before Snapshot.replace_if_unchanged(expected, _, _, _) {
+    expected.bytes is none
+      or expected.bytes == (old @contents).bytes
+      or any Backup.make(backup, _) returned _ { expected.bytes == backup.contents.bytes }
+  }
+
   claim @has_been_saved == (old @has_been_saved or succeeds)
 
   claim if succeeds {

@@ -1,4 +1,5 @@
 import system { FakeDisk }
+import tasks
 
 with Fs, Disk, FileInfo, FileControl = FakeDisk.new()
 
@@ -62,4 +63,66 @@ test "a power cut leaves the old file, or the new one and a whole copy" {
   if contents == "A\nB\n" or io.exists("notes.orig") {
     expect io.read_text("notes.orig") == "a\nb\n"
   }
+}
+
+const theirs: List<u8> = [0xff, '\n']
+
+// Something else has changed this file, either before her first save or after it.
+fn changed_file() -> TextFile {
+  var file = file_with("a\n")
+  if each(false, true) { file.save("notes", ["b"]) }
+  io.save("notes", theirs)
+  file
+}
+
+fn expect_their_change_is_kept() {
+  if io.read("notes") != theirs or io.exists("notes.orig.2") {
+    expect io.read_text("notes.orig") == "a\n" and io.read("notes.orig.2") == theirs
+  }
+}
+
+test "wherever the power is cut in an overwrite, the other change is in the file or a whole copy" {
+  set_time_limit(120s)
+  var file = changed_file(), is_saved = true
+  changes = each(0..=36)
+  Disk.power_loss_after = changes
+  file.save("notes", ["A"], overwrites: true) catch _ { is_saved = false }
+  if changes == 36 { expect is_saved }  // So the power has been cut at every step.
+  Disk.restart(each(0..10))
+  expect_their_change_is_kept()
+}
+
+test "wherever an overwrite fails, the other change is kept, and trying again leaves one copy of it" {
+  set_time_limit(120s)
+  var file = changed_file()
+  calls = each(0..=90)
+  Fs.failing_calls = [calls]
+  file.save("notes", ["A"], overwrites: true) catch _ {}
+  if calls == 90 { expect not Fs.failing_calls.is_empty() }  // So every call has failed in turn.
+  Fs.failing_calls = []
+  expect_their_change_is_kept()
+
+  file.save("notes", ["A"], overwrites: io.read("notes") == theirs)
+  expect_their_change_is_kept()
+  expect io.read_text("notes") == "A\n" and not io.exists("notes.orig.3")
+}
+
+fn change_again_once_copied() {
+  for _ in 0..100 {
+    if Fs.files.has("notes.orig.2") { break }
+    _ = tasks.sleep(0s)
+  }
+
+  Fs.write_file("notes", "later")
+}
+
+test "a change that comes while the one before it is being copied isn't overwritten" {
+  var file = changed_file()
+  expect tasks.all(
+    () => file.save("notes", ["A"], overwrites: true),
+    change_again_once_copied,
+  ) fails io.Error { reason: :changed, .. }
+
+  file.save("notes", ["A"], overwrites: true)
+  expect io.read("notes.orig.2") == theirs and io.read_text("notes.orig.3") == "later"
 }
