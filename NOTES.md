@@ -14,12 +14,13 @@ A line's examples are those of its layout, if that has two or more. Otherwise th
 6. Saving never damages my file: lines that I didn't change stay the same to the byte, and a save that fails leaves a whole file.
 7. `a` never rewrites a line that's marked `~`, or that would be if it were open.
 8. The editor never replaces my file until a whole copy of what I opened is safely beside it.
-9. Making the copy never replaces or changes anything that was already there.
+9. Making a copy never replaces or changes anything that was already there.
 10. Once a layout has two examples, retyping, answering, keeping or resetting lines of other layouts never changes its marks or predictions.
 11. `a` never rewrites a line whose layout has no example.
 12. Updating never changes a line that I typed, chose or kept.
 13. One `u` takes back all that one `a` or `A` did.
 14. `A` rewrites a line that's marked `~`, or that would be if it were open, only once I've said yes.
+15. Saying yes to overwriting never replaces someone else's change until a whole copy of it is safely on the disk.
 
 ## Other rules
 - The simplest rule is the one that costs least: 2 to take a part of the line, 3 to take a run of parts or a phrase, 1 more to change what was taken, and 3 for each letter or digit of fixed text. Fixed spaces and punctuation are free.
@@ -50,7 +51,7 @@ A line's examples are those of its layout, if that has two or more. Otherwise th
 - The file has to be UTF-8, and have at least one line.
 - `q` and Ctrl-C ask before dropping unsaved changes or a line that's being typed, and a second Ctrl-C goes through. Saying no goes back to whatever she was doing.
 - If a save fails and the file isn't found as it was, her work counts as unsaved until a save succeeds, even if she undoes it all.
-- If something else has changed the file, the copy isn't made until she agrees to overwrite it. It has what she opened, and not that change.
-- A copy stays when the save after it fails, and the next try uses it. But if it has been removed or changed before any save has succeeded, another is made, since rule 8 comes before "one copy at most". After a save has succeeded, the copy is never looked at again.
-- If she opened a symbolic link, the copy is beside the link and named after it.
+- If something else has changed the file, no copy is made until she agrees to overwrite it. Then whatever the file holds is copied, even if it's empty or has been changed back.
+- A copy stays when the save after it fails, and the next try uses it, if it needs a copy of the same bytes. If that copy has been removed or changed meanwhile, another is made. After a save has succeeded, its copies are never looked at again.
+- If she opened a symbolic link, the copies are beside the link and named after it. A save goes to wherever the link leads by then.
 - The exit code is 0 after quitting, 1 if the file or the terminal can't be used, 2 for wrong arguments and 130 after Ctrl-C.

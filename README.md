@@ -59,6 +59,8 @@ An accepted line is *to check* if it's out of date, or would be marked `?`, `!` 
 ## The way back
 Before a run first replaces the file, it puts a copy beside it, with exactly the bytes that were opened, and tells you its name. The copy of `notes.txt` is `notes.txt.orig`, or else the first free one of `notes.txt.orig.2`, `notes.txt.orig.3` and so on. Only you can read it, whoever could read the file. If a whole copy can't be made, you're told why and nothing is saved.
 
+If something else has changed the file, `s` asks before overwriting it. Each time that you say yes, the file's bytes as they are then are copied too, in the same way, after the original and under the next free name. You're told which copy holds what. If the file is gone, there's nothing more to copy. If it changes again while it's being copied, you're asked again.
+
 ## Limits
 - The editor can't know what a number means, so `12 oak street 4531` and `4531 oak street 12` have one layout, and get one rule.
 - A layout with two examples doesn't learn from the others, say about capitals.
@@ -87,13 +89,14 @@ Before a run first replaces the file, it puts a copy beside it, with exactly the
 - **Retyping, answering, keeping or resetting** a line changes no other line's text, and forgets no other example. Nor does it change the marks or predictions of another layout that has two examples. `K` keeps just the open lines of the selected line's layout, each as it was opened. Nothing else changes a line, except accepting, updating and undo.
 - **Undo** brings back the lines, the rules and the selection exactly as they were before the last command that changed a line. One undo takes back all that one `a` or `A` did.
 - **Saving.** The program writes a file only when you press `s`, or `y` to the question about overwriting. For each line it writes the original, or what you typed, chose, kept or accepted, and never a prediction that you haven't accepted. Lines that you didn't change, all line endings and a byte-order mark stay the same to the byte. Your work counts as unsaved whenever it differs from what was last read or saved, and a save that fails never makes it count as saved.
-- **The copy.** Before a run first replaces your file, the very bytes that were opened are safely on the disk. Either they've just been written to a new, private file, which replaces nothing, or they've been found whole in a file that's already there. That this file is the copy from an earlier try, and not your file itself, is only tested. So is that the copy is beside your file. Once a save has succeeded, no more copies are made.
+- **The copy.** Before a run first replaces your file, the very bytes that were opened are safely on the disk. Either they've just been written to a new, private file, which replaces nothing, or they've been found whole in a file that's already there. That this file is the copy from an earlier try, and not your file itself, is only tested. So is that the copy is beside your file. Once a save has succeeded, only overwriting makes a copy.
+- **Overwriting.** A save goes ahead only if the file is gone, or holds what was last read or saved, or holds the very bytes that have just been copied in that same way.
 
 ## Where the proofs stop
 - They don't check what each operation makes of a line, what it costs, or which layout a line has. "Simplest" is by the code's costs, among rules whose runs begin and end within ten parts of an end of the line (see NOTES.md).
 - They don't say when the search gives up, only that it then offers nothing.
 - They don't cover what's drawn, what a question says, or that the text which a key hands to a command is what you typed or chose.
-- They show that a save is made by Stet's calls that replace a whole file at once, and that it checks for someone else's change unless you said `y`. They don't look inside those calls, or the one that writes the copy. On a disk with neither hard links nor a rename that refuses a taken name, such as some shared folders, that call looks and then renames, so it could replace a file that another program made in that instant.
+- They show that a save is made by Stet's call that checks what a file holds and then replaces it all at once. A change that another program makes in the instant between the two can still be lost. They don't look inside that call, or the one that writes a copy. On a disk with neither hard links nor a rename that refuses a taken name, such as some shared folders, the second call looks and then renames, so it could replace a file that another program made in that instant.
 - They say nothing about a command that panics or never ends. One check at run time feeds them: each search checks that the steps of the rules it found lead forward, and would panic if they didn't.
 
 ## What's only tested
@@ -104,5 +107,5 @@ Before a run first replaces the file, it puts a copy beside it, with exactly the
 - That a question lists the rewrites that the rules make, up to nine of them, that it says when there are more, some rules can't handle the line or its layout has no example, that each choice can be read in full, and that a rule is described rightly.
 - That the screen shows those predictions and marks, the new prediction for a line that's out of date and the number updated, and that each key does what's listed above. After generated commands, the screen and the file are compared with a plain model.
 - That a full disk or a power cut leaves a whole file, that it notices when a failed save has changed the file, and that it asks before saving over someone else's change or quitting with unsaved work.
-- That the copy gets the first free name and you're told it, that a failure leaves no part of one, that trying again makes no second one, and that it outlasts a power cut.
+- That each copy gets the first free name and you're told it, that a failure leaves no part of one, that trying again makes no second one, and that it outlasts a power cut.
 - That 50,000 notes are predicted, accepted, updated and saved. That has been measured at under a second. In a dozen layouts, each example took at most 0.3 seconds to learn from. Each `a` predicts the accepted lines again, which took about 0.2 seconds for 50,000. The tests only fail at 100 seconds.

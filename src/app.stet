@@ -36,7 +36,7 @@ pub type App {
 
   // With every line as it was at first, a save would write the very bytes that were opened.
   claim @file.endings.size == @sheet.lines.size and @file.with_lines(@sheet.originals()) == @opened
-  claim @file.backup.contents.bytes == @opened
+  claim @file.backup.contents == @opened
   claim every version in @past { version.sheet.originals() == @sheet.originals() }
   claim every method {
     @opened == old @opened and @sheet.originals() == (old @sheet).originals()
@@ -278,8 +278,7 @@ fn App.leave_question(edit self) {
   @mode = :browsing
   @ask_next()
   if @mode is :browsing and @sheet.predicted_count() > 0 {
-    if not @notice.is_empty() { @notice.push(' ') }
-    @notice.add("Check the new predictions, and press a to accept them.")
+    @report("Check the new predictions, and press a to accept them.")
   }
 }
 
@@ -333,18 +332,15 @@ pub fn App.save(edit self, path: Path, overwrites: Bool = false) {
 
   @mode = :browsing
   var saved = copy @file.value
-  is_first = not saved.has_been_saved
   saved.save(path, @sheet.texts(), overwrites) catch e {
     @file = Frozen.of(saved)  // It may be in doubt now, or have its copy.
     match e {
-      NotCopied(failure) => @notice = "Not saved: couldn't make a copy first: {failure.cause}"
+      NotCopied(failure) => @notice = "Not saved: couldn't make a copy first: {failure.cause}."
       io.Error { reason: :changed, .. } => @mode = :confirming_overwrite
-      io.Error(cause) => {
-        @notice = "Not saved: {cause}."
-        if is_first { @name_the_copy() }
-      }
+      io.Error(cause) => @notice = "Not saved: {cause}."
     }
 
+    @name_the_copies()
     return
   }
 
@@ -356,9 +352,15 @@ pub fn App.save(edit self, path: Path, overwrites: Bool = false) {
     "Saved, with {open.with_noun("line", "lines")} not rewritten."
   }
 
-  if is_first { @name_the_copy() }
+  @name_the_copies()
 }
 
-fn App.name_the_copy(edit self) {
-  if @file.copy_name is some(name) { @notice.add(" The original is in {name}.") }
+fn App.name_the_copies(edit self) {
+  if @file.copies.of_original is some(name) { @report("The original is in {name}.") }
+  if @file.copies.of_change is some(name) { @report("The other changes are in {name}.") }
+}
+
+fn App.report(edit self, sentence: Str) {
+  if not @notice.is_empty() { @notice.push(' ') }
+  @notice.add(sentence)
 }

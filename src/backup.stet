@@ -1,12 +1,12 @@
-// The copy of what was opened, which is put beside the file before that's first replaced.
+// A copy of what a file held, which is put beside the file before that's replaced.
 import io
 
 pub type Backup {
-  pub readonly contents: Text,
-  number: Int? = none,  // This run's copy has this number, though it may not be synced yet.
+  pub readonly contents: List<u8>,
+  number: Int? = none,  // The copy has this number, though it may not be synced yet.
 }
 
-pub fn Backup.new(contents: Str) -> Backup { Backup { contents } }
+pub fn Backup.new(contents: [u8]) -> Backup { Backup { contents } }
 
 fn copy_path(file: Path, number: Int) -> Path {
   if number == 1 { "{file}.orig" } else { "{file}.orig.{number}" }
@@ -18,7 +18,7 @@ pub fn Backup.make(edit self, file: Path) -> Path {
   // Its only write is one that never replaces anything, and that nobody else can read.
   claim never uses files except [files.read, io.save_new_private, io.sync, io.sync_parent]
   claim before io.save_new_private(to, bytes, _) {
-    bytes == (old @contents).bytes and copy_path(file, _) returned to
+    bytes == old @contents and copy_path(file, _) returned to
   }
 
   claim if succeeds {
@@ -58,10 +58,10 @@ pub fn Backup.make(edit self, file: Path) -> Path {
   }
 }
 
-fn is_file_with(path: Path, contents: Str) -> Bool {
+fn is_file_with(path: Path, contents: [u8]) -> Bool {
   claim if succeeds and result {
-    any io.read(from, _) returned found { from == path and found == contents.bytes }
+    any io.read(from, _) returned found { from == path and found == contents }
   }
 
-  io.stat_no_follow(path)?.kind == :file and io.read(path) == contents.bytes
+  io.stat_no_follow(path)?.kind == :file and io.read(path) == contents
 }

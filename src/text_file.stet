@@ -15,9 +15,13 @@ pub type TextFile {
   pub readonly endings: List<Text>,
   pub readonly is_in_doubt: Bool = false,  // A save that failed may have changed the file.
   pub readonly has_been_saved: Bool = false,
-  pub readonly backup: Backup,
-  pub readonly copy_name: FileName? = none,  // once the backup is safely on the disk
+  pub readonly backup: Backup,    // of what was opened
+  change_backup: Backup? = none,  // of someone else's change, until a save succeeds
+  pub readonly copies: Copies = Copies {},
 }
+
+// The copies that the last try at saving made sure of, whether or not it went on to succeed.
+pub data Copies { of_original: FileName? = none, of_change: FileName? = none }
 
 pub data NotCopied { cause: io.Error }
 
@@ -42,7 +46,7 @@ spec fn is_cut_well(line: Str, ending: Str) -> Bool {
 pub fn parse(contents: Str) -> (TextFile, List<Text>) {
   claim result.0.contents == contents and result.0.endings.size == result.1.size
   claim result.0.with_lines(result.1) == contents.bytes
-  claim result.0.backup.contents == contents and not result.0.has_been_saved
+  claim result.0.backup.contents == contents.bytes and not result.0.has_been_saved
   claim result.0.opening == if contents.starts_with(byte_order_mark) { byte_order_mark } else { "" }
   claim every at, line in result.1 { is_cut_well(line, result.0.endings[at]) }
 
@@ -80,43 +84,43 @@ pub fn TextFile.holds(self, lines: [Str]) -> Bool {
   not @is_in_doubt and @render(lines) == @contents
 }
 
+spec fn has_copied(contents: [u8]) -> Bool {
+  any Backup.make(backup, _) returned _ { backup.contents == contents }
+}
+
 // Unless it `overwrites`, this fails with the reason `changed` if something else has changed the
-// file. The first save makes the backup first, and fails with NotCopied if it can't.
+// file. It first copies what was opened, unless it has saved before, and whatever it overwrites. It
+// fails with NotCopied if it can't.
 pub fn TextFile.save(edit self, path: Path, lines: [Str], overwrites: Bool = false) {
-  // Both of these writes replace the whole file at once, or leave it alone.
-  claim never uses files except [files.read, io.save, Snapshot.replace_if_unchanged, Backup.make]
-  claim before io.save(to, bytes, is_durable) {
-    overwrites and is_durable and to == path and bytes == (old self).with_lines(lines)
-  }
-
+  // This write replaces the whole file at once, or leaves it alone.
+  claim never uses files except [files.read, Snapshot.replace_if_unchanged, Backup.make]
   claim before Snapshot.replace_if_unchanged(expected, to, bytes, _) {
-    expected.bytes == (old @contents).bytes and to == path and bytes == (old self).with_lines(lines)
+    (overwrites or expected.bytes == (old @contents).bytes)
+      and to == path
+      and bytes == (old self).with_lines(lines)
   }
 
-  // Neither is made until there has been a whole copy of what was opened, and then that's left
-  // alone.
-  claim before io.save(_, _, _) { old @has_been_saved or Backup.make(_, path) returned _ }
+  // It isn't made until there has been a whole copy of what was opened.
   claim before Snapshot.replace_if_unchanged(_, _, _, _) {
-    old @has_been_saved or Backup.make(_, path) returned _
-  }
-
-  claim before Backup.make(backup, beside) {
-    backup == old @backup and beside == path and not old @has_been_saved
+    old @has_been_saved or has_copied((old @backup).contents)
   }
 
   // Whatever it replaces is what she last read or saved, or else has just been copied.
-  claim io.save never called
   claim before Snapshot.replace_if_unchanged(expected, _, _, _) {
-    expected.bytes is none
-      or expected.bytes == (old @contents).bytes
-      or any Backup.make(backup, _) returned _ { expected.bytes == backup.contents.bytes }
+    if expected.bytes is some(replaced) {
+      replaced == (old @contents).bytes or has_copied(replaced)
+    }
+  }
+
+  // Once a save has succeeded, only overwriting makes a copy.
+  claim before Backup.make(backup, beside) {
+    beside == path and (overwrites or (backup == old @backup and not old @has_been_saved))
   }
 
   claim @has_been_saved == (old @has_been_saved or succeeds)
 
   claim if succeeds {
-    (io.save returned _ or Snapshot.replace_if_unchanged returned _)
-      and @contents.bytes == (old self).with_lines(lines)
+    Snapshot.replace_if_unchanged returned _ and @contents.bytes == (old self).with_lines(lines)
   }
 
   claim if fails {
@@ -128,7 +132,14 @@ pub fn TextFile.save(edit self, path: Path, lines: [Str], overwrites: Bool = fal
   claim @backup.contents == (old @backup).contents
 
   rendered = @render(lines)
+  @copies = Copies {}
   {
+    expected = if overwrites {
+      file_changes.snapshot(path) catch cause { fail NotCopied { cause } }
+    } else {
+      Snapshot { bytes: copy @contents.bytes }
+    }
+
     if not @has_been_saved {
       // Look first, so that there's no copy if she then chooses not to overwrite.
       if not overwrites and file_changes.snapshot(path).bytes != @contents.bytes {
@@ -136,14 +147,13 @@ pub fn TextFile.save(edit self, path: Path, lines: [Str], overwrites: Bool = fal
       }
 
       made = @backup.make(path) catch cause { fail NotCopied { cause } }
-      @copy_name = made.name()
+      @copies.of_original = made.name()
     }
 
-    if overwrites {
-      io.save(path, rendered)
-    } else {
-      Snapshot { bytes: copy @contents.bytes }.replace_if_unchanged(path, rendered)
-    }
+    if overwrites and expected.bytes is some(change) { @copy_change(path, change) }
+
+    // Even after a yes, it checks that the file hasn't changed since it was copied.
+    expected.replace_if_unchanged(path, rendered)
   } catch e {
     // A save can fail after it has replaced the file, and then a power cut may yet take that back.
     if e is not io.Error { reason: :changed, .. } {
@@ -158,4 +168,13 @@ pub fn TextFile.save(edit self, path: Path, lines: [Str], overwrites: Bool = fal
   }
 
   (@contents, @is_in_doubt, @has_been_saved) = (rendered, false, true)
+  @change_backup = none
+}
+
+// After a failed save, this makes no second copy of the same change.
+fn TextFile.copy_change(edit self, path: Path, change: [u8]) {
+  if @change_backup?.contents != change { @change_backup = Backup(change) }
+  edit backup = @change_backup else panic("it was just set")
+  made = backup.make(path) catch cause { fail NotCopied { cause } }
+  @copies.of_change = made.name()
 }

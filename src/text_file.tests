@@ -46,7 +46,7 @@ test "a full disk leaves the old file, and the lines count as unsaved" {
 
   expect io.read_text("notes") == "a\n" and not file.holds(["A"])
 
-  Fs.free_bytes = 2  // just enough for the copy
+  Fs.free_bytes = if overwrites { 4 } else { 2 }  // just enough for the copies
   expect file.save("notes", ["A"], overwrites) fails io.Error { reason: :full, .. }
   expect io.read_text("notes") == "a\n" and not file.holds(["A"])
 }
@@ -107,20 +107,19 @@ test "wherever an overwrite fails, the other change is kept, and trying again le
   expect io.read_text("notes") == "A\n" and not io.exists("notes.orig.3")
 }
 
-fn change_again_once_copied() {
-  for _ in 0..100 {
-    if Fs.files.has("notes.orig.2") { break }
-    _ = tasks.sleep(0s)
-  }
-
-  Fs.write_file("notes", "later")
+// A save has to wait its turn after this, so this change lands between the copying and the saving.
+fn change_slowly() {
+  io.update("notes", _ => {
+    _ = tasks.sleep(1s)
+    copy "later".bytes
+  })
 }
 
 test "a change that comes while the one before it is being copied isn't overwritten" {
   var file = changed_file()
   expect tasks.all(
     () => file.save("notes", ["A"], overwrites: true),
-    change_again_once_copied,
+    change_slowly,
   ) fails io.Error { reason: :changed, .. }
 
   file.save("notes", ["A"], overwrites: true)

@@ -202,7 +202,7 @@ fn browse(edit app: App, path: Path) {
     if app.has_work_to_lose() { app.is_confirming_quit = true } else { ui.quit() }
   }
 
-  paragraph(app.notice, Style { bold: true })
+  notice(app)
   help([
     ("Enter", "retype"),
     ("Space", "accept"),
@@ -293,7 +293,7 @@ fn as_one_line(text: Str) -> Text {
 
 fn ask(edit app: App, question: Question) {
   choices = question.choices.texts
-  if not app.notice.is_empty() { paragraph(app.notice, Style { bold: true }) }
+  if not app.notice.is_empty() { notice(app) }
 
   // Nothing here is cut short, since two choices may differ only at their ends.
   name = "question {app.selected}"  // So each line's question starts at its top.
@@ -347,6 +347,7 @@ fn confirm_partial(edit app: App, count: Int) {
 }
 
 fn confirm_overwrite(edit app: App, path: Path) {
+  if not app.notice.is_empty() { notice(app) }  // The file can change after it has been copied.
   is_yes = yes_or_no("Something else has changed the file. Save over those changes?") else return
   if is_yes { app.save(path, overwrites: true) } else { app.mode = :browsing }
 }
@@ -363,6 +364,9 @@ fn yes_or_no(question: Str) -> Bool? {
   if ui.is_pressed(:char('y')) { return true }
   if ui.is_pressed(:char('n')) or ui.is_pressed(:escape) { false } else { none }
 }
+
+// It's never cut short, since it may end with the name of a copy.
+fn notice(app: App) { ui.text(app.notice, style: Style { bold: true }) }
 
 // `ui.key_help` has only one row, which is too short for these keys.
 fn help(keys: [(Str, Str)]) {

@@ -3,6 +3,7 @@ import file_details
 import io
 import random
 import system { FakeDisk }
+import tasks
 import extra/tui { Frame }
 import ./model
 import ./pieces
@@ -360,12 +361,18 @@ test "her own failed save isn't taken for someone else's change" {
   expect editor.shows("Saved") and not editor.shows("unsaved")
 }
 
-const calls_in_a_save = 60  // at most, with its copy
+const calls_in_a_save = 90  // at most, with both copies
 
 test "the tests of failing calls reach the end of a save" {
   var editor = taught()
+  overwrites = each(false, true)
+  if overwrites {
+    io.save("notes.txt", "newer")
+    editor.press("s")
+  }
+
   Fs.failing_calls = [calls_in_a_save]
-  editor.press("s")
+  editor.press(if overwrites { "y" } else { "s" })
   expect editor.shows("Saved") and not Fs.failing_calls.is_empty()
 }
 
@@ -384,8 +391,11 @@ test "wherever a save fails, the lines count as saved only if the file holds the
   editor.press(if overwrites { "y" } else { "s" })
   Fs.failing_calls = []
   if editor.shows("Not saved") { expect editor.shows("unsaved") }
+  var wanted: List<Text> = [notes.join("\n")]
+  if overwrites { wanted.push("newer") }
   if saved_lines()[0] == oak {
-    expect copies() == [notes.join("\n")] and editor.shows("notes.txt.orig")
+    expect copies() == wanted and editor.says("The original is in notes.txt.orig.")
+    expect editor.says("The other changes are in notes.txt.orig.2.") == overwrites
   }
 
   for key in ["", "u", "u"] {
@@ -394,9 +404,12 @@ test "wherever a save fails, the lines count as saved only if the file holds the
     expect holds_them or editor.shows("unsaved")
   }
 
-  editor.press("sy")
+  // If a failed save couldn't be read back either, it looks like someone else's change.
+  editor.press("s")
+  if editor.app.mode is :confirming_overwrite { wanted.push_unique(io.read_text("notes.txt")) }
+  editor.press("y")
   expect saved_lines() == notes and not editor.shows("unsaved")
-  expect copies() == [notes.join("\n")]
+  expect copies() == wanted
 }
 
 test "each run that saves makes one copy of what it opened, and names it" {
@@ -443,13 +456,15 @@ test "after a save that had room only for the copy, there's one copy, even if sh
   expect editor.shows("The original is in notes.txt.orig.") and copies() == [notes.join("\n")]
 }
 
-test "if the file has changed or gone, the copy waits for a yes, and has what she opened" {
+test "if the file has changed or gone, the copies wait for a yes, and the first has what she opened" {
   var editor = taught()
-  if each(false, true) { io.remove("notes.txt") } else { io.save("notes.txt", "newer") }
+  change: List<Text> = each([], [""], ["newer"])
+  if change is [text] { io.save("notes.txt", text) } else { io.remove("notes.txt") }
   editor.press("sn")
   expect copies().is_empty()
   editor.press("sy")
-  expect editor.shows("notes.txt.orig") and copies() == [notes.join("\n")]
+  expect editor.shows("notes.txt.orig") and copies() == [notes.join("\n")] + change
+  expect editor.says("other changes") == (change.size == 1) and saved_lines()[0] == oak
 }
 
 test "it asks before saving over someone else's change" {
@@ -501,6 +516,56 @@ test "if the link that she opened now leads to another file, overwriting copies 
   expect io.read_text("feb.txt") == "{oak}\n{elm}\n3 ash lane 9"
   expect io.read_text("notes.txt") == opened and io.read_text("today.orig") == opened
   expect io.read_text("today.orig.2") == "february\n"
+}
+
+test "if the link now leads nowhere, there's nothing more to copy, and the save follows it" {
+  var editor = taught()
+  io.remove("notes.txt")
+  file_details.make_symlink("feb.txt", "notes.txt")
+  editor.press("sy")
+  expect io.read_text("feb.txt").starts_with(oak) and copies() == [notes.join("\n")]
+}
+
+test "if the other change can't be copied, she's told why, and nothing is saved" {
+  var editor = taught()
+  change = "newer ".repeat(100)
+  io.save("notes.txt", change)
+  editor.press("s")
+  why = each("full", "denied")
+
+  // There's room for the original's copy, and for her own lines.
+  if why == "full" { Fs.free_bytes = change.size } else { Fs.denied = ["notes.txt"] }
+  editor.press("y")
+  Fs.denied = []
+  expect editor.says("Not saved: couldn't make a copy first") and editor.says(why)
+  expect io.read_text("notes.txt") == change and not io.exists("notes.txt.orig.2")
+  expect editor.shows("unsaved")
+}
+
+test "if the file changes again while it's being copied, she's told of the copies, and asked again" {
+  var editor = taught()
+  io.save("notes.txt", "newer")
+  editor.press("s")
+  _ = tasks.all(
+    () => editor.press("y"),
+    () => io.update("notes.txt", _ => {
+      _ = tasks.sleep(1s)
+      copy "newest".bytes
+    }),
+  )
+
+  expect editor.says("The other changes are in notes.txt.orig.2. Something else has changed")
+  editor.press("y")
+  expect saved_lines()[0] == oak and copies() == [notes.join("\n"), "newer", "newest"]
+}
+
+test "both copies are named, even if the file's name is long" {
+  name = "meter-notes-".repeat(6)
+  io.save("./{name}", "a")
+  var editor = reopened("./{name}")
+  io.save("./{name}", "b")
+  editor.press("sy")
+  expect editor.says("The original is in {name}.orig. The other changes are in {name}.orig.2.")
 }
 
 test "it asks before quitting with unsaved changes" {
