@@ -3,7 +3,7 @@
 import fcntl, os, pty, signal, struct, subprocess, termios, time
 
 
-def check(name, originals, wanted, example_count=2, answer=None, keys=None):
+def check(name, originals, wanted, example_count=2, answer=None, keys=None, ending="asq"):
     with open("notes.txt", "w") as notes:
         notes.write("\n".join(originals))
 
@@ -26,7 +26,7 @@ def check(name, originals, wanted, example_count=2, answer=None, keys=None):
     examples = "".join(f"\r\x15\x1b[200~{line}\x1b[201~\r" for line in wanted[:example_count])
     if answer is not None:
         examples += f"\r\r\x15{answer}\r"
-    typist = subprocess.Popen(["printf", "%s", (keys or examples) + "asq"], stdout=keyboard)
+    typist = subprocess.Popen(["printf", "%s", (keys or examples) + ending], stdout=keyboard)
     try:
         while os.read(keyboard, 65536):
             pass
@@ -104,3 +104,46 @@ for separator in ", ":
     for idle in (24, 72, 95):
         tied = check_readings(f"{idle} tied fields", [day_of(1, idle), day_of(2, idle)], separator)
         assert tied < 5 * plain, f"{idle} tied fields took {tied / plain:.0f} times as long as none"
+
+
+def time_to_predict(name, width, reading, rewrite):
+    """Returns the processor time for 432,000 readings in rows of this width, less the search's."""
+    rows = [[reading(row * width + at) for at in range(width)] for row in range(432_000 // width)]
+    pairs = [rewrite(row, is_example=at < 2) for at, row in enumerate(rows)]
+    originals, wanted = map(list, zip(*pairs))
+    times = []
+    for count in (2, len(rows)):
+        before = os.times().children_user
+        check(f"{name}, {count} rows of {width}", originals[:count], wanted[:count], ending="aansq")
+        times.append(os.times().children_user - before)
+    return times[1] - times[0]
+
+
+def number(n):
+    return str(100_000 + n)
+
+
+def word(n):
+    return number(n)[::-1].translate(str.maketrans("0123456789", "abcdefghij"))
+
+
+def separate(row, is_example):
+    return ",".join(row), ";".join(row)
+
+
+def reverse(row, is_example):
+    return " ".join(row), " ".join(reversed(row)).upper()
+
+
+def pad_in_vain(row, is_example):
+    """Only the examples can be padded, since the other rows have no numbers."""
+    if is_example:
+        return ";".join(row), ";".join(f"0{reading}" for reading in row)
+    return (";".join(word(int(reading)) for reading in row),) * 2
+
+
+# Whatever the rule, predicting goes by the size of the file, and not by how wide its rows are.
+for reading, rewrite in [(number, separate), (word, reverse), (number, pad_in_vain)]:
+    name = rewrite.__name__
+    narrow, wide = (time_to_predict(name, width, reading, rewrite) for width in (24, 1440))
+    assert wide < 4 * narrow, f"wide rows took {wide / narrow:.0f} times as long to {name}"
