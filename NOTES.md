@@ -41,7 +41,7 @@ A line's examples are those of its layout, if that has two or more. Otherwise th
 - Capitalizing leaves a letter small after a digit, or after an apostrophe inside a word: 5th, John's, but also O'brien.
 - A run of parts can be any length, but begins and ends within ten parts of an end of the line.
 - The search gives up after trying 3,000,000 pieces, which takes under a second. Listing the pieces beforehand isn't counted, and takes longer the longer the examples are. Only very repetitive examples, such as rows of zeros, have got there.
-- Predicting isn't limited either. It's slow only if the examples and many other lines are all very repetitive: 900 rows of 96 zeros take about 17 seconds.
+- Predicting isn't limited either. Its time goes by the size of the file, however wide the rows are, unless the examples and many other lines are all very repetitive: 900 rows of 96 zeros take about a second, and wider ones far longer.
 - A question shows at most nine choices. It says so if the rules make more rewrites than that, and if some of the rules can't handle the line.
 - Outside a question, a line and its prediction each show at most three rows. Enter opens the whole prediction.
 - The selected line's layout and its rule each show at most three rows too. The counts come before the layout, so they're never cut off.

@@ -108,4 +108,5 @@ If something else has changed the file, `s` asks before overwriting it. Each tim
 - That the screen shows those predictions and marks, the new prediction for a line that's out of date and the number updated, and that each key does what's listed above. After generated commands, the screen and the file are compared with a plain model.
 - That a full disk or a power cut leaves a whole file, that it notices when a failed save has changed the file, and that it asks before saving over someone else's change or quitting with unsaved work.
 - That each copy gets the first free name and you're told it, that a failure leaves no part of one, that trying again makes no second one, and that it outlasts a power cut.
-- That 50,000 notes are predicted, accepted, updated and saved. That has been measured at under a second. In a dozen layouts, each example took at most 0.3 seconds to learn from. Each `a` predicts the accepted lines again, which took about 0.2 seconds for 50,000. The tests only fail at 100 seconds.
+- That 50,000 notes are predicted, accepted, updated and saved. That has been measured at under a second. In a dozen layouts, each example took at most 0.3 seconds to learn from. `a`, `A` and `n` predict the accepted lines again, which took under 0.2 seconds for 50,000, or up to 0.7 if they all needed updating. The tests only fail at 100 seconds.
+- That wide rows are predicted as fast as narrow ones. With 900 rows of 1,440 readings, each step took under a second. The test only fails at 10.

@@ -55,6 +55,21 @@ pub fn Piece.apply(self, line: Str) -> Text? {
   }
 }
 
+// A line that many pieces are applied to. `Piece.apply` would cut all of it again for each of them.
+pub type CutLine { pub readonly text: Str, cuts: Map<Unit, List<Span>> = Map() }
+  claim every unit, spans in @cuts { spans == unit.cut(@text) }
+
+pub fn CutLine.new(text: Str) -> CutLine { CutLine { text } }
+
+pub fn CutLine.apply(edit self, piece: Piece) -> Text? {
+  claim result == piece.apply(@text) and @text == old @text
+
+  :taken(selection, change) = piece else return piece.apply(@text)
+  unit = selection.unit
+  if not @cuts.has(unit) { @cuts[unit] = unit.cut(@text) }
+  change.apply(try selection.find(@text, @cuts[unit]))
+}
+
 // `spans` is the line as this selection's unit cuts it. An empty field counts as missing, so a
 // run can't begin or end on one.
 pub fn Selection.find(self, line: Str, spans: [Span]) -> Str? {

@@ -4,7 +4,7 @@
 // paths through a graph, from its first node to its last.
 part proofs/rules
 
-import ./pieces { Piece }
+import ./pieces { CutLine, Piece }
 
 pub data Link { from: Size, piece: Piece }
 
@@ -77,49 +77,106 @@ pub fn Rules.verdict(self, line: Str) -> Verdict {
   // She's never asked about a line that they agree on.
   claim (result is :disputed) == @disagree_about(line)
 
-  // What the paths that end at each node say.
-  var verdicts: List<Verdict> = [:agreed("")]
-  for node in 1..@nodes.size {
-    invariant every end in 0..node {
-      every rule: [Piece] {
-        if is_path(@nodes, end, rule) { verdicts[end].is_true_of(rule, line) }
-      }
-    }
-
-    // Each dispute so far is borne out by two paths.
-    invariant every end in 0..node {
-      if verdicts[end] is :disputed { paths_disagree(@nodes, end, line) }
-    }
-
-    verdict = verdict_through(@nodes[node], verdicts, line)
-    proof if verdict is :disputed { dispute_is_real(self, node, verdicts, line) }
-    verdicts.push(verdict)
+  // The other rules are checked against what the first one makes.
+  var cut = CutLine(line)
+  if rewrite(@first(), edit cut) is some(text) {
+    if @all_make(text, edit cut) { :agreed(text) } else { :disputed }
+  } else {
+    if @any_handles(edit cut) { :disputed } else { :unhandled }
   }
-
-  verdicts[@nodes.size - 1]
 }
 
-fn verdict_through(links: [Link], earlier: [Verdict], line: Str) -> Verdict {
-  require every link in links { link.from < earlier.size }
-  claim result is :disputed or every link in links {
-    result == earlier[link.from].followed_by(link.piece.apply(line))
+fn rewrite(rule: [Piece], edit line: CutLine) -> Text? {
+  claim line.text == old line.text
+  claim result?.bytes == output(rule, line.text)
+
+  var rewritten = ""
+  for at, piece in rule {
+    invariant output(rule[..at], line.text) == rewritten.bytes
+
+    proof unhandled_piece(rule, at, line.text)
+    rewritten.add(try line.apply(piece))
   }
 
-  claim if result is :disputed { has_dissent(links, earlier, line) }
+  rewritten
+}
+
+fn Rules.all_make(self, text: [u8], edit line: CutLine) -> Bool {
+  claim line.text == old line.text
+  claim result == paths_make(@nodes, @nodes.size - 1, line.text, text)
+
+  // For each node, how much of the text the paths that end there make, if they all agree. Keeping
+  // each node's own text would take time in the square of the line's length.
+  var sizes: List<Size?> = [0]
+  prove is_path(@nodes, 0, [])
+  for node in 1..@nodes.size {
+    invariant sizes.size == node and are_sizes_made(sizes, @nodes, line.text, text)
+
+    size = size_through(@nodes[node], sizes, text, edit line)
+    proof one_more_size(self, sizes, size, line.text, text)
+    sizes.push(size)
+  }
+
+  sizes[@nodes.size - 1] == text.size
+}
+
+fn size_through(links: [Link], earlier: [Size?], text: [u8], edit line: CutLine) -> Size? {
+  require links.size > 0
+  claim line.text == old line.text
+  claim every size: Size {
+    (result == size) == every link in links { reaches(link, size, earlier, line.text, text) }
+  }
 
   // Hundreds of links can tie, so it stops at the first sign of a dispute.
-  first = links[0].verdict(earlier, line)
-  if first is :disputed { return :disputed }
-  if links[1..].all(link => link.verdict(earlier, line) == first) { first } else { :disputed }
+  var agreed: Size? = none
+  for at, link in links {
+    invariant if agreed is some(size) {
+      at > 0 and every done in links[..at] { reaches(done, size, earlier, line.text, text) }
+    } else {
+      at == 0
+    }
+
+    start = try earlier[link.from]
+    ending = try line.apply(link.piece)
+    if not text[start..].starts_with(ending) { return none }
+    if at > 0 and agreed != start + ending.size { return none }
+    agreed = start + ending.size
+  }
+
+  agreed
 }
 
-fn Link.verdict(self, earlier: [Verdict], line: Str) -> Verdict {
-  earlier[@from].followed_by(@piece.apply(line))
+fn Rules.any_handles(self, edit line: CutLine) -> Bool {
+  claim line.text == old line.text
+  claim result == some_path_handles(@nodes, @nodes.size - 1, line.text)
+
+  // For each node, whether some path that ends there handles the line.
+  var handled: List<Bool> = [true]
+  prove is_path(@nodes, 0, [])
+  for node in 1..@nodes.size {
+    invariant every end in 0..node { handled[end] == some_path_handles(@nodes, end, line.text) }
+
+    proof handled_through_some_link(self, node, line.text)
+    handled.push(has_link(@nodes[node], handled, edit line, that_handles: true))
+  }
+
+  handled[@nodes.size - 1]
 }
 
-fn Verdict.followed_by(self, next: Text?) -> Verdict {
-  ending = next else return :unhandled
-  if self is :agreed(start) { :agreed(start + ending) } else { self }
+// A link handles the line if its piece does, and `earlier` says so of the node that it comes from.
+fn has_link(links: [Link], earlier: [Bool], edit line: CutLine, that_handles: Bool) -> Bool {
+  require every link in links { link.from < earlier.size }
+  claim line.text == old line.text
+  claim result == any link in links {
+    that_handles == (earlier[link.from] and link.piece.apply(line.text) is not none)
+  }
+
+  for link in links {
+    handles = earlier[link.from] and line.apply(link.piece) is not none
+    if handles == that_handles { return true }
+  }
+
+  false
 }
 
 // One of the rules, to describe to the user.
@@ -142,15 +199,15 @@ pub fn Rules.all_handle(self, line: Str) -> Bool {
     if @has(rule) { output(rule, line) is not none }
   }
 
+  var cut = CutLine(line)
+
   // For each node, whether all the paths that end there handle the line.
   var handled: List<Bool> = [true]
   for node in 1..@nodes.size {
     invariant every end in 0..node { handled[end] == paths_handle(@nodes, end, line) }
 
     proof handled_through_links(self, node, line)
-    handled.push(
-      @nodes[node].all(link => handled[link.from] and link.piece.apply(line) is not none)
-    )
+    handled.push(not has_link(@nodes[node], handled, edit cut, that_handles: false))
   }
 
   handled[@nodes.size - 1]
@@ -161,13 +218,15 @@ pub data Rewrites { texts: List<Text>, has_more: Bool }
 // Returns the different rewrites that the rules make of a line, starting with the one that most
 // rules make. If there are more than `limit`, it drops the least popular as it goes.
 pub fn Rules.rewrites(self, line: Str, limit: Size) -> Rewrites {
+  var cut = CutLine(line)
+
   // For each node, the texts so far, and how many paths make each. That can be too many for an Int.
   var popular: List<List<(Text, F64)>> = [[("", 1.0)]]
   var is_cut: List<Bool> = [false]  // whether each node has more texts than those
   for links in @nodes[1..] {
     var votes = Map<Text, F64>(), follows_cut = false
     for link in links {
-      ending = link.piece.apply(line) else continue
+      ending = cut.apply(link.piece) else continue
       for (start, paths) in popular[link.from] { votes.get_or_insert(start + ending, 0.0) += paths }
       if is_cut[link.from] { follows_cut = true }
     }

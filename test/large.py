@@ -25,7 +25,7 @@ def check(name, originals, wanted, example_count=2, answer=None, keys=None, endi
     # Another process types, so that neither side can wait for ever on a full terminal.
     examples = "".join(f"\r\x15\x1b[200~{line}\x1b[201~\r" for line in wanted[:example_count])
     if answer is not None:
-        examples += f"\r\r\x15{answer}\r"
+        examples += f"\r\r\x15\x1b[200~{answer}\x1b[201~\r"
     typist = subprocess.Popen(["printf", "%s", (keys or examples) + ending], stdout=keyboard)
     try:
         while os.read(keyboard, 65536):
@@ -81,7 +81,7 @@ zeros = [" ".join(["0"] * count) for count in (30, 31, 30)]
 check("notes that repeat themselves", zeros, [f"{note} {note} {note}" for note in zeros])
 
 
-def check_readings(name, first_two, separator=",", count=900):
+def check_readings(name, first_two, separator=",", count=9000):
     """Rewrites a table of quarter-hourly readings, and returns the processor time that it took."""
     days = first_two + [day_of(meter) for meter in range(count)]
     originals = [separator.join(map(str, day)) for day in days]

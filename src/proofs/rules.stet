@@ -24,23 +24,12 @@ proof fn path_is_short(all: Rules, end: Int, rule: [Piece]) {
   }
 }
 
-// The link carries on paths that already disagree.
-spec fn is_split(link: Link, earlier: [Verdict], line: Str) -> Bool {
-  earlier.get(link.from) is some(:disputed) and link.piece.apply(line) is not none
-}
+proof fn unhandled_piece(rule: [Piece], at: Int, line: Str) {
+  require 0 <= at < rule.size
+  claim if rule[at].apply(line) is none { output(rule, line) is none }
+  decreases rule.size
 
-// What all the paths through a link make of the line, unless it's split.
-spec fn output_through(link: Link, earlier: [Verdict], line: Str) -> [u8]? {
-  :agreed(start) = try earlier.get(link.from) else return none
-  ending = try link.piece.apply(line)
-  start.bytes + ending.bytes
-}
-
-spec fn has_dissent(links: [Link], earlier: [Verdict], line: Str) -> Bool {
-  any link in links {
-    is_split(link, earlier, line)
-      or output_through(link, earlier, line) != output_through(links[0], earlier, line)
-  }
+  if at < rule.size - 1 { unhandled_piece(rule[..rule.size - 1], at, line) }
 }
 
 proof fn one_more_link(all: Rules, node: Int, link: Link, rule: [Piece], line: Str) {
@@ -56,51 +45,133 @@ proof fn one_more_link(all: Rules, node: Int, link: Link, rule: [Piece], line: S
   path_is_short(all, link.from, rule)
 }
 
-proof fn split_stays_split(all: Rules, node: Int, link: Link, line: Str) {
-  require 0 < node < all.nodes.size and all.nodes[node].has(link)
-  require paths_disagree(all.nodes, link.from, line) and link.piece.apply(line) is not none
-  claim paths_disagree(all.nodes, node, line)
-
-  prove every one: [Piece] {
-    every other: [Piece] {
-      if is_path(all.nodes, link.from, one)
-          and is_path(all.nodes, link.from, other)
-          and output(one, line) != output(other, line) {
-        paths_disagree(all.nodes, node, line)
-      }
-    }
-  } by {
-    one_more_link(all, node, link, one, line)
-    one_more_link(all, node, link, other, line)
+spec fn paths_make(nodes: [List<Link>], end: Int, line: Str, text: [u8]) -> Bool {
+  every rule: [Piece] {
+    if is_path(nodes, end, rule) { output(rule, line) is some(made) and made == text }
   }
 }
 
-proof fn dispute_is_real(all: Rules, node: Int, earlier: [Verdict], line: Str) {
-  require 0 < node < all.nodes.size and earlier.size == node
-  require every end in 0..node {
-    every rule: [Piece] {
-      if is_path(all.nodes, end, rule) { earlier[end].is_true_of(rule, line) }
+// A node has a size just if all the paths that end there make that much of the text.
+spec fn are_sizes_made(sizes: [Size?], nodes: [List<Link>], line: Str, text: [u8]) -> Bool {
+  every end in 0..sizes.size {
+    every size: Size {
+      (sizes[end] == size) == (size <= text.size and paths_make(nodes, end, line, text[..size]))
+    }
+  }
+}
+
+// The link's piece makes the next part of the text, as far as `size`.
+spec fn reaches(link: Link, size: Int, earlier: [Size?], line: Str, text: [u8]) -> Bool {
+  link.from < earlier.size
+    and earlier[link.from] is some(start)
+    and link.piece.apply(line) is some(ending)
+    and start <= size <= text.size
+    and text[start..size] == ending.bytes
+}
+
+proof fn one_more_size(all: Rules, earlier: [Size?], next: Size?, line: Str, text: [u8]) {
+  require 0 < earlier.size < all.nodes.size and are_sizes_made(earlier, all.nodes, line, text)
+  require every size: Size {
+    (next == size)
+      == every link in all.nodes[earlier.size] { reaches(link, size, earlier, line, text) }
+  }
+
+  claim are_sizes_made(earlier + [next], all.nodes, line, text)
+
+  node = earlier.size
+  prove every size: Size {
+    (next == size) == (size <= text.size and paths_make(all.nodes, node, line, text[..size]))
+  } by {
+    made_through_links(all, earlier, size, line, text)
+  }
+}
+
+proof fn made_through_links(all: Rules, earlier: [Size?], size: Size, line: Str, text: [u8]) {
+  require 0 < earlier.size < all.nodes.size and are_sizes_made(earlier, all.nodes, line, text)
+  claim (size <= text.size and paths_make(all.nodes, earlier.size, line, text[..size]))
+    == every link in all.nodes[earlier.size] { reaches(link, size, earlier, line, text) }
+
+  node = earlier.size
+  if size <= text.size and paths_make(all.nodes, node, line, text[..size]) {
+    prove every link in all.nodes[node] { reaches(link, size, earlier, line, text) } by {
+      link_makes(all, node, link, line, text[..size])
     }
   }
 
-  require every end in 0..node {
-    if earlier[end] is :disputed { paths_disagree(all.nodes, end, line) }
+  if every link in all.nodes[node] { reaches(link, size, earlier, line, text) } {
+    prove reaches(all.nodes[node][0], size, earlier, line, text)
+    prove every rule: [Piece] {
+      if is_path(all.nodes, node, rule) {
+        output(rule, line) is some(made) and made == text[..size]
+      }
+    } by {
+      path_makes(all, earlier, rule, size, line, text)
+    }
+  }
+}
+
+proof fn path_makes(
+  all: Rules,
+  earlier: [Size?],
+  rule: [Piece],
+  size: Size,
+  line: Str,
+  text: [u8],
+) {
+  require 0 < earlier.size < all.nodes.size and are_sizes_made(earlier, all.nodes, line, text)
+  require size <= text.size and is_path(all.nodes, earlier.size, rule)
+  require every link in all.nodes[earlier.size] { reaches(link, size, earlier, line, text) }
+  claim output(rule, line) is some(made) and made == text[..size]
+
+  start = rule[..rule.size - 1]
+  last = all.nodes[earlier.size].first_where(
+    link => link.piece == rule.last() and is_path(all.nodes, link.from, start)
+  )
+  if last is some(link) and earlier[link.from] is some(middle) {
+    prove paths_make(all.nodes, link.from, line, text[..middle])
+  }
+}
+
+proof fn link_makes(all: Rules, node: Int, link: Link, line: Str, text: [u8]) {
+  require 0 < node < all.nodes.size and all.nodes[node].has(link)
+  require paths_make(all.nodes, node, line, text)
+  claim link.piece.apply(line) is some(ending)
+    and ending.size <= text.size
+    and text[text.size - ending.size..] == ending.bytes
+    and paths_make(all.nodes, link.from, line, text[..text.size - ending.size])
+
+  one_more_link(all, node, link, first_path(all, link.from), line)
+  if link.piece.apply(line) is some(ending) {
+    prove every rule: [Piece] {
+      if is_path(all.nodes, link.from, rule) {
+        output(rule, line) is some(made) and made == text[..text.size - ending.size]
+      }
+    } by {
+      one_more_link(all, node, link, rule, line)
+    }
+  }
+}
+
+spec fn some_path_handles(nodes: [List<Link>], end: Int, line: Str) -> Bool {
+  any rule: [Piece] { is_path(nodes, end, rule) and output(rule, line) is not none }
+}
+
+proof fn handled_through_some_link(all: Rules, node: Int, line: Str) {
+  require 0 < node < all.nodes.size
+  claim some_path_handles(all.nodes, node, line) == any link in all.nodes[node] {
+    some_path_handles(all.nodes, link.from, line) and link.piece.apply(line) is not none
   }
 
-  require has_dissent(all.nodes[node], earlier, line)
-  claim paths_disagree(all.nodes, node, line)
-
-  links = all.nodes[node]
-  if links.first_where(link => is_split(link, earlier, line)) is some(link) {
-    split_stays_split(all, node, link, line)
-  } else if links.first_where(link => {
-    output_through(link, earlier, line) != output_through(links[0], earlier, line)
-  }) is some(link) {
-    one = first_path(all, link.from)
-    other = first_path(all, links[0].from)
-    one_more_link(all, node, link, one, line)
-    one_more_link(all, node, links[0], other, line)
-    prove earlier[links[0].from].is_true_of(other, line)
+  prove every link in all.nodes[node] {
+    every rule: [Piece] {
+      if is_path(all.nodes, link.from, rule)
+          and output(rule, line) is not none
+          and link.piece.apply(line) is not none {
+        some_path_handles(all.nodes, node, line)
+      }
+    }
+  } by {
+    one_more_link(all, node, link, rule, line)
   }
 }
 
