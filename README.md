@@ -69,6 +69,7 @@ If something else has changed the file, `s` asks before overwriting it. Each tim
   - words that some example leaves out, whatever they mean here. After an example that drops "no leak", a line can lose "leak".
   - a word that's also somewhere else in the prediction, such as a second 9 at house 9.
   - punctuation and symbols, such as `?`, `!!` or a minus sign.
+- Fixed text can put a wrong word in. After two January dates are retyped as `2027-01-05` and `2027-01-06`, `30 dec 2026` gets `→ 2026-01-30`.
 - A `~` can be harmless. A word that's cut to its initial, or joined to another, counts as left out.
 - If you forget Enter, the letters that you type are commands. `A` asks before it rewrites a `~` line, but other stray letters still act: `a` and Space accept, `k` keeps, `r` resets, `s` saves, and `y` says yes to a question.
 - A signal, such as closing the window, loses unsaved work.

@@ -870,6 +870,12 @@ test "as README.md warns, two examples that drop a remark let their layout lose 
   expect editor.shows("4 elm road 60 leak → Elm Road 4: 000060")
 }
 
+test "as README.md warns, fixed text can put a wrong word in" {
+  var editor = Editor(["5 jan 2027", "6 jan 2027", "30 dec 2026"])
+  editor.press(retyped("2027-01-05") + retyped("2027-01-06"))
+  expect editor.shows("3 30 dec 2026 → 2026-01-30")
+}
+
 test "a very long note leaves room at 80 by 24 for its counts, its rule, its ~ and the keys" {
   long = "9 ash lane 17 LEAK" + "; ring first".repeat(40)
   var editor = taught(remarks[..2] + [long])
