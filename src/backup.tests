@@ -72,3 +72,10 @@ test "a copy that has been removed is made again, and one that has been changed 
   expect name_of(backup.make("notes")) == "notes.orig.2"
   expect io.read_text("notes.orig") == "mine" and io.read_text("notes.orig.2") == opened
 }
+
+test "a copy isn't used again if the file has become a link to it, since a save would replace it" {
+  var backup = Backup(opened)
+  _ = backup.make("notes")
+  file_details.make_symlink("notes.orig", "notes")
+  expect name_of(backup.make("notes")) == "notes.orig.2"
+}
