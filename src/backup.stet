@@ -32,7 +32,7 @@ pub fn Backup.make(edit self, file: Path) -> Path {
 
   if @number is some(number) {
     earlier = copy_path(file, number)
-    if is_file_with(earlier, @contents) {
+    if is_file_with(earlier, @contents) and not io.is_same_file(earlier, file) {
       io.sync(earlier)
       io.sync_parent(earlier)
       return earlier
