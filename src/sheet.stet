@@ -421,13 +421,14 @@ pub spec fn Sheet.follows_accepting_all(self, before: Sheet, includes_partial: B
     }
 }
 
+// The line is out of date, and would be marked ~ if it were open.
+spec fn Sheet.has_partial_update(self, line: Line) -> Bool {
+  @is_to_check(line) and @prediction_if_open(line) is some(text) and @would_be_partial(line, text)
+}
+
 // Counts the lines that `accept_all` rewrites only if it includes the partial predictions.
 pub fn Sheet.partial_rewrite_count(self) -> Int {
-  claim if result == 0 {
-    every next: Sheet {
-      next.follows_accepting_all(self, false) == next.follows_accepting_all(self, true)
-    }
-  }
+  claim (result > 0) == any line in @lines { line.is_partial() or @has_partial_update(line.value) }
 
   @lines.count(line => line.is_partial() or @reason_to_check(line.value) is some(:partial(_, _)))
 }
