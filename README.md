@@ -86,6 +86,7 @@ If something else has changed the file, `s` asks before overwriting it. Each tim
   - A prediction is marked `~` in just the cases given above, under "Layouts" and "Words that are left out". Finding the words that are left out is only tested.
 - **Accepting.** Only Space, `a` and `A` accept a prediction, and the line gets exactly that text. Space accepts the selected line's, `a` all those marked `→`, and `A` all of them once you've said yes. Until you have, `A` changes no more than `a` would. `a` never changes a line that's marked `~`, or that would be if it were open. None of them changes a `?`, `!` or `+` line, or one that you typed, chose or kept.
 - **Updating.** Only `a` and `A` update accepted lines. Each gets just the prediction that it would have if it were open, and stays accepted. It stays as it is if it would have none, or if it would be marked `~` and you haven't said yes to `A`. A line that you typed, chose or kept is never updated.
+- **Finding lines.** If any line is marked `?`, `!`, `~` or `+`, or is accepted and to check, `n` selects such a line. That it's the next one is only tested.
 - **Asking.** After `a` or `A`, an answer, or `K` in a question, you're asked about a `?` line if there is one. But if what you typed or chose leaves its layout with two or more examples and no rule, you stay on that line.
 - **Retyping, answering, keeping or resetting** a line changes no other line's text, and forgets no other example. Nor does it change the marks or predictions of another layout that has two examples. `K` keeps just the open lines of the selected line's layout, each as it was opened. Nothing else changes a line, except accepting, updating and undo.
 - **Undo** brings back the lines, the rules and the selection exactly as they were before the last command that changed a line. One undo takes back all that one `a` or `A` did.
@@ -106,8 +107,8 @@ If something else has changed the file, `s` asks before overwriting it. Each tim
 - Which words a rewrite leaves out, and which of them are named for a `~` line. These are compared with that model too.
 - That the search finishes, and gives up only on very repetitive examples. On generated notes of up to four examples, its rules are also compared with that model's.
 - That a question lists the rewrites that the rules make, up to nine of them, that it says when there are more, some rules can't handle the line or its layout has no example, that each choice can be read in full, and that a rule is described rightly.
-- That the screen shows those predictions and marks, the new prediction for a line that's out of date and the number updated, and that each key does what's listed above. After generated commands, the screen and the file are compared with a plain model.
+- That the screen shows those predictions and marks, why an accepted line is to check, and how many lines were updated, are left to check or are asked about by `A`, and that each key does what's listed above. After generated commands, the screen and the file are compared with a plain model.
 - That a full disk or a power cut leaves a whole file, that it notices when a failed save has changed the file, and that it asks before saving over someone else's change or quitting with unsaved work.
-- That each copy gets the first free name and you're told it, that a failure leaves no part of one, that trying again makes no second one, and that it outlasts a power cut.
-- That 50,000 notes are predicted, accepted, updated and saved. That has been measured at under a second. In a dozen layouts, each example took at most 0.3 seconds to learn from. `a`, `A` and `n` predict the accepted lines again, which took under 0.2 seconds for 50,000, or up to 0.7 if they all needed updating. The tests only fail at 100 seconds.
+- That each copy gets the first free name, the original's first, and you're told which holds what, that a failure leaves no part of one, that trying again makes no second one, and that it outlasts a power cut.
+- That 50,000 notes are predicted, accepted, updated and saved. That has been measured at about a second. In a dozen layouts, each example took at most 0.3 seconds to learn from. `a`, `A` and `n` predict the accepted lines again, which took under 0.2 seconds for 50,000, or up to 0.7 if they all needed updating. The tests only fail at 100 seconds.
 - That wide rows are predicted as fast as narrow ones. With 900 rows of 1,440 readings, each step took under a second. The test only fails at 10.
