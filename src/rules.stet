@@ -94,7 +94,6 @@ fn rewrite(rule: [Piece], edit line: CutLine) -> Text? {
   for at, piece in rule {
     invariant output(rule[..at], line.text) == rewritten.bytes
 
-    proof unhandled_piece(rule, at, line.text)
     rewritten.add(try line.apply(piece))
   }
 
@@ -110,6 +109,7 @@ fn Rules.all_make(self, text: [u8], edit line: CutLine) -> Bool {
   var sizes: List<Size?> = [0]
   prove is_path(@nodes, 0, [])
   for node in 1..@nodes.size {
+    // This says exactly what the sizes mean, though the prover can work it out.
     invariant sizes.size == node and are_sizes_made(sizes, @nodes, line.text, text)
 
     size = size_through(@nodes[node], sizes, text, edit line)

@@ -24,14 +24,6 @@ proof fn path_is_short(all: Rules, end: Int, rule: [Piece]) {
   }
 }
 
-proof fn unhandled_piece(rule: [Piece], at: Int, line: Str) {
-  require 0 <= at < rule.size
-  claim if rule[at].apply(line) is none { output(rule, line) is none }
-  decreases rule.size
-
-  if at < rule.size - 1 { unhandled_piece(rule[..rule.size - 1], at, line) }
-}
-
 proof fn one_more_link(all: Rules, node: Int, link: Link, rule: [Piece], line: Str) {
   require 0 < node < all.nodes.size and all.nodes[node].has(link)
   require is_path(all.nodes, link.from, rule)
@@ -99,36 +91,11 @@ proof fn made_through_links(all: Rules, earlier: [Size?], size: Size, line: Str,
   }
 
   if every link in all.nodes[node] { reaches(link, size, earlier, line, text) } {
-    prove reaches(all.nodes[node][0], size, earlier, line, text)
     prove every rule: [Piece] {
       if is_path(all.nodes, node, rule) {
         output(rule, line) is some(made) and made == text[..size]
       }
-    } by {
-      path_makes(all, earlier, rule, size, line, text)
     }
-  }
-}
-
-proof fn path_makes(
-  all: Rules,
-  earlier: [Size?],
-  rule: [Piece],
-  size: Size,
-  line: Str,
-  text: [u8],
-) {
-  require 0 < earlier.size < all.nodes.size and are_sizes_made(earlier, all.nodes, line, text)
-  require size <= text.size and is_path(all.nodes, earlier.size, rule)
-  require every link in all.nodes[earlier.size] { reaches(link, size, earlier, line, text) }
-  claim output(rule, line) is some(made) and made == text[..size]
-
-  start = rule[..rule.size - 1]
-  last = all.nodes[earlier.size].first_where(
-    link => link.piece == rule.last() and is_path(all.nodes, link.from, start)
-  )
-  if last is some(link) and earlier[link.from] is some(middle) {
-    prove paths_make(all.nodes, link.from, line, text[..middle])
   }
 }
 
