@@ -152,8 +152,9 @@ pub fn TextFile.save(edit self, path: Path, lines: [Str], overwrites: Bool = fal
 
     if overwrites and expected.bytes is some(change) { @copy_change(path, change) }
 
-    // Even after a yes, it checks that the file hasn't changed since it was copied.
-    expected.replace_if_unchanged(path, rendered)
+    // Even after a yes, it checks that the file hasn't changed since it was copied. Without the
+    // mode, a file that had gone would come back private.
+    expected.replace_if_unchanged(path, rendered, mode: 0o666)
   } catch e {
     // A save can fail after it has replaced the file, and then a power cut may yet take that back.
     if e is not io.Error { reason: :changed, .. } {
