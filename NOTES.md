@@ -30,7 +30,7 @@ A line's examples are those of its layout, if that has two or more. Otherwise th
 - A prediction for a line whose layout has no example is marked `~`. A line that's kept or accepted isn't an example.
 - `K` keeps every open line of the selected line's layout, whatever the selected line's own mark, and even before there are two examples. If none is open, it says that it kept 0, and there's nothing to undo.
 - Any Unicode white space cuts a line for its layout, but only 0 to 9 begin a number.
-- A save replaces the file that was opened. Another hard link to it keeps the old notes.
+- A save replaces the file that has the name which she opened. Another hard link to it keeps the old notes.
 - No rule is offered, no open line is marked, and no accepted line is to check, until the file has two examples. An answer to a question is an example too.
 - The rule that's shown in words is one of the simplest. Predictions need all of them to agree.
 - An accepted line is out of date if it would have a different prediction, were it open. It keeps its text until `a` or `A` gives it that prediction, and it stays `✓`. One that would have no prediction stays as it is, and she isn't asked about it.

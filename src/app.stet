@@ -333,7 +333,7 @@ pub fn App.save(edit self, path: Path, overwrites: Bool = false) {
   @mode = :browsing
   var saved = copy @file.value
   saved.save(path, @sheet.texts(), overwrites) catch e {
-    @file = Frozen.of(saved)  // It may be in doubt now, or have its copy.
+    @file = Frozen.of(saved)  // It may be in doubt now, or have its copies.
     match e {
       NotCopied(failure) => @notice = "Not saved: couldn't make a copy first: {failure.cause}."
       io.Error { reason: :changed, .. } => @mode = :confirming_overwrite

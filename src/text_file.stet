@@ -88,9 +88,9 @@ spec fn has_copied(contents: [u8]) -> Bool {
   any Backup.make(backup, _) returned _ { backup.contents == contents }
 }
 
-// Unless it `overwrites`, this fails with the reason `changed` if something else has changed the
-// file. It first copies what was opened, unless it has saved before, and whatever it overwrites. It
-// fails with NotCopied if it can't.
+// This first copies what was opened, unless it has saved before, and then whatever it `overwrites`.
+// It fails with NotCopied if it can't, and with the reason `changed` if the file has someone else's
+// change that it hasn't copied.
 pub fn TextFile.save(edit self, path: Path, lines: [Str], overwrites: Bool = false) {
   // This write replaces the whole file at once, or leaves it alone.
   claim never uses files except [files.read, Snapshot.replace_if_unchanged, Backup.make]
