@@ -23,10 +23,10 @@ type Editor { app: App, path: Path, session: ui.Session }
 
 fn Editor.new(lines: [Text] = notes) -> Editor {
   io.save("notes.txt", lines.join("\n"))
-  reopened()
+  Editor.open()
 }
 
-fn reopened(path: Path = "notes.txt") -> Editor {
+fn Editor.open(path: Path = "notes.txt") -> Editor {
   app = App.open(io.read_text(path)) else panic("there are lines")
   Editor { app, path, session: ui.Session.new((80, 24)) }
 }
@@ -41,19 +41,18 @@ fn Editor.press(edit self, keys: Str) {
 }
 
 // Runs of spaces on the screen count as one.
-fn Editor.shows(edit self, text: Str) -> Bool {
-  @frame().text().lines().any(line => line.words().list().join(" ").contains(text))
-}
+fn squeezed(text: Str) -> Text { text.words().list().join(" ") }
+
+fn Editor.rows(edit self) -> List<Text> { @frame().text().lines().map(row => squeezed(row)) }
+
+// The text is within one row.
+fn Editor.shows(edit self, text: Str) -> Bool { @rows().any(row => row.contains(text)) }
 
 // The text is all that's on some row.
-fn Editor.has_row(edit self, text: Str) -> Bool {
-  @frame().text().lines().any(line => line.words().list().join(" ") == text)
-}
+fn Editor.has_row(edit self, text: Str) -> Bool { @rows().has(text) }
 
 // The text may wrap from one row to the next.
-fn Editor.says(edit self, text: Str) -> Bool {
-  @frame().text().words().list().join(" ").contains(text)
-}
+fn Editor.says(edit self, text: Str) -> Bool { squeezed(@frame().text()).contains(text) }
 
 // The words that come into view as she holds Down.
 fn Editor.words_by_scrolling(edit self) -> Set<Text> {
@@ -421,11 +420,11 @@ test "each run that saves makes one copy of what it opened, and names it" {
   expect editor.shows("Saved.") and not editor.shows("orig") and copies() == [remarks.join("\n")]
 
   rewritten = io.read_text("notes.txt")
-  editor = reopened()
+  editor = Editor.open()
   editor.press("q")
   expect editor.session.has_quit() and copies().size == 1
 
-  editor = reopened()
+  editor = Editor.open()
   editor.press(retyped("changed") + "s")
   expect editor.shows("The original is in notes.txt.orig.2.")
   expect copies() == [remarks.join("\n"), rewritten]
@@ -508,7 +507,7 @@ test "if the link that she opened now leads to another file, overwriting copies 
   io.save("notes.txt", opened)
   io.save("feb.txt", "february\n")
   file_details.make_symlink("notes.txt", "today")
-  var editor = reopened("today")
+  var editor = Editor.open("today")
   editor.press(retyped(oak) + retyped(elm))
   io.remove("today")
   file_details.make_symlink("feb.txt", "today")
@@ -562,7 +561,7 @@ test "if the file changes again while it's being copied, she's told of the copie
 test "both copies are named, even if the file's name is long" {
   name = "meter-notes-".repeat(6)
   io.save("./{name}", "a")
-  var editor = reopened("./{name}")
+  var editor = Editor.open("./{name}")
   io.save("./{name}", "b")
   editor.press("sy")
   expect editor.says("The original is in {name}.orig. The other changes are in {name}.orig.2.")
@@ -639,10 +638,8 @@ test "she can keep a disputed line, or type her own answer" {
 }
 
 test "after an answer that she types, she's asked about the next disputed line" {
-  lines = notes[..2].join("\n") + "\n31 old mill road 20417\n12a oak street 45"
-  var editor = Editor()
-  editor.app = App.open(lines) else panic("there are lines")
-  editor.press(retyped(oak) + retyped(elm) + "a" + retyped("Old Mill Road 31: 020417"))
+  var editor = taught(notes[..2] + ["31 old mill road 20417", "12a oak street 45"])
+  editor.press("a" + retyped("Old Mill Road 31: 020417"))
   expect editor.shows("What should line 4 become?")
 }
 
@@ -692,9 +689,7 @@ test "a question accounts for what every rule makes of its line" (picks: [u8; 5]
 
 test "she can see how the choices for a long note differ, even at its end" {
   remark = "ring first, ".repeat(25) + "dog"
-  lines = "12 oak street; ok\n7 elm road; all fine\n31 old mill quay; {remark}"
-  var editor = Editor()
-  editor.app = App.open(lines) else panic("there are lines")
+  var editor = Editor(["12 oak street; ok", "7 elm road; all fine", "31 old mill quay; {remark}"])
   editor.press(retyped("ok; Oak Street 12") + retyped("all fine; Elm Road 7") + "a")
   expect editor.choices().has("{remark}; Old Mill Quay 31")
   expect editor.words_by_scrolling().has("Quay")
@@ -707,9 +702,8 @@ test "all of a question's line and choices can be read, however many and long th
     List.filled_by(word_count, word => "w{text}.{word}").join(" ")
   })
 
-  var editor = Editor()
+  var editor = Editor(texts[..1])
   editor.session.resize(each((40, 12), (80, 24), (200, 50)))
-  editor.app = App.open(texts[0]) else panic("there's a line")
   says_more = each(false, true)
   editor.app.mode = :asking(Question {
     choices: Rewrites { texts: texts[1..], has_more: says_more },
@@ -1228,15 +1222,13 @@ test "u takes back one change at a time, even after a save" {
 
 test "retyping a line keeps its tabs and control characters" {
   line = "a\tb\x07\x1b[31m\rc "
-  var editor = Editor()
-  editor.app = App.open(line) else panic("there's a line")
+  var editor = Editor([Text(line)])
   editor.press("\r!\r")
   expect editor.app.line().text() == "{line}!"
 }
 
 test "she can retype notes whose fields are separated by tabs" {
-  var editor = Editor()
-  editor.app = App.open("12\toak\t45\n7\telm\t88\n9\tash\t1") else panic("there are lines")
+  var editor = Editor(["12\toak\t45", "7\telm\t88", "9\tash\t1"])
   editor.press(retyped("oak\t12\t45") + retyped("elm\t7\t88"))
   expect editor.app.line().prediction() == "ash\t9\t1"
 }
@@ -1312,8 +1304,7 @@ test "it says so when the search gives up, and carries on" {
   var generator = random.new(1)
   lines =
     List.filled_by(2, _ => List.filled_by(30, _ => "0".repeat(generator.below(6) + 1)).join(" "))
-  var editor = Editor()
-  editor.app = App.open((lines + [lines[0], "no access"]).join("\n")) else panic("there are lines")
+  var editor = Editor(lines + [lines[0], "no access"])
   for line in lines { editor.press(retyped(line.replace(" ", ""))) }
   expect editor.shows("too many ways") and editor.app.lesson().offered is none
   expect editor.app.sheet.example_count() == 2 and editor.app.selected == 1
@@ -1505,13 +1496,13 @@ fn Editor.act(edit self, action: Action, edit rows: List<Row>) {
 // Teaches two lines, and then does each action on its line.
 fn expect_what_the_model_says(steps: [(u8, Action)]) {
   var rows: List<Row> = untidy_notes.map(note => (Text(""), note)), past = List<List<Row>>()
-  var on_disk = file_of(rows), editor = Editor()
+  var on_disk = file_of(rows)
   io.save("notes.txt", on_disk)
-  editor.app = App.open(on_disk) else panic("there are lines")
+  var editor = Editor.open()
 
   start: List<(u8, Action)> = [(0, :retype_tidily), (1, :retype_tidily)]
   for (line, action) in start + steps {
-    editor.press("\x1b[H" + down.repeat(line % untidy_notes.size))
+    editor.go_to(line % untidy_notes.size + 1)
     before = copy rows
     editor.act(action, edit rows)
     if rows != before { past.push(before) }
@@ -1520,9 +1511,9 @@ fn expect_what_the_model_says(steps: [(u8, Action)]) {
 
     expect io.read_text("notes.txt") == on_disk
     expect editor.shows("unsaved") == (file_of(rows) != on_disk)
-    screen = editor.frame().text().lines().map(row => row.words().list().join(" "))
+    screen = editor.rows()
     for at, (mark, text) in outcomes(rows) {
-      expect screen.has("{at + 1} {untidy_notes[at]} {mark} {text}".words().list().join(" "))
+      expect screen.has(squeezed("{at + 1} {untidy_notes[at]} {mark} {text}"))
     }
 
     if warning_for(rows, editor.app.selected) is some(warning) {
