@@ -9,6 +9,8 @@ pub const notes: List<Text> = [
   "3 park avenue 12",
 ]
 
+pub const three_notes: List<Text> = notes[..2] + ["3 ash lane 9"]
+
 pub const oak = "Oak Street 12: 004531"
 pub const elm = "Elm Road 7: 000088"
 
@@ -20,6 +22,22 @@ pub const remarks: List<Text> = [
   "3 mill lane 5 EST",
   "140 mill lane 0007",
   "4 elm road 60 leak",
+]
+
+// Once the first two are retyped, these have lines marked →, !, ? and ~.
+pub const untidy_notes: List<Text> = [remarks[0]] + notes[1..] + [remarks[2], remarks[5]]
+
+// What she wants of each of those.
+pub const tidy_notes: List<Text> = [
+  oak,
+  elm,
+  "Mill Lane 140: 000007",
+  "no access",
+  "Oak Street 12a: 000045",
+  "Elm Road 9b: 000301",
+  "Park Avenue 3: 000012",
+  "Ash Lane 9: 000017",
+  "Elm Road 4: 000060",
 ]
 
 // Notes in three layouts. The first two are retyped in the same way.

@@ -1,115 +1,21 @@
-// A Session runs the view with no terminal.
 import file_details
 import io
 import random
 import system { FakeDisk }
 import tasks
-import extra/tui { Frame }
+import ./editor_tests/driver {
+  Editor, clear, copies, down, escape, half_taught, left, pasted, retyped, saved_lines, squeezed,
+  taught, taught_twice, up,
+}
 import ./model
 import ./pieces
 import ./rules { Rewrites }
-import ./samples { capitals, elm, mill, mixed, notes, oak, remarks }
+import ./samples {
+  capitals, elm, mill, mixed, notes, oak, remarks, three_notes, tidy_notes, untidy_notes,
+}
 import ./search
 
 with Fs, Disk, FileInfo, FileControl = FakeDisk.new()
-
-const up = "\x1b[A"
-const down = "\x1b[B"
-const left = "\x1b[D"
-const escape = "\x1b"
-const clear = "\x15"
-
-type Editor { app: App, path: Path, session: ui.Session }
-
-fn Editor.new(lines: [Text] = notes) -> Editor {
-  io.save("notes.txt", lines.join("\n"))
-  Editor.open()
-}
-
-fn Editor.open(path: Path = "notes.txt") -> Editor {
-  app = App.open(io.read_text(path)) else panic("there are lines")
-  Editor { app, path, session: ui.Session.new((80, 24)) }
-}
-
-fn Editor.frame(edit self) -> Frame {
-  @session.render((edit provider) => with ui.View = edit provider { show(edit @app, @path) })
-}
-
-fn Editor.press(edit self, keys: Str) {
-  @session.send_keys(keys)
-  _ = @frame()
-}
-
-// Runs of spaces on the screen count as one.
-fn squeezed(text: Str) -> Text { text.words().list().join(" ") }
-
-fn Editor.rows(edit self) -> List<Text> { @frame().text().lines().map(row => squeezed(row)) }
-
-// The text is within one row.
-fn Editor.shows(edit self, text: Str) -> Bool { @rows().any(row => row.contains(text)) }
-
-// The text is all that's on some row.
-fn Editor.has_row(edit self, text: Str) -> Bool { @rows().has(text) }
-
-// The text may wrap from one row to the next.
-fn Editor.says(edit self, text: Str) -> Bool { squeezed(@frame().text()).contains(text) }
-
-// The words that come into view as she holds Down.
-fn Editor.words_by_scrolling(edit self) -> Set<Text> {
-  var seen = Set<Text>(), screen = ""
-  while @frame().text() != screen {
-    screen = @frame().text()
-    for word in screen.replace("┃", " ").words() { seen.add(word) }  // That's the scroll bar.
-    @press(down)
-  }
-
-  seen
-}
-
-// The mark beside each line on the screen.
-fn Editor.marks(edit self) -> Text {
-  var marks = ""
-  for at, line in copy @app.sheet.lines {
-    for mark in "*✓=→~?!+".chars {
-      if @shows("{at + 1} {line.original} {mark}") { marks.push_char(mark) }
-    }
-  }
-
-  marks
-}
-
-fn Editor.go_to(edit self, line_number: Int) { @press("\x1b[H" + down.repeat(line_number - 1)) }
-
-// If the line is marked ?, this is her answer to its question.
-fn Editor.retype(edit self, line_number: Int, text: Str) {
-  @go_to(line_number)
-  if @app.line().is_disputed() { @press("\r") }
-  @press(retyped(text))
-}
-
-fn Editor.choices(self) -> List<Text> {
-  :asking(question) = @app.mode else panic("it's asking")
-  question.choices.texts
-}
-
-fn saved_lines() -> List<Text> { io.read_text("notes.txt").lines().map(line => Text(line)) }
-
-// What each copy of the notes holds.
-fn copies() -> List<Text> {
-  names = io.list_names(".").filter(name => name.starts_with("notes.txt.orig"))
-  names.map(name => io.read_text("./{name}"))
-}
-
-fn retyped(text: Str) -> Text { "\r{clear}{text}\r" }
-
-fn pasted(text: Str) -> Text { "\x1b[200~{text}\x1b[201~" }
-
-// The first two lines have been retyped, and the third is selected.
-fn taught(lines: [Text] = notes) -> Editor {
-  var editor = Editor(lines)
-  editor.press(retyped(oak) + retyped(elm))
-  editor
-}
 
 test "it asks for one line, and then for a second" {
   var editor = Editor()
@@ -477,8 +383,6 @@ test "it asks before saving over someone else's change" {
   expect saved_lines()[0] == oak
 }
 
-const three_notes: List<Text> = notes[..2] + ["3 ash lane 9"]
-
 test "each overwrite first copies the other change, and says which copy holds what" {
   var editor = taught(three_notes)
   editor.press("a")
@@ -713,21 +617,6 @@ test "all of a question's line and choices can be read, however many and long th
   expect editor.shows("become?")
   seen = editor.words_by_scrolling()
   for word in texts.join(" ").words() { expect seen.has(word) }
-}
-
-// In the mixed notes, she has answered a question with the first example of a second layout.
-fn half_taught() -> Editor {
-  var editor = taught(mixed)
-  editor.retype(4, "Ash Lane 3: 000905")
-  editor.press(escape)
-  editor
-}
-
-// She has gone on to give that layout its second example.
-fn taught_twice() -> Editor {
-  var editor = half_taught()
-  editor.retype(5, "Park Avenue 28: 000061")
-  editor
 }
 
 test "an answer about one layout leaves the rule of another, and asks for more examples" {
@@ -1329,20 +1218,6 @@ type Action =
   | undo
   | save
   | save_to_full_disk
-
-const untidy_notes: List<Text> = [remarks[0]] + notes[1..] + [remarks[2], remarks[5]]
-
-const tidy_notes: List<Text> = [
-  oak,
-  elm,
-  "Mill Lane 140: 000007",
-  "no access",
-  "Oak Street 12a: 000045",
-  "Elm Road 9b: 000301",
-  "Park Avenue 3: 000012",
-  "Ash Lane 9: 000017",
-  "Elm Road 4: 000060",
-]
 
 test "the notes for the model have every kind of open line" {
   var editor = taught(untidy_notes)
