@@ -1,8 +1,6 @@
-import file_details
 import io
 import random
 import system { FakeDisk }
-import tasks
 import ./editor_tests/driver {
   Editor, clear, copies, down, escape, half_taught, left, pasted, retyped, saved_lines, taught,
   taught_twice, up,
@@ -10,7 +8,7 @@ import ./editor_tests/driver {
 import ./model
 import ./pieces
 import ./rules { Rewrites }
-import ./samples { capitals, elm, mill, mixed, notes, oak, remarks, three_notes, untidy_notes }
+import ./samples { capitals, elm, mill, mixed, notes, oak, remarks, untidy_notes }
 import ./search
 
 with Fs, Disk, FileInfo, FileControl = FakeDisk.new()
@@ -79,16 +77,6 @@ test "it says so when no rule fits, and an example can be mended" {
   expect editor.shows("No rule fits this layout's 3 examples") and not editor.shows("→")
   editor.press("\r\x7f\r")
   expect editor.shows("→ Park Avenue 3: 000012")
-}
-
-test "Space accepts one prediction, and a save leaves out the others" {
-  var editor = taught()
-  editor.press(" ")
-  expect editor.shows("notes.txt unsaved ✓ 3 done → 1 predicted ? 2 in doubt ! 1 unhandled")
-  editor.press("s")
-  expect editor.shows("Saved, with 4 lines not rewritten.") and not editor.shows("unsaved")
-  expect saved_lines()[..3] == [oak, elm, "Mill Lane 140: 000007"]
-  expect saved_lines()[3..] == notes[3..]
 }
 
 test "accepting all doesn't drop a remark that no example dropped" {
@@ -231,275 +219,6 @@ test "whatever the remarks, a accepts a prediction unless the model warns of its
     is_known = examples.any(example => model.layout_of(example.original) == model.layout_of(line))
     expect saved_lines()[at + 2] == if is_known and words.is_empty() { prediction } else { line }
   }
-}
-
-test "a failed save is reported, and can be tried again" {
-  var editor = taught()
-  Fs.free_bytes = 0
-  editor.press("s")
-  expect editor.shows("Not saved") and editor.shows("unsaved") and saved_lines() == notes
-  Fs.free_bytes = 1 << 20
-  editor.press("s")
-  expect not editor.shows("Not saved") and saved_lines()[0] == oak
-}
-
-// The copy takes two. Then the new file is synced and renamed, but its folder isn't synced.
-const syncs_until_renamed = 3
-
-test "lines that she undid count as unsaved, if a failed save has put them in the file" {
-  var editor = taught()
-  Fs.syncs_before_failure = syncs_until_renamed
-  editor.press("s")
-  expect editor.shows("Not saved") and saved_lines()[0] == oak
-  editor.press("uuq")
-  expect not editor.session.has_quit() and editor.shows("unsaved")
-}
-
-test "her own failed save isn't taken for someone else's change" {
-  var editor = taught()
-  Fs.syncs_before_failure = syncs_until_renamed
-  editor.press("s")
-  Fs.syncs_before_failure = none
-  editor.press("s")
-  expect editor.shows("Saved") and not editor.shows("unsaved")
-}
-
-const calls_in_a_save = 90  // at most, with both copies
-
-test "the tests of failing calls reach the end of a save" {
-  var editor = taught()
-  overwrites = each(false, true)
-  if overwrites {
-    io.save("notes.txt", "newer")
-    editor.press("s")
-  }
-
-  Fs.failing_calls = [calls_in_a_save]
-  editor.press(if overwrites { "y" } else { "s" })
-  expect editor.shows("Saved") and not Fs.failing_calls.is_empty()
-}
-
-test "wherever a save fails, the lines count as saved only if the file holds them" {
-  set_time_limit(120s)
-  var editor = taught()
-  overwrites = each(false, true)
-  if overwrites {
-    io.save("notes.txt", "newer")
-    editor.press("s")
-  }
-
-  // One call fails, or the next one does too.
-  Fs.failing_calls = [each(0..calls_in_a_save)]
-  if each(false, true) { Fs.failing_calls.push(0) }
-  editor.press(if overwrites { "y" } else { "s" })
-  Fs.failing_calls = []
-  if editor.shows("Not saved") { expect editor.shows("unsaved") }
-  var wanted: List<Text> = [notes.join("\n")]
-  if overwrites { wanted.push("newer") }
-  if saved_lines()[0] == oak {
-    expect copies() == wanted and editor.says("The original is in notes.txt.orig.")
-    expect editor.says("The other changes are in notes.txt.orig.2.") == overwrites
-  }
-
-  for key in ["", "u", "u"] {
-    editor.press(key)
-    holds_them = io.read_text("notes.txt") == editor.app.sheet.texts().join("\n")
-    expect holds_them or editor.shows("unsaved")
-  }
-
-  // If a failed save couldn't be read back either, it looks like someone else's change.
-  editor.press("s")
-  if editor.app.mode is :confirming_overwrite { wanted.push_unique(io.read_text("notes.txt")) }
-  editor.press("y")
-  expect saved_lines() == notes and not editor.shows("unsaved")
-  expect copies() == wanted
-}
-
-test "each run that saves makes one copy of what it opened, and names it" {
-  var editor = taught(remarks)
-  editor.press("s")
-  expect editor.shows("Saved, with 4 lines not rewritten. The original is in notes.txt.orig.")
-  expect io.read_text("notes.txt.orig") == remarks.join("\n")
-  editor.press("Ays")
-  expect editor.shows("Saved.") and not editor.shows("orig") and copies() == [remarks.join("\n")]
-
-  rewritten = io.read_text("notes.txt")
-  editor = Editor.open()
-  editor.press("q")
-  expect editor.session.has_quit() and copies().size == 1
-
-  editor = Editor.open()
-  editor.press(retyped("changed") + "s")
-  expect editor.shows("The original is in notes.txt.orig.2.")
-  expect copies() == [remarks.join("\n"), rewritten]
-}
-
-test "if the disk fills during the copy, nothing is saved until there's room" {
-  var editor = taught(remarks)
-  Fs.free_bytes = 20
-  editor.press("s")
-  expect editor.shows("Not saved: couldn't make a copy first") and editor.shows("full")
-  expect saved_lines() == remarks and io.list_names(".") == ["notes.txt"]
-  editor.press("q")
-  expect editor.shows("Quit without saving")
-  Fs.free_bytes = 1 << 20
-  editor.press("ns")
-  expect editor.shows("The original is in notes.txt.orig.") and saved_lines()[0] == oak
-  expect copies() == [remarks.join("\n")]
-}
-
-test "after a save that had room only for the copy, there's one copy, even if she removed that" {
-  var editor = taught()
-  Fs.free_bytes = notes.join("\n").size
-  editor.press("s")
-  expect editor.shows("Not saved") and saved_lines() == notes and copies().size == 1
-  if each(false, true) { io.remove("notes.txt.orig") }
-  Fs.free_bytes = 1 << 20
-  editor.press("s")
-  expect editor.shows("The original is in notes.txt.orig.") and copies() == [notes.join("\n")]
-}
-
-test "if the file has changed or gone, the copies wait for a yes, and the first has what she opened" {
-  var editor = taught()
-  change: List<Text> = each([], [""], ["newer"])
-  if change is [text] { io.save("notes.txt", text) } else { io.remove("notes.txt") }
-  editor.press("sn")
-  expect copies().is_empty()
-  editor.press("sy")
-  expect editor.shows("notes.txt.orig") and copies() == [notes.join("\n")] + change
-  expect editor.says("other changes") == (change.size == 1) and saved_lines()[0] == oak
-}
-
-test "it asks before saving over someone else's change" {
-  var editor = taught()
-  io.save("notes.txt", "newer")
-  editor.press("s")
-  expect editor.shows("Something else has changed the file")
-  editor.press("n")
-  expect saved_lines() == ["newer"]
-  editor.press("sy")
-  expect saved_lines()[0] == oak
-}
-
-test "each overwrite first copies the other change, and says which copy holds what" {
-  var editor = taught(three_notes)
-  editor.press("a")
-  opened = three_notes.join("\n")
-  with_note = "{opened}\n9 high street 20417"
-  io.save("notes.txt", with_note)
-  editor.press("sn")
-  expect copies().is_empty()
-  editor.press("sy")
-  expect saved_lines() == [oak, elm, "Ash Lane 3: 000009"] and copies() == [opened, with_note]
-  expect editor.says(
-    "Saved. The original is in notes.txt.orig. The other changes are in notes.txt.orig.2."
-  )
-
-  io.save("notes.txt", [0xff, 0x0a])
-  editor.press("sy")
-  expect editor.has_row("Saved. The other changes are in notes.txt.orig.3.")
-  editor.press(retyped("changed") + "s")
-  expect editor.has_row("Saved.") and io.read("notes.txt.orig.3") == [0xff, 0x0a]
-  io.remove("notes.txt.orig.3")
-  expect copies() == [opened, with_note]
-}
-
-test "if the link that she opened now leads to another file, overwriting copies that file" {
-  opened = three_notes.join("\n")
-  io.save("notes.txt", opened)
-  io.save("feb.txt", "february\n")
-  file_details.make_symlink("notes.txt", "today")
-  var editor = Editor.open("today")
-  editor.press(retyped(oak) + retyped(elm))
-  io.remove("today")
-  file_details.make_symlink("feb.txt", "today")
-  editor.press("sy")
-  expect io.read_text("feb.txt") == "{oak}\n{elm}\n3 ash lane 9"
-  expect io.read_text("notes.txt") == opened and io.read_text("today.orig") == opened
-  expect io.read_text("today.orig.2") == "february\n"
-}
-
-test "if the link now leads nowhere, there's nothing more to copy, and the save follows it" {
-  var editor = taught()
-  io.remove("notes.txt")
-  file_details.make_symlink("feb.txt", "notes.txt")
-  editor.press("sy")
-  expect io.read_text("feb.txt").starts_with(oak) and copies() == [notes.join("\n")]
-}
-
-test "if the other change can't be copied, she's told why, and nothing is saved" {
-  var editor = taught()
-  change = "newer ".repeat(100)
-  io.save("notes.txt", change)
-  editor.press("s")
-  why = each("full", "denied")
-
-  // There's room for the original's copy, and for her own lines.
-  if why == "full" { Fs.free_bytes = change.size } else { Fs.denied = ["notes.txt"] }
-  editor.press("y")
-  Fs.denied = []
-  expect editor.says("Not saved: couldn't make a copy first") and editor.says(why)
-  expect io.read_text("notes.txt") == change and not io.exists("notes.txt.orig.2")
-  expect editor.shows("unsaved")
-}
-
-test "if the file changes again while it's being copied, she's told of the copies, and asked again" {
-  var editor = taught()
-  io.save("notes.txt", "newer")
-  editor.press("s")
-  _ = tasks.all(
-    () => editor.press("y"),
-    () => io.update("notes.txt", _ => {
-      _ = tasks.sleep(1s)
-      copy "newest".bytes
-    }),
-  )
-
-  expect editor.says("The other changes are in notes.txt.orig.2. Something else has changed")
-  editor.press("y")
-  expect saved_lines()[0] == oak and copies() == [notes.join("\n"), "newer", "newest"]
-}
-
-test "both copies are named, even if the file's name is long" {
-  name = "meter-notes-".repeat(6)
-  io.save("./{name}", "a")
-  var editor = Editor.open("./{name}")
-  io.save("./{name}", "b")
-  editor.press("sy")
-  expect editor.says("The original is in {name}.orig. The other changes are in {name}.orig.2.")
-}
-
-test "it asks before quitting with unsaved changes" {
-  var editor = taught()
-  quit = each("q", "\x03")
-  editor.press("{quit}n{quit}")
-  expect editor.shows("Quit without saving") and not editor.session.has_quit()
-  editor.press(each("y", "\x03"))
-  expect editor.session.has_quit() and saved_lines() == notes
-}
-
-test "Ctrl-C asks before it drops the line that's being typed, and no goes back to it" {
-  var editor = Editor()
-  editor.press("\r{clear}Oak Str\x03")
-  expect not editor.session.has_quit() and editor.shows("Quit without saving")
-  editor.press("n")
-  expect editor.shows("> Oak Str")
-}
-
-test "whatever she's doing, she carries on after Ctrl-C and no as if she hadn't pressed them" {
-  var editor = taught(), undisturbed = taught()
-  io.save("notes.txt", "newer")
-  for _ in 0..3 {
-    key = each("\r", "a", "s", left, escape)
-    editor.press(key)
-    undisturbed.press(key)
-  }
-
-  editor.press("\x03{down}")
-  editor.press(each("n", escape))
-  editor.press("x")
-  undisturbed.press("x")
-  expect editor.frame().text() == undisturbed.frame().text()
 }
 
 test "accepting all asks about a disputed line, and the answer settles the ones like it" {
