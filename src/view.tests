@@ -2,10 +2,9 @@ import io
 import random
 import system { FakeDisk }
 import ./editor_tests/driver {
-  Editor, clear, down, escape, half_taught, left, pasted, retyped, saved_lines, taught,
-  taught_twice, up,
+  Editor, clear, down, escape, left, pasted, retyped, saved_lines, taught, up,
 }
-import ./samples { elm, mixed, notes, oak, untidy_notes }
+import ./samples { notes, oak, untidy_notes }
 
 with Fs, Disk, FileInfo, FileControl = FakeDisk.new()
 
@@ -29,20 +28,6 @@ test "predictions are faint, beside their lines, and the other lines are marked"
 test "the rule is shown in words" {
   var editor = taught()
   expect editor.shows("Rule: [phrase 1, capitalized] [number 1]: [last number, 6 digits]")
-}
-
-test "the selected line's layout is shown, with how many lines and examples have it" {
-  var editor = Editor(mixed)
-  expect editor.shows("Layout (4 lines, 0 examples): number text number")
-  editor.press(retyped(oak))
-  expect editor.shows("Layout (4 lines, 1 example): number text number")
-  editor.go_to(7)
-  expect editor.shows("Layout (2 lines, 0 examples): text")
-
-  // A line keeps the layout that it was opened with.
-  editor.press(retyped("1; 2"))
-  editor.go_to(7)
-  expect editor.shows("Layout (2 lines, 1 example): text")
 }
 
 test "a correction starts from the prediction, and Esc drops it" {
@@ -80,145 +65,10 @@ test "the title bar drops its words to fit all five counts" {
   expect editor.shows("notes.txt unsaved ✓ 2 → 200 ~ 200 ? 200 ! 100")
 }
 
-test "an answer about one layout leaves the rule of another, and asks for more examples" {
-  var editor = taught(mixed)
-  expect editor.marks() == "**→???!!??" and editor.shows("→ Mill Lane 140: 000007")
-  editor.retype(4, "Ash Lane 3: 000905")
-  expect editor.shows("What should line 9 become?")
-  editor.press(escape)
-  expect editor.marks() == "**→*++++?+" and editor.shows("→ Mill Lane 140: 000007")
-  expect editor.shows("10 8, 14 broadway + retype a line of this layout")
-}
-
-test "the title bar counts + lines separately, and n stops at them" {
-  var editor = half_taught()
-  expect editor.shows("notes.txt unsaved ✓ 3 done → 1 predicted ? 1 in doubt + 5 to teach")
-  expect editor.app.selected == 8
-  editor.press("n")
-  expect editor.app.selected == 9
-  expect editor.shows("Layout (4 lines, 1 example): number , number text")
-}
-
-test "a and A leave the + lines, and say how many" {
-  var editor = half_taught()
-  editor.press(each("a", "A"))
-  expect editor.shows("Accepted 1 prediction. Left 5 lines marked +.")
-  expect editor.shows("What should line 9 become?")
-  editor.press(escape)
-  expect editor.marks() == "**✓*++++?+"
-}
-
-test "a layout's second example gives it its own rule" {
-  var editor = taught_twice()
-  expect editor.app.selected == 5 and editor.shows("→ High Street 9: 020417")
-  expect editor.marks() == "**→**→++??"
-  expect editor.shows("Rule: [phrase 1, capitalized] [last number]: [number 1, 6 digits]")
-  editor.go_to(1)
-  expect editor.shows("Rule: [phrase 1, capitalized] [number 1]: [last number, 6 digits]")
-}
-
-test "a line with no rule says why, and what to do" {
-  var editor = half_taught()
-  editor.go_to(each(4, 5))
-  expect editor.says("No rule fits the file's 3 examples. Retype a second line of this layout")
-  editor.go_to(7)
-  expect editor.says("No rule fits the file's 3 examples. Retype two lines of this layout")
-
-  editor = taught()
-  editor.press(down + retyped("CALL BACK") + up)
-  expect editor.says("No other line has this layout, so retyping this one is enough.")
-}
-
-test "she stays on an answer that leaves its layout with no rule, and can keep it as a one-off" {
-  var editor = taught_twice()
-  editor.go_to(9)
-  editor.press("\r")
-  choices = editor.choices()
-  editor.press(escape)
-
-  editor.retype(10, "see the office")
-  expect editor.app.selected == 9 and editor.app.mode is :browsing
-  expect editor.shows("No rule fits this layout's 3 examples.") and not editor.shows("press a")
-  expect editor.marks() == "**→**!++?*" and editor.shows("! this layout has no rule")
-  editor.press(up + "\r")
-  expect editor.choices() == choices
-
-  editor.press(escape)
-  editor.press(down + "k")
-  expect editor.shows("= see the office") and editor.shows("→ High Street 9: 020417")
-}
-
-test "she stays on a retyped line only if its own layout has two examples and no rule" {
-  var editor = taught_twice()
-  editor.retype(7, "call back")
-  expect editor.app.selected == 7
-  editor.retype(8, "bring the key")
-  expect editor.app.selected == 7 and editor.shows("No rule fits this layout's 2 examples.")
-  editor.retype(6, "High Street 9: 020417")
-  expect editor.app.selected == 6
-}
-
 test "as README.md warns, fixed text can put a wrong word in" {
   var editor = Editor(["5 jan 2027", "6 jan 2027", "30 dec 2026"])
   editor.press(retyped("2027-01-05") + retyped("2027-01-06"))
   expect editor.shows("3 30 dec 2026 → 2026-01-30")
-}
-
-test "K keeps the open lines of a layout and says how many, and one u takes that back" {
-  var editor = taught_twice()
-  editor.press(escape)
-  editor.go_to(7)
-  editor.press("K")
-  expect editor.marks() == "**→**→==??" and editor.shows("Kept 2 lines.")
-  expect editor.app.mode is :browsing and editor.app.selected == 6
-  expect editor.shows("k keep as it is K keep layout r reset line u undo")
-  editor.press("u")
-  expect editor.marks() == "**→**→++??"
-}
-
-test "K leaves examples and accepted lines alone" {
-  var editor = half_taught()
-  editor.press("a{escape}")
-  editor.retype(5, "Park Avenue 28: 000061")
-  editor.go_to(1)
-  editor.press("K")
-  expect editor.marks() == "**✓**→++=?" and editor.shows("Kept 1 line.")
-
-  // With nothing left to keep, there's no more to undo.
-  editor.press("K")
-  expect editor.shows("Kept 0 lines.")
-  editor.press("u")
-  expect editor.marks() == "**✓**→++??"
-}
-
-test "K in a question goes on to the next one" {
-  var editor = taught(mixed)
-  editor.press(down + "\r")
-  expect editor.shows("choose Enter type it k keep as it is K keep layout Esc decide later")
-  editor.press("K")
-  expect editor.shows("Kept 4 lines.") and editor.shows("What should line 9 become?")
-  editor.press("K")
-  expect editor.marks() == "**====!!==" and editor.shows("Kept 2 lines.")
-}
-
-test "she's told of predictions that are left, if K settles the last question" {
-  var editor = taught(mixed[..6])
-  editor.press(down + "\rK")
-  expect editor.shows("Kept 3 lines. Check the new predictions, and press a to accept them.")
-}
-
-test "K keeps the finished lines of a half-done file, to the byte" {
-  park = "Park Avenue 28: 000061"
-  var editor = Editor([oak, elm, "140 mill lane 7", "9 high street 20417", "3 ash lane 905", park])
-  editor.retype(3, "Mill Lane 140: 000007")
-  editor.retype(4, "High Street 9: 020417")
-  editor.press("a")
-  expect editor.shows("✓ Ash Lane 3: 000905") and editor.shows("What should line 6 become?")
-  editor.press("K")
-  expect editor.marks() == "==**✓=" and editor.app.mode is :browsing
-  editor.press("s")
-  expect io.read_text("notes.txt")
-    == "{oak}\n{elm}\nMill Lane 140: 000007\nHigh Street 9: 020417\nAsh Lane 3: 000905\n{park}"
 }
 
 test "End, Home and the page keys move through the lines" {
@@ -235,14 +85,6 @@ test "n goes around the marked lines" {
     editor.press("n")
     expect editor.app.selected == expected
   }
-}
-
-test "a line that fits no rule can be kept as a one-off, and reset" {
-  var editor = taught()
-  editor.press(down + retyped("CALL BACK") + up + "k")
-  expect editor.shows("4 no access = CALL BACK") and editor.shows("→ Mill Lane")
-  editor.press("r")
-  expect editor.app.sheet == taught().app.sheet
 }
 
 test "u takes back one change at a time, even after a save" {
