@@ -64,3 +64,15 @@ test "she retypes two lines, accepts the rest and saves" {
   expect io.read_text("notes.txt") == "001 Oak\r\n022 Elm\r\n003 Ash\r\n\r\ngone"
   expect io.read_text("notes.txt.orig") == notes
 }
+
+test "quitting after only keeping lines is a success, and writes nothing" {
+  run_as_written()
+  Stdin.after(1s, "Kq")
+  expect main() == 0
+  expect io.read_text("notes.txt") == notes and io.list_names(".") == ["notes.txt"]
+}
+
+test "with no file or with two, it names FILE and exits with 2" {
+  Env.arguments = each([], ["notes.txt", "other.txt"])
+  expect main() == 2 and has_logged("FILE") and Stdout.out.is_empty()
+}

@@ -1,8 +1,10 @@
 // Keeping a line with k, or a layout's lines with K.
 import io
 import system { FakeDisk }
-import ../samples { elm, mixed, oak }
-import ./driver { Editor, down, escape, half_taught, retyped, taught, taught_twice, up }
+import ../samples { elm, mixed, notes, oak }
+import ./driver {
+  Editor, copies, down, escape, half_taught, retyped, saved_lines, taught, taught_twice, up,
+}
 
 with Fs, Disk, FileInfo, FileControl = FakeDisk.new()
 
@@ -69,4 +71,20 @@ test "K keeps the finished lines of a half-done file, to the byte" {
   editor.press("s")
   expect io.read_text("notes.txt")
     == "{oak}\n{elm}\nMill Lane 140: 000007\nHigh Street 9: 020417\nAsh Lane 3: 000905\n{park}"
+}
+
+test "K works before there's any example, and leaves nothing to save" {
+  lines: List<Text> = ["no access", notes[0], "gate locked"]
+  var editor = Editor(lines)
+  editor.press("K")
+  expect editor.has_row("Kept 2 lines.") and editor.marks() == "=="
+  expect editor.shows("1 no access = no access") and editor.shows("3 gate locked = gate locked")
+  editor.press("a")
+  expect editor.has_row("Accepted 0 predictions.")
+  editor.press("u")
+  expect editor.marks() == ""
+  editor.press("u")
+  expect editor.has_row("There's nothing to undo.")
+  editor.press("Kq")
+  expect editor.session.has_quit() and saved_lines() == lines and copies().is_empty()
 }

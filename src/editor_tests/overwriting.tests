@@ -53,6 +53,21 @@ test "each overwrite first copies the other change, and says which copy holds wh
   expect copies() == [opened, with_note]
 }
 
+test "a yes copies the file even if it has been changed back" {
+  var editor = taught(three_notes)
+  opened = three_notes.join("\n")
+  io.save("notes.txt", "newer")
+  editor.press("s")
+  expect editor.shows("Something else has changed the file")
+  io.save("notes.txt", opened)
+  editor.press("y")
+  expect editor.says(
+    "Saved, with 1 line not rewritten. The original is in notes.txt.orig."
+      + " The other changes are in notes.txt.orig.2."
+  )
+  expect copies() == [opened, opened]
+}
+
 test "if the link that she opened now leads to another file, overwriting copies that file" {
   opened = three_notes.join("\n")
   io.save("notes.txt", opened)

@@ -1,7 +1,8 @@
 // Saving, the copy of what was opened, and saves that fail.
+import file_details
 import io
 import system { FakeDisk }
-import ../samples { elm, notes, oak, remarks }
+import ../samples { elm, notes, oak, remarks, three_notes }
 import ./driver { Editor, copies, retyped, saved_lines, taught }
 
 with Fs, Disk, FileInfo, FileControl = FakeDisk.new()
@@ -38,6 +39,24 @@ test "each run that saves makes one copy of what it opened, and names it" {
   editor.press(retyped("changed") + "s")
   expect editor.shows("The original is in notes.txt.orig.2.")
   expect copies() == [remarks.join("\n"), rewritten]
+}
+
+test "another hard link to the file keeps the old notes" {
+  var editor = taught(three_notes)
+  file_details.make_hard_link("notes.txt", "other.txt")
+  editor.press("as")
+  opened = three_notes.join("\n")
+  expect saved_lines() == [oak, elm, "Ash Lane 3: 000009"]
+  expect io.read_text("other.txt") == opened and io.read_text("notes.txt.orig") == opened
+}
+
+test "after a save, r goes back to the line as it was opened, and saving that makes no copy" {
+  var editor = taught(three_notes)
+  editor.press("asr")
+  expect editor.has_row("3 3 ash lane 9 → Ash Lane 3: 000009") and editor.shows("unsaved")
+  editor.press("s")
+  expect editor.has_row("Saved, with 1 line not rewritten.")
+  expect saved_lines() == [oak, elm, "3 ash lane 9"] and copies() == [three_notes.join("\n")]
 }
 
 test "a failed save is reported, and can be tried again" {

@@ -28,6 +28,15 @@ test "the rule is shown in words" {
   expect editor.shows("Rule: [phrase 1, capitalized] [number 1]: [last number, 6 digits]")
 }
 
+test "a rule can drop leading zeros, lower the case and take an initial" {
+  var editor = Editor(["ann LEE 007", "bob ROY 0120", "cy DAY 03"])
+  editor.press(retyped("7 lee, A.") + retyped("120 roy, B."))
+  expect editor.has_row("3 cy DAY 03 → 3 day, C.")
+  expect editor.has_row(
+    "Rule: [number 1, no leading zeros] [last word, lower case], [word 1, initial]."
+  )
+}
+
 test "a correction starts from the prediction, and Esc drops it" {
   var editor = taught()
   editor.press("\r!")

@@ -185,6 +185,28 @@ test "the number updated comes before the number left, even if a goes on to a qu
   expect editor.shows("What should line 6 become?")
 }
 
+test "a leaves an open ~ line and an accepted one, A asks about both, and u takes back only A" {
+  var editor =
+    taught(with_new_layout[..4] + [capitals[5], with_new_layout[4], "9 ash lane 17 LEAK call back"])
+  for line_number in [4, 6] {
+    editor.go_to(line_number)
+    editor.press(" ")
+  }
+
+  editor.retype(3, mill)
+  editor.press("a")
+  expect editor.says(
+    "Accepted 1 prediction. Updated 1 line. Left 1 line marked ~. Left 1 accepted line to check."
+  )
+  editor.press("A")
+  expect editor.shows("Also rewrite 2 lines")
+  editor.press("y")
+  expect editor.has_row("Accepted 1 prediction. Updated 1 line.")
+  editor.press("u")
+  expect editor.shows("✓ church lane 8: 000014") and editor.shows("~ Ash Lane 9: 000017")
+  expect editor.shows("✓ Ash Lane 3: 000905")
+}
+
 test "a doesn't drop a remark from an accepted line" {
   var editor = corrected_to_drop()
   editor.press("a")
