@@ -5,7 +5,7 @@ import ./layouts { layout_of }
 import ./lessons { Lesson }
 import ./rules { Rewrites }
 import ./sheet { Decision, Line, Sheet }
-import ./text_file { NotCopied, TextFile }
+import ./text_file { CopyNames, NotCopied, TextFile }
 
 // Each has a digit key.
 const max_choices = 9
@@ -36,7 +36,7 @@ pub type App {
 
   // With every line as it was at first, a save would write the very bytes that were opened.
   claim @file.endings.size == @sheet.lines.size and @file.with_lines(@sheet.originals()) == @opened
-  claim @file.backup.contents == @opened
+  claim @file.original.contents == @opened
   claim every version in @past { version.sheet.originals() == @sheet.originals() }
   claim every method {
     @opened == old @opened and @sheet.originals() == (old @sheet).originals()
@@ -311,7 +311,7 @@ pub fn App.has_unsaved_changes(self) -> Bool {
 pub fn App.has_work_to_lose(self) -> Bool { @has_unsaved_changes() or @mode is :retyping(_) }
 
 pub fn App.save(edit self, path: Path, overwrites: Bool = false) {
-  claim before TextFile.save(file, to, texts, is_forced) {
+  claim before TextFile.save(file, to, texts, is_forced, _) {
     file == (old @file).value
       and to == path
       and is_forced == overwrites
@@ -331,33 +331,31 @@ pub fn App.save(edit self, path: Path, overwrites: Bool = false) {
   }
 
   @mode = :browsing
-  var saved = copy @file.value
-  saved.save(path, @sheet.texts(), overwrites) catch e {
-    @file = Frozen.of(saved)  // It may be in doubt now, or have its copies.
+  var next = copy @file.value, copies = CopyNames {}
+  {
+    next.save(path, @sheet.texts(), overwrites, edit copies)
+    @notice = saved_message(@sheet.value)
+  } catch e {
     match e {
       NotCopied(failure) => @notice = "Not saved: couldn't make a copy first: {failure.cause}."
       io.Error { reason: :changed, .. } => @mode = :confirming_overwrite
       io.Error(cause) => @notice = "Not saved: {cause}."
     }
-
-    @name_the_copies()
-    return
   }
 
-  @file = Frozen.of(saved)
-  open = @sheet.lines.count(line => line.state is :open(_))
-  @notice = if open == 0 {
+  // Even a save that failed may have made its copies, or left the file in doubt.
+  @file = Frozen.of(next)
+  if copies.original is some(name) { @report("The original is in {name}.") }
+  if copies.change is some(name) { @report("The other changes are in {name}.") }
+}
+
+fn saved_message(saved: Sheet) -> Text {
+  open = saved.lines.count(line => line.is_open())
+  if open == 0 {
     "Saved."
   } else {
     "Saved, with {open.with_noun("line", "lines")} not rewritten."
   }
-
-  @name_the_copies()
-}
-
-fn App.name_the_copies(edit self) {
-  if @file.copies.of_original is some(name) { @report("The original is in {name}.") }
-  if @file.copies.of_change is some(name) { @report("The other changes are in {name}.") }
 }
 
 fn App.report(edit self, sentence: Str) {

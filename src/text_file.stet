@@ -15,13 +15,14 @@ pub type TextFile {
   pub readonly endings: List<Text>,
   pub readonly is_in_doubt: Bool = false,  // A save that failed may have changed the file.
   pub readonly has_been_saved: Bool = false,
-  pub readonly backup: Backup,    // of what was opened
-  change_backup: Backup? = none,  // of someone else's change, until a save succeeds
-  pub readonly copies: Copies = Copies {},
+
+  // These outlast a save that fails, so that the next try makes no second copy of the same bytes.
+  pub readonly original: Backup,  // of what was opened
+  change: Backup = Backup([]),    // of someone else's change, once there's one to overwrite
 }
 
-// The copies that the last try at saving made sure of, whether or not it went on to succeed.
-pub data Copies { of_original: FileName? = none, of_change: FileName? = none }
+// The copies that one try at saving made sure of, whether or not it went on to succeed.
+pub data CopyNames { original: FileName? = none, change: FileName? = none }
 
 pub data NotCopied { cause: io.Error }
 
@@ -46,7 +47,7 @@ spec fn is_cut_well(line: Str, ending: Str) -> Bool {
 pub fn parse(contents: Str) -> (TextFile, List<Text>) {
   claim result.0.contents == contents and result.0.endings.size == result.1.size
   claim result.0.with_lines(result.1) == contents.bytes
-  claim result.0.backup.contents == contents.bytes and not result.0.has_been_saved
+  claim result.0.original.contents == contents.bytes and not result.0.has_been_saved
   claim result.0.opening == if contents.starts_with(byte_order_mark) { byte_order_mark } else { "" }
   claim every at, line in result.1 { is_cut_well(line, result.0.endings[at]) }
 
@@ -62,7 +63,7 @@ pub fn parse(contents: Str) -> (TextFile, List<Text>) {
     endings.push(line[text.size..])
   }
 
-  (TextFile { contents, opening, endings, backup: Backup(contents) }, lines)
+  (TextFile { contents, opening, endings, original: Backup(contents) }, lines)
 }
 
 fn TextFile.render(self, lines: [Str]) -> Text {
@@ -88,10 +89,10 @@ spec fn has_copied(contents: [u8]) -> Bool {
   any Backup.make(backup, _) returned _ { backup.contents == contents }
 }
 
-// This first copies what was opened, unless it has saved before, and then whatever it `overwrites`.
-// It fails with NotCopied if it can't, and with the reason `changed` if the file has someone else's
-// change that it hasn't copied.
-pub fn TextFile.save(edit self, path: Path, lines: [Str], overwrites: Bool = false) {
+// This first copies what was opened, unless it has saved before, and then whatever it `overwrites`,
+// and puts those copies in `names`. It fails with NotCopied if it can't, and with the reason
+// `changed` if the file has someone else's change that it hasn't copied.
+pub fn TextFile.save(edit self, path: Path, lines: [Str], overwrites: Bool, edit names: CopyNames) {
   // This write replaces the whole file at once, or leaves it alone.
   claim never uses files except [files.read, Snapshot.replace_if_unchanged, Backup.make]
   claim before Snapshot.replace_if_unchanged(expected, to, bytes, _) {
@@ -102,7 +103,7 @@ pub fn TextFile.save(edit self, path: Path, lines: [Str], overwrites: Bool = fal
 
   // It isn't made until there has been a whole copy of what was opened.
   claim before Snapshot.replace_if_unchanged(_, _, _, _) {
-    old @has_been_saved or has_copied((old @backup).contents)
+    old @has_been_saved or has_copied((old @original).contents)
   }
 
   // Whatever it replaces is what she last read or saved, or else has just been copied.
@@ -114,7 +115,7 @@ pub fn TextFile.save(edit self, path: Path, lines: [Str], overwrites: Bool = fal
 
   // Once a save has succeeded, only overwriting makes a copy.
   claim before Backup.make(backup, beside) {
-    beside == path and (overwrites or (backup == old @backup and not old @has_been_saved))
+    beside == path and (overwrites or (backup == old @original and not old @has_been_saved))
   }
 
   claim @has_been_saved == (old @has_been_saved or succeeds)
@@ -129,53 +130,61 @@ pub fn TextFile.save(edit self, path: Path, lines: [Str], overwrites: Bool = fal
   }
 
   claim @opening == old @opening and @endings == old @endings
-  claim @backup.contents == (old @backup).contents
+  claim @original.contents == (old @original).contents
 
   rendered = @render(lines)
-  @copies = Copies {}
   {
     expected = if overwrites {
-      file_changes.snapshot(path) catch cause { fail NotCopied { cause } }
+      @prepare_to_overwrite(path, edit names)
     } else {
-      Snapshot { bytes: copy @contents.bytes }
+      @prepare_to_save(path, edit names)
     }
-
-    if not @has_been_saved {
-      // Look first, so that there's no copy if she then chooses not to overwrite.
-      if not overwrites and file_changes.snapshot(path).bytes != @contents.bytes {
-        fail io.error(path, :changed)
-      }
-
-      made = @backup.make(path) catch cause { fail NotCopied { cause } }
-      @copies.of_original = made.name()
-    }
-
-    if overwrites and expected.bytes is some(change) { @copy_change(path, change) }
 
     // Even after a yes, it checks that the file hasn't changed since it was copied. Without the
     // mode, a file that had gone would come back private.
     expected.replace_if_unchanged(path, rendered, mode: 0o666)
   } catch e {
-    // A save can fail after it has replaced the file, and then a power cut may yet take that back.
-    if e is not io.Error { reason: :changed, .. } {
-      found: Text? = io.read_text(path) catch _ { none }
-      if found != @contents {
-        @is_in_doubt = true
-        if found == rendered { @contents = rendered }
-      }
-    }
-
+    if e is not io.Error { reason: :changed, .. } { @check_after_failure(path, rendered) }
     fail e
   }
 
   (@contents, @is_in_doubt, @has_been_saved) = (rendered, false, true)
-  @change_backup = none
+  @change = Backup([])  // A later change gets its own copy, even if it has the same bytes.
 }
 
-// After a failed save, this makes no second copy of the same change.
-fn TextFile.copy_change(edit self, path: Path, change: [u8]) {
-  if @change_backup?.contents != change { @change_backup = Backup(change) }
-  edit backup = @change_backup else panic("it was just set")
+// Makes the copy that a plain save needs, and returns what that save may replace.
+fn TextFile.prepare_to_save(edit self, path: Path, edit names: CopyNames) -> Snapshot {
+  if not @has_been_saved {
+    // Look first, so that there's no copy if she then chooses not to overwrite.
+    if file_changes.snapshot(path).bytes != @contents.bytes { fail io.error(path, :changed) }
+    names.original = make_copy(edit @original, path)
+  }
+
+  Snapshot { bytes: copy @contents.bytes }
+}
+
+// Makes the copies that overwriting needs, and returns what it may replace.
+fn TextFile.prepare_to_overwrite(edit self, path: Path, edit names: CopyNames) -> Snapshot {
+  found = file_changes.snapshot(path) catch cause { fail NotCopied { cause } }
+  if not @has_been_saved { names.original = make_copy(edit @original, path) }
+  if found.bytes is some(theirs) {
+    if @change.contents != theirs { @change = Backup(theirs) }
+    names.change = make_copy(edit @change, path)
+  }
+
+  found
+}
+
+fn make_copy(edit backup: Backup, path: Path) -> FileName? {
   made = backup.make(path) catch cause { fail NotCopied { cause } }
-  @copies.of_change = made.name()
+  made.name()
+}
+
+// A save can fail after it has replaced the file, and then a power cut may yet take that back.
+fn TextFile.check_after_failure(edit self, path: Path, rendered: Str) {
+  found: Text? = io.read_text(path) catch _ { none }
+  if found != @contents {
+    @is_in_doubt = true
+    if found == rendered { @contents = rendered }
+  }
 }

@@ -8,6 +8,11 @@ fn file_with(contents: Str) -> TextFile {
   parse(contents).0
 }
 
+fn TextFile.save_notes(edit self, lines: [Str], overwrites: Bool = false) {
+  var names = CopyNames {}
+  @save("notes", lines, overwrites, edit names)
+}
+
 test "lines come without their endings or a byte-order mark" {
   expect parse("\u{feff}a\r\n\nb\rc\nd").1 == ["a", "", "b\rc", "d"]
   expect parse("").1.is_empty()
@@ -22,17 +27,17 @@ test "unchanged lines give back the same bytes" (chunks: List<(Text, u8)>) {
 
 test "a save keeps each line's ending, and can be done again" {
   var file = file_with("\u{feff}a\r\nb\nc")
-  file.save("notes", ["A", "b", "c"])
-  file.save("notes", ["A", "b", "C"])
+  file.save_notes(["A", "b", "c"])
+  file.save_notes(["A", "b", "C"])
   expect io.read_text("notes") == "\u{feff}A\r\nb\nC" and file.holds(["A", "b", "C"])
 }
 
 test "someone else's change is only overwritten on request" {
   var file = file_with("a\n")
   io.save("notes", "a\nb\n")
-  expect file.save("notes", ["A"]) fails io.Error { reason: :changed, .. }
+  expect file.save_notes(["A"]) fails io.Error { reason: :changed, .. }
   expect io.read_text("notes") == "a\nb\n"
-  file.save("notes", ["A"], overwrites: true)
+  file.save_notes(["A"], overwrites: true)
   expect io.read_text("notes") == "A\n"
 }
 
@@ -40,14 +45,14 @@ test "a full disk leaves the old file, and the lines count as unsaved" {
   var file = file_with("a\n")
   overwrites = each(false, true)
   Fs.free_bytes = 0
-  expect file.save("notes", ["A"], overwrites) fails NotCopied {
+  expect file.save_notes(["A"], overwrites) fails NotCopied {
     cause: io.Error { reason: :full, .. },
   }
 
   expect io.read_text("notes") == "a\n" and not file.holds(["A"])
 
   Fs.free_bytes = if overwrites { 4 } else { 2 }  // just enough for the copies
-  expect file.save("notes", ["A"], overwrites) fails io.Error { reason: :full, .. }
+  expect file.save_notes(["A"], overwrites) fails io.Error { reason: :full, .. }
   expect io.read_text("notes") == "a\n" and not file.holds(["A"])
 }
 
@@ -55,7 +60,7 @@ test "a power cut leaves the old file, or the new one and a whole copy" {
   var file = file_with("a\nb\n"), is_saved = true
   changes = each(0..=24)
   Disk.power_loss_after = changes
-  file.save("notes", ["A", "B"], each(false, true)) catch _ { is_saved = false }
+  file.save_notes(["A", "B"], each(false, true)) catch _ { is_saved = false }
   if changes == 24 { expect is_saved }  // So the power has been cut at every step.
   Disk.restart(each(0..10))
   contents = io.read_text("notes")
@@ -70,7 +75,7 @@ const theirs: List<u8> = [0xff, '\n']
 // Something else has changed this file, either before her first save or after it.
 fn changed_file() -> TextFile {
   var file = file_with("a\n")
-  if each(false, true) { file.save("notes", ["b"]) }
+  if each(false, true) { file.save_notes(["b"]) }
   io.save("notes", theirs)
   file
 }
@@ -86,7 +91,7 @@ test "wherever the power is cut in an overwrite, the other change is in the file
   var file = changed_file(), is_saved = true
   changes = each(0..=36)
   Disk.power_loss_after = changes
-  file.save("notes", ["A"], overwrites: true) catch _ { is_saved = false }
+  file.save_notes(["A"], overwrites: true) catch _ { is_saved = false }
   if changes == 36 { expect is_saved }  // So the power has been cut at every step.
   Disk.restart(each(0..10))
   expect_their_change_is_kept()
@@ -97,12 +102,12 @@ test "wherever an overwrite fails, the other change is kept, and trying again le
   var file = changed_file()
   calls = each(0..=90)
   Fs.failing_calls = [calls]
-  file.save("notes", ["A"], overwrites: true) catch _ {}
+  file.save_notes(["A"], overwrites: true) catch _ {}
   if calls == 90 { expect not Fs.failing_calls.is_empty() }  // So every call has failed in turn.
   Fs.failing_calls = []
   expect_their_change_is_kept()
 
-  file.save("notes", ["A"], overwrites: io.read("notes") == theirs)
+  file.save_notes(["A"], overwrites: io.read("notes") == theirs)
   expect_their_change_is_kept()
   expect io.read_text("notes") == "A\n" and not io.exists("notes.orig.3")
 }
@@ -117,11 +122,11 @@ fn change_slowly() {
 
 test "a change that comes while the one before it is being copied isn't overwritten" {
   var file = changed_file()
-  expect tasks.all(
-    () => file.save("notes", ["A"], overwrites: true),
-    change_slowly,
-  ) fails io.Error { reason: :changed, .. }
+  expect tasks.all(() => file.save_notes(["A"], overwrites: true), change_slowly) fails io.Error {
+    reason: :changed,
+    ..,
+  }
 
-  file.save("notes", ["A"], overwrites: true)
+  file.save_notes(["A"], overwrites: true)
   expect io.read("notes.orig.2") == theirs and io.read_text("notes.orig.3") == "later"
 }
