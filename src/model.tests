@@ -179,7 +179,8 @@ fn left_out(line: Str, rewrite: Str) -> List<Text> {
   found
 }
 
-// The words that she's told of if this prediction is marked ~, and no words if it isn't.
+// The left-out words that she's warned of. If there are none, the prediction is marked ~ only if
+// its layout has no example.
 pub fn words_to_warn_of(examples: [Example], line: Str, prediction: Str) -> List<Text> {
   by_example = examples.map(example => left_out(example.original, example.rewritten))
   words = left_out(line, prediction)

@@ -28,9 +28,9 @@ fn left_out(line: Str, rewrite: Str) -> List<Word> {
 
 fn left_out_by(example: Example) -> List<Word> { left_out(example.original, example.rewritten) }
 
-// The rule for ~. The prediction leaves out more words than some example does, and one of them is
-// a word that no example leaves out.
-pub spec fn is_partial(examples: [Example], line: Str, prediction: Str) -> Bool {
+// The prediction leaves out more words than some example does, and one of them is a word that no
+// example leaves out. This is one of the two reasons for a ~, which `sheet.Doubts` lists.
+pub spec fn may_drop_remark(examples: [Example], line: Str, prediction: Str) -> Bool {
   words = left_out(line, prediction)
   is_more_than_an_example(examples, words.size)
     and any word in words { not is_usual(examples, word.key) }
@@ -74,7 +74,9 @@ pub fn Omissions.new(examples: [Example]) -> Omissions {
 // example leaves out.
 pub fn Omissions.words_to_warn_of(self, line: Str, prediction: Str) -> List<Text> {
   claim every examples: [Example] {
-    if @are_of(examples) { result.is_empty() != is_partial(examples, line, prediction) }
+    if @are_of(examples) {
+      result.is_empty() != may_drop_remark(examples, line, prediction)
+    }
   }
 
   words = left_out(line, prediction)

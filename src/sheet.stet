@@ -8,10 +8,16 @@ import ./pieces { Piece }
 import ./rules { Verdict }
 import ./search { Example }
 
+// The two reasons to mark a prediction ~. It's called partial if it has either of them.
+pub data Doubts {
+  is_layout_new: Bool,     // The line's layout has no example.
+  lost_words: List<Text>,  // It leaves these out, and they may be a remark.
+}
+
 // What the examples suggest for a line.
 pub type Outlook =
   | predicted(Text)
-  | partial(Text, List<Text>)  // A prediction to check, and any unusual words that it leaves out.
+  | partial(Text, Doubts)
   | unhandled
   | disputed
   | conflicting  // There's no rule for its layout's examples.
@@ -135,9 +141,13 @@ spec fn is_marked_by_the_rule(line: Line, of_file: [Example]) -> Bool {
   examples = lessons.examples_for(of_file, layout)
   match line.state {
     :open(some(:predicted(text))) =>
-      own.size > 0 and not omissions.is_partial(examples, line.original, text)
-    :open(some(:partial(text, _))) =>
-      own.size == 0 or omissions.is_partial(examples, line.original, text)
+      own.size > 0 and not omissions.may_drop_remark(examples, line.original, text)
+    :open(some(:partial(text, doubts))) => {
+      may_drop_remark = omissions.may_drop_remark(examples, line.original, text)
+      (own.size == 0 or may_drop_remark)
+        and doubts.is_layout_new == (own.size == 0)
+        and (doubts.lost_words.size > 0) == may_drop_remark
+    }
     :open(some(:conflicting)) => own.size >= 2
     :open(some(:untaught)) => own.size < 2 <= of_file.size
     else => true
@@ -151,11 +161,15 @@ fn outlook_of(learned: Lessons, layout: Layout, original: Str) -> Outlook? {
     else return if learned.is_taught(layout) { :conflicting } else { :untaught }
   match offered.verdict(original) {
     :agreed(text) => {
-      words = lesson.usual.words_to_warn_of(original, text)
-      if words.is_empty() and learned.example_count(layout) > 0 {
-        :predicted(text)
+      doubts = Doubts {
+        is_layout_new: learned.example_count(layout) == 0,
+        lost_words: lesson.usual.words_to_warn_of(original, text),
+      }
+
+      if doubts.is_layout_new or doubts.lost_words.size > 0 {
+        :partial(text, doubts)
       } else {
-        :partial(text, words)
+        :predicted(text)
       }
     }
     :unhandled => :unhandled
@@ -302,7 +316,7 @@ pub spec fn Sheet.spares_new_layouts(self, before: Sheet) -> Bool {
 pub spec fn Sheet.spares_remarks(self, before: Sheet) -> Bool {
   @lines.size == before.lines.size and every at, line in before.lines {
     examples = lessons.examples_for(examples_in(before.lines), layout_of(line.original))
-    @lines[at] == line or not omissions.is_partial(examples, line.original, @lines[at].text())
+    @lines[at] == line or not omissions.may_drop_remark(examples, line.original, @lines[at].text())
   }
 }
 
@@ -330,7 +344,7 @@ spec fn Sheet.prediction_if_open(self, line: Line) -> Text? {
 spec fn Sheet.would_be_partial(self, line: Line, prediction: Str) -> Bool {
   layout = line.layout.value
   @lessons.example_count(layout) == 0
-    or omissions.is_partial(@lessons.for_layout(layout).examples, line.original, prediction)
+    or omissions.may_drop_remark(@lessons.for_layout(layout).examples, line.original, prediction)
 }
 
 // In any sheet, those are just the prediction and the mark that a line has if it is open.

@@ -177,9 +177,9 @@ fn browse(edit app: App, path: Path) {
   (outcome, style) = outcome_of(app.line())
   paragraph("  {app.line().original}")
   paragraph(outcome, style)
-  if app.line().state is :open(some(:partial(_, words))) {
-    if app.is_layout_new() { paragraph(no_example, doubtful) }
-    if not words.is_empty() { left_out_words(app, words) }
+  if app.line().state is :open(some(:partial(_, doubts))) {
+    if doubts.is_layout_new { paragraph(no_example, doubtful) }
+    left_out_words(app, doubts.lost_words)
   }
 
   if app.sheet.reason_to_check(app.line()) is some(outlook) { why_to_check(app, outlook) }
@@ -224,10 +224,10 @@ fn browse(edit app: App, path: Path) {
 fn why_to_check(app: App, outlook: Outlook) {
   match outlook {
     :predicted(text) => offer_update("Press a", text)
-    :partial(text, words) => {
-      why = if app.is_layout_new() { "Its layout has no example" } else { "It would lose words" }
+    :partial(text, doubts) => {
+      why = if doubts.is_layout_new { "Its layout has no example" } else { "It would lose words" }
       offer_update("{why}, so press A", text)
-      if not words.is_empty() { left_out_words(app, words) }
+      left_out_words(app, doubts.lost_words)
     }
     :disputed => paragraph("Check this line: the rules now disagree about it.", doubtful)
     :unhandled => paragraph("Check this line: the rule now can't handle it.", doubtful)
@@ -243,6 +243,7 @@ fn offer_update(how: Str, update: Str) {
 
 // A long remark takes its rows from the list of lines, but never from the keys below it.
 fn left_out_words(app: App, words: [Text]) {
+  if words.is_empty() { return }
   goes_by_all = app.lesson().examples.size == app.sheet.example_count()
   example = if goes_by_all { "example" } else { "example of this layout" }
   ui.scroll("left out", takes_focus: false, height: :fit, () => {

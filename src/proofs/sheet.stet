@@ -40,7 +40,8 @@ proof fn accepting_spares_remarks(before: Sheet, now: Sheet) {
 
   prove every at, line in before.lines {
     examples = lessons.examples_for(examples_in(before.lines), layout_of(line.original))
-    now.lines[at] == line or not omissions.is_partial(examples, line.original, now.lines[at].text())
+    now.lines[at] == line
+      or not omissions.may_drop_remark(examples, line.original, now.lines[at].text())
   } by {
     marks_follow_the_rule(before, at)
   }
