@@ -6,7 +6,6 @@ part of sheet
 pub fn Sheet.accept(edit self, from: Size, to: Size, includes_partial: Bool = false) {
   require from <= to <= @lines.size
   claim @follows_accepting(old self, from, to, includes_partial)
-  claim includes_partial or @spares_new_layouts(old self)
 
   for at in from..to {
     if @lines[at].is_partial() and not includes_partial { continue }
@@ -22,13 +21,10 @@ pub data Tally { updated: Int = 0, to_check: Int = 0 }
 // Updates the accepted lines and accepts the predictions.
 pub fn Sheet.accept_all(edit self, includes_partial: Bool) -> Tally {
   claim @follows_accepting_all(old self, includes_partial)
-  claim includes_partial or @spares_new_layouts(old self)
-  claim includes_partial or @spares_remarks(old self)
 
   // Updating comes first, so that it doesn't predict again the lines that were just accepted.
   tally = @update_accepted(includes_partial)
   @accept(0, @lines.size, includes_partial)
-  proof if not includes_partial { accepting_spares_remarks(old self, self) }
   tally
 }
 

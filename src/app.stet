@@ -203,14 +203,17 @@ spec fn App.asks_if_in_doubt(self) -> Bool {
 // Updates the accepted lines, accepts the predictions, and then asks about the disputed lines.
 pub fn App.accept_all(edit self, includes_partial: Bool = false) {
   claim @sheet.follows_accepting_all((old @sheet).value, includes_partial)
+  claim @asks_if_in_doubt()
+
+  // These are the owner's rules. They follow from the first claim, and must outlast changes to it.
   claim @sheet.spares_her_lines((old @sheet).value)
   claim includes_partial or @sheet.spares_new_layouts((old @sheet).value)
   claim includes_partial or @sheet.spares_remarks((old @sheet).value)
-  claim @asks_if_in_doubt()
 
   accepted = @sheet.predicted_count() + if includes_partial { @sheet.partial_count() } else { 0 }
   var next = copy @sheet.value
   tally = next.accept_all(includes_partial)
+  proof if not includes_partial { sheet.accepting_spares_partial_lines(@sheet.value, next) }
   @change_to(next)
   @notice = "Accepted {accepted.with_noun("prediction", "predictions")}."
   if tally.updated > 0 {

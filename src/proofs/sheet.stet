@@ -34,8 +34,10 @@ proof fn same_examples(before: [Frozen<Line>], now: [Frozen<Line>]) {
   }
 }
 
-proof fn accepting_spares_remarks(before: Sheet, now: Sheet) {
+// The owner's two rules about ~ follow from exactly what `a` does.
+pub proof fn accepting_spares_partial_lines(before: Sheet, now: Sheet) {
   require now.follows_accepting_all(before, includes_partial: false)
+  claim now.spares_new_layouts(before)
   claim now.spares_remarks(before)
 
   prove every at, line in before.lines {
