@@ -139,16 +139,20 @@ pub fn App.finish_retyping(edit self, typed: Str) {
     @mode is :browsing and @selected == min(old @selected + 1, @sheet.lines.size - 1)
   }
 
-  is_answer = @line().is_disputed()
-  @decide(:teach(typed))
-  prove @past.size == (old @past).size + if @sheet.lines == (old @sheet).lines { 0 } else { 1 }
-  if @has_conflict() { return }
-  if is_answer { @leave_question() } else { @select_next() }
+  if @line().is_disputed() {
+    @answer(:teach(typed))
+  } else {
+    @decide(:teach(typed))
+    if not @has_conflict() { @select_next() }
+  }
 }
 
 pub fn App.decide(edit self, decision: Decision) {
   claim @sheet.follows_decision((old @sheet).value, old @selected, decision)
   claim @mode is :browsing and @selected == old @selected
+
+  // App's claim about undo implies this, but it makes that claim quick to prove for the callers.
+  claim @past.size == (old @past).size + if @sheet.lines == (old @sheet).lines { 0 } else { 1 }
 
   var next = copy @sheet.value
   next.decide(@selected, decision)
@@ -270,7 +274,6 @@ pub fn App.answer(edit self, decision: Decision) {
   }
 
   @decide(decision)
-  prove @past.size == (old @past).size + if @sheet.lines == (old @sheet).lines { 0 } else { 1 }
   if decision is :teach(_) and @has_conflict() { return }
   @leave_question()
 }
