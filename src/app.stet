@@ -214,29 +214,23 @@ pub fn App.accept_all(edit self, includes_partial: Bool = false) {
   claim includes_partial or @sheet.spares_new_layouts((old @sheet).value)
   claim includes_partial or @sheet.spares_remarks((old @sheet).value)
 
-  accepted = @sheet.predicted_count() + if includes_partial { @sheet.partial_count() } else { 0 }
+  before = @sheet.counts()
+  accepted = before.predicted + if includes_partial { before.partial } else { 0 }
   var next = copy @sheet.value
   tally = next.accept_all(includes_partial)
   proof if not includes_partial { sheet.accepting_spares_partial_lines(@sheet.value, next) }
   @change_to(next)
-  @notice = "Accepted {accepted.with_noun("prediction", "predictions")}."
-  if tally.updated > 0 {
-    @notice.add(" Updated {tally.updated.with_noun("line", "lines")}.")
-  }
 
-  @report_left(@sheet.partial_count(), '~')
-  @report_left(@sheet.untaught_count(), '+')
+  left = @sheet.counts()
+  @notice = "Accepted {accepted.with_noun("prediction", "predictions")}."
+  if tally.updated > 0 { @report("Updated {as_lines(tally.updated)}.") }
+  if left.partial > 0 { @report("Left {as_lines(left.partial)} marked ~.") }
+  if left.untaught > 0 { @report("Left {as_lines(left.untaught)} marked +.") }
   if tally.to_check > 0 {
-    @notice.add(" Left {tally.to_check.with_noun("accepted line", "accepted lines")} to check.")
+    @report("Left {tally.to_check.with_noun("accepted line", "accepted lines")} to check.")
   }
 
   @ask_next()
-}
-
-fn App.report_left(edit self, count: Int, mark: Char) {
-  if count > 0 {
-    @notice.add(" Left {count.with_noun("line", "lines")} marked {mark}.")
-  }
 }
 
 fn App.ask(edit self) {
@@ -283,7 +277,7 @@ fn App.leave_question(edit self) {
 
   @mode = :browsing
   @ask_next()
-  if @mode is :browsing and @sheet.predicted_count() > 0 {
+  if @mode is :browsing and @sheet.counts().predicted > 0 {
     @report("Check the new predictions, and press a to accept them.")
   }
 }
@@ -296,7 +290,7 @@ pub fn App.keep_layout(edit self) {
   var next = copy @sheet.value
   kept = next.keep_layout(@line().layout.value)
   @change_to(next)
-  @notice = "Kept {kept.with_noun("line", "lines")}."
+  @notice = "Kept {as_lines(kept)}."
   if @mode is :asking(_) { @leave_question() }
 }
 
@@ -357,14 +351,13 @@ pub fn App.save(edit self, path: Path, overwrites: Bool = false) {
 
 fn saved_message(saved: Sheet) -> Text {
   open = saved.lines.count(line => line.is_open())
-  if open == 0 {
-    "Saved."
-  } else {
-    "Saved, with {open.with_noun("line", "lines")} not rewritten."
-  }
+  if open == 0 { "Saved." } else { "Saved, with {as_lines(open)} not rewritten." }
 }
 
+// Adds a sentence to the notice.
 fn App.report(edit self, sentence: Str) {
   if not @notice.is_empty() { @notice.push(' ') }
   @notice.add(sentence)
 }
+
+fn as_lines(count: Int) -> Text { count.with_noun("line", "lines") }

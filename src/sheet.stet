@@ -61,7 +61,6 @@ fn Line.example(self) -> Example? {
 pub fn Line.has_layout(self, layout: Layout) -> Bool { @layout.value == layout }
 
 pub fn Line.is_open(self) -> Bool { @state is :open(_) }
-pub fn Line.is_predicted(self) -> Bool { @state is :open(some(:predicted(_))) }
 pub fn Line.is_partial(self) -> Bool { @state is :open(some(:partial(_, _))) }
 pub fn Line.is_disputed(self) -> Bool { @state is :open(some(:disputed)) }
 pub fn Line.is_unhandled(self) -> Bool { @state is :open(some(:unhandled | :conflicting)) }
@@ -202,9 +201,33 @@ pub fn Sheet.line_count(self, layout: Layout) -> Int {
 }
 
 pub fn Sheet.example_count(self) -> Int { @lines.count(line => line.is_example()) }
-pub fn Sheet.predicted_count(self) -> Int { @lines.count(line => line.is_predicted()) }
-pub fn Sheet.partial_count(self) -> Int { @lines.count(line => line.is_partial()) }
-pub fn Sheet.untaught_count(self) -> Int { @lines.count(line => line.is_untaught()) }
+
+// How many lines are no longer open, and how many of the open ones have each mark.
+pub data Counts {
+  done: Int = 0,
+  predicted: Int = 0,
+  partial: Int = 0,
+  disputed: Int = 0,
+  unhandled: Int = 0,
+  untaught: Int = 0,
+}
+
+pub fn Sheet.counts(self) -> Counts {
+  var counts = Counts {}
+  for line in @lines {
+    match line.state {
+      :example(_) | :kept(_) | :accepted(_) => counts.done += 1
+      :open(some(:predicted(_))) => counts.predicted += 1
+      :open(some(:partial(_, _))) => counts.partial += 1
+      :open(some(:disputed)) => counts.disputed += 1
+      :open(some(:unhandled | :conflicting)) => counts.unhandled += 1
+      :open(some(:untaught)) => counts.untaught += 1
+      :open(none) => {}
+    }
+  }
+
+  counts
+}
 
 // What the user can say about one line.
 pub type Decision = teach(Text) | keep | reset

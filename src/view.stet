@@ -69,14 +69,14 @@ pub fn show(edit app: App, path: Path) {
 data Label { full: Text, brief: Text, style: Style = Style {} }
 
 fn title_bar(app: App, path: Path) {
-  lines = app.sheet.lines
+  counts = app.sheet.counts()
   tallies = [
-    ("✓", lines.count(line => line.state is not :open(_)), "done", good),
-    ("→", app.sheet.predicted_count(), "predicted", faint),
-    ("~", app.sheet.partial_count(), "partial", doubtful),
-    ("?", lines.count(line => line.is_disputed()), "in doubt", doubtful),
-    ("!", lines.count(line => line.is_unhandled()), "unhandled", bad),
-    ("+", app.sheet.untaught_count(), "to teach", doubtful),
+    ("✓", counts.done, "done", good),
+    ("→", counts.predicted, "predicted", faint),
+    ("~", counts.partial, "partial", doubtful),
+    ("?", counts.disputed, "in doubt", doubtful),
+    ("!", counts.unhandled, "unhandled", bad),
+    ("+", counts.untaught, "to teach", doubtful),
   ]
   var labels = List<Label>()
   if app.has_unsaved_changes() { labels.push(Label { full: "unsaved", brief: "unsaved" }) }
