@@ -50,17 +50,20 @@ pub type App {
     keep_layout,
     accept_selected,
     accept_all,
+    accept_all_or_confirm,
     change_to,
     undo,
   ] { @sheet == old @sheet }
   claim every method except [save] { @file == old @file }
 
-  // Each command that changes a line adds one version for undo: the one from just before it.
+  // Each command that changes a line adds one version for undo: the one from just before it. The
+  // size comes first, to show the prover that the lists aren't too long to compare.
   claim every method except [undo] {
     if @sheet.lines == (old @sheet).lines {
       @past == old @past
     } else {
-      @past == old @past + [Version { sheet: old @sheet, selected: old @selected }]
+      @past.size == (old @past).size + 1
+        and @past == old @past + [Version { sheet: old @sheet, selected: old @selected }]
     }
   }
 
@@ -151,9 +154,6 @@ pub fn App.decide(edit self, decision: Decision) {
   claim @sheet.follows_decision((old @sheet).value, old @selected, decision)
   claim @mode is :browsing and @selected == old @selected
 
-  // App's claim about undo implies this, but it makes that claim quick to prove for the callers.
-  claim @past.size == (old @past).size + if @sheet.lines == (old @sheet).lines { 0 } else { 1 }
-
   var next = copy @sheet.value
   next.decide(@selected, decision)
   @change_to(next)
@@ -231,6 +231,18 @@ pub fn App.accept_all(edit self, includes_partial: Bool = false) {
   }
 
   @ask_next()
+}
+
+// This is `A`. It asks first if it would rewrite any line that `a` wouldn't.
+pub fn App.accept_all_or_confirm(edit self) {
+  claim if (old @sheet).partial_rewrite_count() > 0 {
+    @sheet == old @sheet and @mode is :confirming_partial(_)
+  } else {
+    @sheet.follows_accepting_all((old @sheet).value, false) and @asks_if_in_doubt()
+  }
+
+  count = @sheet.partial_rewrite_count()
+  if count > 0 { @mode = :confirming_partial(count) } else { @accept_all() }
 }
 
 fn App.ask(edit self) {

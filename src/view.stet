@@ -173,35 +173,8 @@ fn outcome_of(line: Line) -> (Text, Style) {
 }
 
 fn browse(edit app: App, path: Path) {
-  // The list may have had to cut these short.
-  (outcome, style) = outcome_of(app.line())
-  paragraph("  {app.line().original}")
-  paragraph(outcome, style)
-  if app.line().state is :open(some(:partial(_, doubts))) {
-    if doubts.is_layout_new { paragraph(no_example, doubtful) }
-    left_out_words(app, doubts.lost_words)
-  }
-
-  if app.sheet.reason_to_check(app.line()) is some(outlook) { why_to_check(app, outlook) }
-
-  if ui.is_pressed(:enter) { app.edit_selected() }
-  if ui.is_pressed(:char(' ')) { app.accept_selected() }
-  if ui.is_pressed(:char('a')) { app.accept_all() }
-  if ui.is_pressed(:char('A')) {
-    count = app.sheet.partial_rewrite_count()
-    if count == 0 { app.accept_all() } else { app.mode = :confirming_partial(count) }
-  }
-
-  if ui.is_pressed(:char('n')) { app.select_next_marked() }
-  if ui.is_pressed(:char('k')) { app.decide(:keep) }
-  if ui.is_pressed(:char('K')) { app.keep_layout() }
-  if ui.is_pressed(:char('r')) { app.decide(:reset) }
-  if ui.is_pressed(:char('u')) { app.undo() }
-  if ui.is_pressed(:char('s')) { app.save(path) }
-  if ui.is_pressed(:char('q')) {
-    if app.has_work_to_lose() { app.is_confirming_quit = true } else { ui.quit() }
-  }
-
+  line_details(app)
+  browsing_keys(edit app, path)
   notice(app)
   help([
     ("Enter", "retype"),
@@ -218,6 +191,36 @@ fn browse(edit app: App, path: Path) {
     ("r", "reset line"),
     ("u", "undo"),
   ])
+}
+
+fn browsing_keys(edit app: App, path: Path) {
+  if ui.is_pressed(:enter) { app.edit_selected() }
+  if ui.is_pressed(:char(' ')) { app.accept_selected() }
+  if ui.is_pressed(:char('a')) { app.accept_all() }
+  if ui.is_pressed(:char('A')) { app.accept_all_or_confirm() }
+  if ui.is_pressed(:char('n')) { app.select_next_marked() }
+  if ui.is_pressed(:char('k')) { app.decide(:keep) }
+  if ui.is_pressed(:char('K')) { app.keep_layout() }
+  if ui.is_pressed(:char('r')) { app.decide(:reset) }
+  if ui.is_pressed(:char('u')) { app.undo() }
+  if ui.is_pressed(:char('s')) { app.save(path) }
+  if ui.is_pressed(:char('q')) {
+    if app.has_work_to_lose() { app.is_confirming_quit = true } else { ui.quit() }
+  }
+}
+
+// The selected line, and any reason to check it.
+fn line_details(app: App) {
+  // The list may have had to cut these short.
+  (outcome, style) = outcome_of(app.line())
+  paragraph("  {app.line().original}")
+  paragraph(outcome, style)
+  if app.line().state is :open(some(:partial(_, doubts))) {
+    if doubts.is_layout_new { paragraph(no_example, doubtful) }
+    left_out_words(app, doubts.lost_words)
+  }
+
+  if app.sheet.reason_to_check(app.line()) is some(outlook) { why_to_check(app, outlook) }
 }
 
 // `outlook` is what the selected line would have, if it were open.
