@@ -26,13 +26,6 @@ pub type Change =
 
 pub type Piece = fixed(Char) | taken(Selection, Change)
 
-// Returns none if the rule can't handle the line.
-pub fn rewrite(rule: [Piece], line: Str) -> Text? {
-  var rewritten = ""
-  for piece in rule { rewritten.add(try piece.apply(line)) }
-  rewritten
-}
-
 // The simplest rule is the one whose pieces cost least. A letter or digit costs more as fixed text
 // than when it's taken from the line, since it's unlikely to be in both places by chance.
 pub fn Piece.cost(self) -> Int {

@@ -43,5 +43,5 @@ test "a line that only some rules can handle is disputed" {
 }
 
 test "the first rule follows each node's first link" {
-  expect pieces.rewrite(sample().first(), "7 old mill 88 9") == "old:88"
+  expect pieces.rewrite_for_tests(sample().first(), "7 old mill 88 9") == "old:88"
 }

@@ -72,7 +72,7 @@ fn after(piece: Piece, example: Example) -> Example? {
 }
 
 fn vote(simplest: [List<Piece>], line: Str) -> Verdict {
-  answers = simplest.map(rule => pieces.rewrite(rule, line))
+  answers = simplest.map(rule => pieces.rewrite_for_tests(rule, line))
   if answers.any(answer => answer != answers[0]) { return :disputed }
   if answers[0] is some(text) { :agreed(text) } else { :unhandled }
 }
@@ -92,7 +92,10 @@ test "it finds just the simplest rules, and reports just their disagreements" (
     + gap.text.char_list().map(char => Piece.fixed(char))
     + [takes[picks.1 % takes.size]]
   examples = originals.map(original => {
-    Example { original, rewritten: pieces.rewrite(intended, original) else panic("it applies") }
+    Example {
+      original,
+      rewritten: pieces.rewrite_for_tests(intended, original) else panic("it applies"),
+    }
   })
 
   usable = possible.filter(piece => examples.all(example => {
@@ -111,7 +114,7 @@ test "it finds just the simplest rules, and reports just their disagreements" (
 
   line = other.text()
   expect found.verdict(line) == vote(simplest, line)
-  made = Set.of(simplest.filter_map(rule => pieces.rewrite(rule, line)))
+  made = Set.of(simplest.filter_map(rule => pieces.rewrite_for_tests(rule, line)))
   expect Set.of(found.rewrites(line, simplest.size).texts) == made
   for limit in [1, 2, 9, max(made.size - 1, 1), max(made.size, 1)] {
     some_of_them = found.rewrites(line, limit)

@@ -85,7 +85,8 @@ test "a question accounts for what every rule makes of its line" (picks: [u8; 5]
   line = "5" + picks.map(pick => tokens[pick % tokens.size]).join("")
   var editor = asked_about(line)
   offered = copy editor.app.lesson().offered else panic("a rule fits")
-  made = model.paths_into(offered, offered.nodes.size - 1).map(rule => pieces.rewrite(rule, line))
+  made = model.paths_into(offered, offered.nodes.size - 1)
+    .map(rule => pieces.rewrite_for_tests(rule, line))
   if made.all(text => text == made[0]) { return }
 
   rewrites = Set.of(made.filter_map(text => text))
