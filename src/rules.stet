@@ -82,7 +82,7 @@ pub fn Rules.verdict(self, line: Str) -> Verdict {
   if rewrite(@first(), edit cut) is some(text) {
     if @all_make(text, edit cut) { :agreed(text) } else { :disputed }
   } else {
-    if @any_handles(edit cut) { :disputed } else { :unhandled }
+    if @is_handled_by(:any_rule, edit cut) { :disputed } else { :unhandled }
   }
 }
 
@@ -146,37 +146,61 @@ fn size_through(links: [Link], earlier: [Size?], text: [u8], edit line: CutLine)
   agreed
 }
 
-fn Rules.any_handles(self, edit line: CutLine) -> Bool {
-  claim line.text == old line.text
-  claim result == some_path_handles(@nodes, @nodes.size - 1, line.text)
+pub fn Rules.all_handle(self, line: Str) -> Bool {
+  claim result == every rule: [Piece] {
+    if @has(rule) { output(rule, line) is not none }
+  }
 
-  // For each node, whether some path that ends there handles the line.
+  var cut = CutLine(line)
+  @is_handled_by(:every_rule, edit cut)
+}
+
+// How many of the rules have to handle a line.
+type Quorum = any_rule | every_rule
+
+fn Rules.is_handled_by(self, quorum: Quorum, edit line: CutLine) -> Bool {
+  claim line.text == old line.text
+  claim result == enough_paths_handle(quorum, @nodes, @nodes.size - 1, line.text)
+
+  // For each node, whether enough of the paths that end there handle the line.
   var handled: List<Bool> = [true]
   prove is_path(@nodes, 0, [])
   for node in 1..@nodes.size {
-    invariant every end in 0..node { handled[end] == some_path_handles(@nodes, end, line.text) }
+    invariant every end in 0..node {
+      handled[end] == enough_paths_handle(quorum, @nodes, end, line.text)
+    }
 
     proof handled_through_some_link(self, node, line.text)
-    handled.push(has_link(@nodes[node], handled, edit line, that_handles: true))
+    proof handled_through_links(self, node, line.text)
+    handled.push(enough_links_handle(quorum, @nodes[node], handled, edit line))
   }
 
   handled[@nodes.size - 1]
 }
 
 // A link handles the line if its piece does, and `earlier` says so of the node that it comes from.
-fn has_link(links: [Link], earlier: [Bool], edit line: CutLine, that_handles: Bool) -> Bool {
+fn enough_links_handle(quorum: Quorum, links: [Link], earlier: [Bool], edit line: CutLine) -> Bool {
   require every link in links { link.from < earlier.size }
   claim line.text == old line.text
-  claim result == any link in links {
-    that_handles == (earlier[link.from] and link.piece.apply(line.text) is not none)
+  claim result == match quorum {
+    :any_rule => any link in links {
+      earlier[link.from] and link.piece.apply(line.text) is not none
+    }
+    :every_rule => every link in links {
+      earlier[link.from] and link.piece.apply(line.text) is not none
+    }
   }
 
+  // Hundreds of links can tie, so it stops at the first one that settles the answer.
   for link in links {
     handles = earlier[link.from] and line.apply(link.piece) is not none
-    if handles == that_handles { return true }
+    match quorum {
+      :any_rule => if handles { return true }
+      :every_rule => if not handles { return false }
+    }
   }
 
-  false
+  quorum is :every_rule
 }
 
 // One of the rules, to describe to the user.
@@ -192,25 +216,6 @@ pub fn Rules.first(self) -> List<Piece> {
   }
 
   backward.reversed()
-}
-
-pub fn Rules.all_handle(self, line: Str) -> Bool {
-  claim result == every rule: [Piece] {
-    if @has(rule) { output(rule, line) is not none }
-  }
-
-  var cut = CutLine(line)
-
-  // For each node, whether all the paths that end there handle the line.
-  var handled: List<Bool> = [true]
-  for node in 1..@nodes.size {
-    invariant every end in 0..node { handled[end] == paths_handle(@nodes, end, line) }
-
-    proof handled_through_links(self, node, line)
-    handled.push(not has_link(@nodes[node], handled, edit cut, that_handles: false))
-  }
-
-  handled[@nodes.size - 1]
 }
 
 pub data Rewrites { texts: List<Text>, has_more: Bool }

@@ -119,6 +119,13 @@ proof fn link_makes(all: Rules, node: Int, link: Link, line: Str, text: [u8]) {
   }
 }
 
+spec fn enough_paths_handle(quorum: Quorum, nodes: [List<Link>], end: Int, line: Str) -> Bool {
+  match quorum {
+    :any_rule => some_path_handles(nodes, end, line)
+    :every_rule => paths_handle(nodes, end, line)
+  }
+}
+
 spec fn some_path_handles(nodes: [List<Link>], end: Int, line: Str) -> Bool {
   any rule: [Piece] { is_path(nodes, end, rule) and output(rule, line) is not none }
 }
