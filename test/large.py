@@ -2,13 +2,25 @@
 """Types into the built program with far more notes, and far longer ones, than a clerk would have."""
 import fcntl, os, pty, signal, struct, subprocess, termios, time
 
+ENTER, CLEAR, END = "\r", "\x15", "\x1b[F"
 
-def check(name, originals, wanted, example_count=2, answer=None, keys=None, ending="asq"):
+
+def retype(line):
+    return ENTER + CLEAR + line + ENTER
+
+
+def teach(*lines):
+    """Returns the keys that retype these lines in turn, by pasting each one."""
+    return "".join(retype(f"\x1b[200~{line}\x1b[201~") for line in lines)
+
+
+def check(name, originals, wanted, keys):
+    """Types keys that should save `wanted` and quit, and returns the processor time that it took."""
     with open("notes.txt", "w") as notes:
         notes.write("\n".join(originals))
 
     signal.alarm(100)
-    started = time.monotonic()
+    started, time_used = time.monotonic(), os.times().children_user
     keyboard, terminal = pty.openpty()
     fcntl.ioctl(terminal, termios.TIOCSWINSZ, struct.pack("HHHH", 24, 80, 0, 0))
     program = subprocess.Popen(
@@ -23,10 +35,7 @@ def check(name, originals, wanted, example_count=2, answer=None, keys=None, endi
         drawn += os.read(keyboard, 65536)
 
     # Another process types, so that neither side can wait for ever on a full terminal.
-    examples = "".join(f"\r\x15\x1b[200~{line}\x1b[201~\r" for line in wanted[:example_count])
-    if answer is not None:
-        examples += f"\r\r\x15\x1b[200~{answer}\x1b[201~\r"
-    typist = subprocess.Popen(["printf", "%s", (keys or examples) + ending], stdout=keyboard)
+    typist = subprocess.Popen(["printf", "%s", keys], stdout=keyboard)
     try:
         while os.read(keyboard, 65536):
             pass
@@ -42,43 +51,16 @@ def check(name, originals, wanted, example_count=2, answer=None, keys=None, endi
     assert os.stat("notes.txt.orig").st_mode & 0o777 == 0o600, name
     os.remove("notes.txt.orig")
     print(f"{name}: {time.monotonic() - started:.1f} s", flush=True)
+    return os.times().children_user - time_used
 
 
-streets = ["oak street", "elm road", "mill lane"]
-meters = [(7 + n * 13 % 200, streets[n % 3], 88 + n * 7919 % 90_000) for n in range(50_000)]
-notes = [f"{house} {street} {reading}" for house, street, reading in meters]
-tidy = [f"{street.title()} {house}: {reading:06}" for house, street, reading in meters]
-check("900 notes", notes[:900], tidy[:900])
-check("900 notes, 50 of them examples", notes[:900], tidy[:900], example_count=50)
-check("50,000 notes", notes, tidy)
+def check_two_examples(name, originals, wanted):
+    check(name, originals, wanted, teach(*wanted[:2]) + "asq")
 
-leaks = [f"{note} LEAK" for note in notes[25_000:]]
-check("25,000 remarks", [f"{notes[0]} est"] + notes[1:25_000] + leaks, tidy[:25_000] + leaks)
 
-# Each of a dozen layouts is taught by two lines in turn, and K keeps a thirteenth.
-forms = [
-    "{h} {s} {r}", "{s} {h} {r}", "{r}, {h} {s}", "{h};{s};{r}", "{s};{h};{r}", "{r}|{h}|{s}",
-    "{h} {s}: {r}", "{h} {s} = {r}", "{h}\t{s}\t{r}", "{s}, {h}, {r}", "{r}: {s} {h}", "{h} {r} {s}",
-]
-mixed = [forms[n // 2 % 12].format(h=h, s=s, r=r) for n, (h, s, r) in enumerate(meters)]
-
-no_access = ["no access"] * 1000
-
-# Keeping a line first means that Enter retypes it, even if it was marked ?.
-lessons = "".join(f"k\r\x15\x1b[200~{line}\x1b[201~\r" for line in tidy[:24])
-check("50,000 notes in a dozen layouts", mixed + no_access, tidy + no_access, keys=f"{lessons}\x1b[FK")
-
-# The third example corrects the capitals, after the other lines have been accepted without that.
-capitals = [note.title() for note in notes[:2]] + notes[2:]
-first, second, third = (f"\r\x15{line}\r" for line in tidy[:3])
-check("50,000 notes corrected late", capitals, tidy, keys=f"{first}{second}a{third}")
-
-long_notes = [", ".join(notes[start:start + 100]) for start in range(20)]
-check("notes of 400 words", long_notes, [note.upper() + "." for note in long_notes])
-
-# Nearly every part of these matches at nearly every place, so rules tie in great numbers.
-zeros = [" ".join(["0"] * count) for count in (30, 31, 30)]
-check("notes that repeat themselves", zeros, [f"{note} {note} {note}" for note in zeros])
+def day_of(meter, idle=0):
+    """Returns a day's quarter-hourly readings, of which the first `idle` are 0."""
+    return [0] * idle + [(meter + at * 7) % 997 + 1 for at in range(idle, 96)]
 
 
 def check_readings(name, first_two, separator=",", count=9000):
@@ -86,24 +68,10 @@ def check_readings(name, first_two, separator=",", count=9000):
     days = first_two + [day_of(meter) for meter in range(count)]
     originals = [separator.join(map(str, day)) for day in days]
     wanted = [day.replace(separator, ";") for day in originals]
-    has_ties = any(0 in day for day in first_two)
-    before = os.times().children_user
-    check(name, originals, wanted, answer=wanted[2] if has_ties else None)
-    return os.times().children_user - before
-
-
-def day_of(meter, idle=0):
-    return [0] * idle + [(meter + at * 7) % 997 + 1 for at in range(idle, 96)]
-
-
-# Where both examples have a zero, any of those fields could be the one that's meant. However many
-# rules tie like that, marking the other lines mustn't take much longer than predicting them does.
-check_readings("two idle meters first", [day_of(0, idle=96)] * 2, count=6000)
-for separator in ", ":
-    plain = check_readings("no ties", [day_of(1), day_of(2)], separator)
-    for idle in (24, 72, 95):
-        tied = check_readings(f"{idle} tied fields", [day_of(1, idle), day_of(2, idle)], separator)
-        assert tied < 5 * plain, f"{idle} tied fields took {tied / plain:.0f} times as long as none"
+    keys = teach(*wanted[:2])
+    if any(0 in day for day in first_two):  # Rules tie, so the third line is a question.
+        keys += ENTER + teach(wanted[2])
+    return check(name, originals, wanted, keys + "asq")
 
 
 def time_to_predict(name, width, reading, rewrite):
@@ -111,12 +79,12 @@ def time_to_predict(name, width, reading, rewrite):
     rows = [[reading(row * width + at) for at in range(width)] for row in range(432_000 // width)]
     pairs = [rewrite(row, is_example=at < 2) for at, row in enumerate(rows)]
     originals, wanted = map(list, zip(*pairs))
-    times = []
-    for count in (2, len(rows)):
-        before = os.times().children_user
-        check(f"{name}, {count} rows of {width}", originals[:count], wanted[:count], ending="aansq")
-        times.append(os.times().children_user - before)
-    return times[1] - times[0]
+    keys = teach(*wanted[:2]) + "aansq"
+    search, total = (
+        check(f"{name}, {count} rows of {width}", originals[:count], wanted[:count], keys)
+        for count in (2, len(rows))
+    )
+    return total - search
 
 
 def number(n):
@@ -142,8 +110,84 @@ def pad_in_vain(row, is_example):
     return (";".join(word(int(reading)) for reading in row),) * 2
 
 
-# Whatever the rule, predicting goes by the size of the file, and not by how wide its rows are.
-for reading, rewrite in [(number, separate), (word, reverse), (number, pad_in_vain)]:
-    name = rewrite.__name__
-    narrow, wide = (time_to_predict(name, width, reading, rewrite) for width in (24, 1440))
-    assert wide < 4 * narrow, f"wide rows took {wide / narrow:.0f} times as long to {name}"
+STREETS = ["oak street", "elm road", "mill lane"]
+METERS = [(7 + n * 13 % 200, STREETS[n % 3], 88 + n * 7919 % 90_000) for n in range(50_000)]
+NOTES = [f"{house} {street} {reading}" for house, street, reading in METERS]
+TIDY = [f"{street.title()} {house}: {reading:06}" for house, street, reading in METERS]
+
+
+def test_many_notes():
+    check_two_examples("900 notes", NOTES[:900], TIDY[:900])
+    check("900 notes, 50 of them examples", NOTES[:900], TIDY[:900], teach(*TIDY[:50]) + "asq")
+    check_two_examples("50,000 notes", NOTES, TIDY)
+
+
+def test_many_remarks():
+    leaks = [f"{note} LEAK" for note in NOTES[25_000:]]
+    originals = [f"{NOTES[0]} est"] + NOTES[1:25_000] + leaks
+    check_two_examples("25,000 remarks", originals, TIDY[:25_000] + leaks)
+
+
+def test_many_layouts():
+    """Each of a dozen layouts is taught by two lines in turn, and K keeps a thirteenth."""
+    forms = [
+        "{h} {s} {r}", "{s} {h} {r}", "{r}, {h} {s}", "{h};{s};{r}", "{s};{h};{r}", "{r}|{h}|{s}",
+        "{h} {s}: {r}", "{h} {s} = {r}", "{h}\t{s}\t{r}", "{s}, {h}, {r}", "{r}: {s} {h}",
+        "{h} {r} {s}",
+    ]
+    mixed = [forms[n // 2 % 12].format(h=h, s=s, r=r) for n, (h, s, r) in enumerate(METERS)]
+    no_access = ["no access"] * 1000
+
+    # Keeping a line first means that Enter retypes it, even if it was marked ?.
+    keys = "".join("k" + teach(line) for line in TIDY[:24]) + END + "Kasq"
+    check("50,000 notes in a dozen layouts", mixed + no_access, TIDY + no_access, keys)
+
+
+def test_late_correction():
+    """The third example corrects the capitals, after the other lines have been accepted."""
+    capitals = [note.title() for note in NOTES[:2]] + NOTES[2:]
+    keys = retype(TIDY[0]) + retype(TIDY[1]) + "a" + retype(TIDY[2]) + "asq"
+    check("50,000 notes corrected late", capitals, TIDY, keys)
+
+
+def test_long_notes():
+    notes = [", ".join(NOTES[start:start + 100]) for start in range(20)]
+    check_two_examples("notes of 400 words", notes, [note.upper() + "." for note in notes])
+
+
+def test_repetitive_notes():
+    """Nearly every part of these matches at nearly every place, so rules tie in great numbers."""
+    zeros = [" ".join(["0"] * count) for count in (30, 31, 30)]
+    tripled = [f"{note} {note} {note}" for note in zeros]
+    check_two_examples("notes that repeat themselves", zeros, tripled)
+
+
+def test_tied_fields():
+    """Where both examples have a zero, any of those fields could be the one that's meant. However
+    many rules tie like that, marking the other lines mustn't take much longer than predicting them.
+    """
+    check_readings("two idle meters first", [day_of(0, idle=96)] * 2, count=6000)
+    for separator in ", ":
+        plain = check_readings("no ties", [day_of(1), day_of(2)], separator)
+        for idle in (24, 72, 95):
+            name = f"{idle} tied fields"
+            tied = check_readings(name, [day_of(1, idle), day_of(2, idle)], separator)
+            assert tied < 5 * plain, f"{name} took {tied / plain:.0f} times as long as none"
+
+
+def test_wide_rows():
+    """Whatever the rule, predicting goes by the size of the file, and not by its rows' width."""
+    for reading, rewrite in [(number, separate), (word, reverse), (number, pad_in_vain)]:
+        name = rewrite.__name__
+        narrow, wide = (time_to_predict(name, width, reading, rewrite) for width in (24, 1440))
+        assert wide < 4 * narrow, f"wide rows took {wide / narrow:.0f} times as long to {name}"
+
+
+test_many_notes()
+test_many_remarks()
+test_many_layouts()
+test_late_correction()
+test_long_notes()
+test_repetitive_notes()
+test_tied_fields()
+test_wide_rows()
