@@ -32,7 +32,7 @@ A line's examples are those of its layout, if that has two or more. Otherwise th
 ### Layouts and marks
 - Rules and layouts always go by the lines as they were when the file was opened, even after a save.
 - For its layout, a line is cut at any Unicode white space, and at the separators `, ; : | =` and tab. A piece that begins with 0 to 9 is a `number`, any other is `text`, and neighbouring texts count as one. A line with no pieces or separators is `blank`.
-- A rewrite leaves out each distinct word of its line that isn't one of its own words. Here a word is a run of letters or a run of digits, compared without case or leading zeros.
+- A rewrite leaves out each distinct word of its line that isn't one of its own words. Here a word is a run of letters or a run of digits, compared without case or leading zeros. So a word that's cut to its initial, or joined to another, counts as left out.
 - A prediction may drop a remark, and so is marked `~`, if it leaves out more words than the example of its line that leaves out fewest, and one of them is a word that none of those examples leaves out.
 - A line that only some of the rules can handle is marked `?`. An answer to its question is an example too.
 - If the search gives up, lines are marked as if no rule fitted.

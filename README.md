@@ -46,7 +46,7 @@ A line is *open* until you make it an example (`*`), accept its prediction (`✓
 | `s`, `q` | Save, or quit. |
 
 ## How it works
-**Rules.** A rule joins fixed text and parts of the line, such as words, numbers and fields. It can put a part in upper or lower case, capitalize it, take its initial, or add or drop leading zeros. It can do nothing else, so a name such as McDonald has to be retyped and kept as a one-off.
+**Rules.** A rule joins fixed text and parts of the line, such as words, numbers and fields. It can put a part in upper or lower case, capitalize it, take its initial, or add or drop leading zeros. It can do nothing else, so capitalizing gives `Mcdonald`, and you'd have to retype that line and keep it as a one-off.
 
 **Layouts.** A line's layout is the order of its numbers, text and separators, so `905, 3 ash lane` is `number , number text`. A line goes by the examples of its own layout alone, once that has two. Until then it goes by all of the file's.
 
@@ -68,9 +68,9 @@ A line is *open* until you make it an example (`*`), accept its prediction (`✓
 **A change can be lost.** A signal, such as closing the window, loses your unsaved work. Another program's write is lost if it comes in the instant between a save's last check and its replacing the file. On a disk with neither hard links nor a rename that refuses a taken name, such as some shared folders, a copy could likewise replace a file that was made in that instant.
 
 ## What's proved
-- The rules that are offered for a line are all of the simplest ones that reproduce its examples exactly, and no others. If there are two examples and none is offered, then no rule fits, or the search gave up.
-- An open line's prediction and mark always go by its examples as they are now. It has a prediction only if all of its rules make just that, and it's marked `?` if they disagree.
-- Only Space, `a` and `A` accept a prediction, and only `a` and `A` update one. The line gets exactly the predicted text. None of them changes a line that has no prediction, or one that you typed, chose or kept.
+- The rules that are offered for a line are all of the simplest ones that reproduce its examples exactly, and no others. If the file has two examples and no rule is offered, then none fits, or the search gave up.
+- An open line's prediction and mark always go by its examples as they are now. It has a prediction only if all of its rules make just that, and it's marked `?` if they disagree. A prediction is marked `~` just if its layout has no example, or the words that it's found to leave out may be a remark, as NOTES.md defines that.
+- Only Space, `a` and `A` accept a prediction, and only `a` and `A` update one. The line gets exactly the predicted text. None of them changes a line for which the rules have no prediction, or one that you typed, chose or kept.
 - `a` never rewrites a line that's marked `~`, or would be if it were open, and `A` does so only once you've said yes.
 - After accepting all or answering, you're asked about a `?` line if there is one, unless your answer left its layout with no rule. `n` finds a line that needs you, if there is one.
 - Retyping, answering, keeping or resetting a line changes no other line's text, and no mark or prediction of another layout that has two examples. `K` keeps just the open lines of one layout.
